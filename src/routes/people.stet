@@ -1,20 +1,96 @@
-// Accounts and sessions.
-import server/http { Anyone, NoLimit, Request, Response, SignedIn }
+// Accounts and sessions. Nobody joins by themselves: a manager invites them, and hands over a code.
+import json { Json }
+import server/account
+import server/auth
+import server/http { Anyone, Created, NoLimit, Reply, Request, Response, SignedIn, Staff }
 import server/members
+import server/password_reset
 import server/verbs { Verbs }
+import ../access { Role }
 import ../state { database }
 
 pub fn add_routes(edit router: http.Router<Text>) {
   router.write("POST /logout", log_out)
+  router.read("GET /people", list)
+  router.write("POST /people", invite)
+  router.write("PUT /people/:id/role", set_role)
 
   // These hash a password, so they get a longer time limit. The library limits their rate.
-  router.with(members.slow, group => { group.write("POST /login", log_in) })
+  router.with(members.slow, group => {
+    group.write("POST /join", join)
+    group.write("POST /login", log_in)
+    group.write("PUT /password", change_password)
+  })
+}
+
+data Person is Json { id: Text, name: Text, role: Role, has_left: Bool }
+
+fn view(member: members.Member) -> Person {
+  Person {
+    id: member.id,
+    name: member.name,
+    role: Role.all[member.role],
+    has_left: member.disabled,
+  }
+}
+
+data People is Json { people: List<Person> }
+
+fn list(_: SignedIn<Text>) -> People {
+  People { people: database.members().list().items.map(view) }
+}
+
+data Invitation is Json { name: Text }
+
+fn invite(manager: Staff<Text>, request: Request, invitation: Invitation) -> Response {
+  code = auth.new_token()
+  response = database.write(request, manager, (_, tx) => {
+    permission = members.as_staff(manager)
+    member = password_reset.invite_by_hand(edit tx, invitation.name, code, permission, database)
+    Created(view(member)).respond()
+  })
+
+  response.with_token("code", code)
+}
+
+data Joining is Json { code: Text, password: account.Password }
+
+fn join(_: Anyone<NoLimit>, request: Request, joining: Joining) -> Response {
+  password_reset.finish(
+    request,
+    joining.code,
+    joining.password,
+    database,
+    (_, _) => http.empty(204),
+  )
+}
+
+data NewRole is Json { role: Role }
+
+fn set_role(manager: Staff<Text>, request: Request, id: Str, new: NewRole) -> Response {
+  database.write(request, manager, (_, tx) => {
+    members.set_role(edit tx, id, Int(new.role), members.as_staff(manager), database)
+    http.empty(204)
+  })
 }
 
 fn log_in(_: Anyone<NoLimit>, request: Request) -> Response {
-  members.log_in_by_name(request, database)
+  members.log_in(
+    request,
+    members.login_in(request, "name"),
+    database,
+    (_, member) => http.json_of(200, view(member)),
+  )
 }
 
 fn log_out(caller: SignedIn<Text>, request: Request) -> Response {
   members.log_out(request, caller, database)
+}
+
+data NewPassword is Json { old_password: account.Password, password: account.Password }
+
+fn change_password(caller: SignedIn<Text>, request: Request, new: NewPassword) -> Response {
+  members.new_password(request, caller, new.old_password, new.password, database, (_, member) => {
+    http.json_of(200, view(member))
+  })
 }

@@ -18,3 +18,12 @@ pub fn open_case(client: TestClient, severity: Str) -> Text {
     json.object().put("title", "Replica lags").put("customer", "Acme").put("severity", severity)
   client.post("/cases", case.finish()).text_at("id")
 }
+
+pub data Person { id: Text, client: TestClient }
+
+pub fn hire(manager: TestClient, name: Str) -> Person {
+  invited = manager.post("/people", json.object().put("name", name).finish())
+  joining = json.object().put("code", invited.text_at("code")).put("password", "{name} passphrase")
+  expect anonymous().post("/join", joining.finish()).status() == 204
+  Person { id: invited.text_at("id"), client: log_in(name) }
+}
