@@ -12,11 +12,13 @@ import server/saved_state
 import ./access { Role }
 import ./routes/cases
 import ./routes/people
+import ./routes/shifts
 import ./state { database }
 
 fn add_routes(edit router: http.Router<Text>) {
   people.add_routes(edit router)
   cases.add_routes(edit router)
+  shifts.add_routes(edit router)
   router.health("/healthz", () => true)
 }
 

@@ -7,6 +7,7 @@ import server/members
 import server/password_reset
 import server/verbs { Verbs }
 import ../access { Role }
+import ../rota
 import ../state { database }
 
 pub fn add_routes(edit router: http.Router<Text>) {
@@ -14,6 +15,7 @@ pub fn add_routes(edit router: http.Router<Text>) {
   router.read("GET /people", list)
   router.write("POST /people", invite)
   router.write("PUT /people/:id/role", set_role)
+  router.write("DELETE /people/:id", dismiss)
 
   // These hash a password, so they get a longer time limit. The library limits their rate.
   router.with(members.slow, group => {
@@ -70,6 +72,15 @@ data NewRole is Json { role: Role }
 fn set_role(manager: Staff<Text>, request: Request, id: Str, new: NewRole) -> Response {
   database.write(request, manager, (_, tx) => {
     members.set_role(edit tx, id, Int(new.role), members.as_staff(manager), database)
+    http.empty(204)
+  })
+}
+
+// The account is disabled and not removed, so that their findings still have a name.
+fn dismiss(manager: Staff<Text>, request: Request, id: Str) -> Response {
+  database.write(request, manager, (state, tx) => {
+    members.disable(edit tx, id, members.as_staff(manager), database)
+    rota.cancel_all(edit state, id, tx.now)
     http.empty(204)
   })
 }

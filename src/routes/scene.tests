@@ -1,5 +1,6 @@
 // Steps that the scenario tests share. A scene starts on Monday 2027-03-01, just after 09:00 UTC.
 import json
+import time
 import server/scenarios { Reply, TestClient, anonymous, as_user }
 import ../main
 
@@ -26,4 +27,20 @@ pub fn hire(manager: TestClient, name: Str) -> Person {
   joining = json.object().put("code", invited.text_at("code")).put("password", "{name} passphrase")
   expect anonymous().post("/join", joining.finish()).status() == 204
   Person { id: invited.text_at("id"), client: log_in(name) }
+}
+
+// Returns the time that's this long after midnight on the scene's first day.
+pub fn at(offset: Duration) -> Moment {
+  time.Date { year: 2027, month: 3, day: 1 }.start_of_day() + offset
+}
+
+pub fn add_shift(
+  manager: TestClient,
+  person: Person,
+  starts: Duration,
+  ends: Duration,
+  region: Str = "emea",
+) -> Reply {
+  shift = json.object().put("engineer", person.id).put("region", region)
+  manager.post("/shifts", shift.put("starts", at(starts)).put("ends", at(ends)).finish())
 }

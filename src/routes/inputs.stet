@@ -1,0 +1,3 @@
+// Inputs that several routes read.
+
+pub type PageSize = Int where 1 <= it <= 200

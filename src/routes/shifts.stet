@@ -1,0 +1,76 @@
+// The rota, which managers write and everyone reads.
+import error
+import json { Json }
+import server/http { Created, Reply, Request, Response, SignedIn, Staff }
+import server/verbs { Verbs }
+import ../case { Label }
+import ../rota
+import ../span { Span }
+import ../state { Shift, database, longest_shift }
+import ./inputs { PageSize }
+
+pub fn add_routes(edit router: http.Router<Text>) {
+  router.read("GET /shifts", list)
+  router.write("POST /shifts", add)
+  router.write("DELETE /shifts/:id", cancel)
+}
+
+data ShiftView is Json { id: Text, engineer: Text, region: Text, starts: Moment, ends: Moment }
+
+fn view(id: Str, shift: Shift) -> ShiftView {
+  Span { starts, ends } = shift.span
+  ShiftView { id, engineer: shift.engineer, region: shift.region, starts, ends }
+}
+
+data Wanted is http.Query {
+  from: Moment?,
+  engineer: Text?,
+  cursor: Text = "",
+  limit: PageSize = 50,
+}
+
+data Shifts { shifts: List<ShiftView>, next: Text? }
+Shifts is Json { writes_null = true }
+
+fn list(_: SignedIn<Text>, request: Request, wanted: Wanted) -> Shifts {
+  from = wanted.from else Clock.now()
+  database.read(request, state => {
+    rows = state.shifts.all_by(it => it.starts).after(from - longest_shift)
+    page = rows.page(wanted.cursor, wanted.limit, (id, shift) => {
+      is_wanted = wanted.engineer is none or wanted.engineer == shift.engineer
+      if is_wanted and shift.span.ends > from { view(id, shift) } else { none }
+    })
+
+    Shifts { shifts: page.items, next: page.next }
+  })
+}
+
+data NewShift is Json { engineer: Text, region: Label, starts: Moment, ends: Moment }
+
+fn add(manager: Staff<Text>, request: Request, new: NewShift) -> Response {
+  NewShift { engineer, region, starts, ends } = new
+  error.check(
+    starts < ends and ends - starts <= longest_shift,
+    "A shift must end after it starts, by at most 24 hours.",
+    code: "bad_shift",
+  )
+  shift = Shift { engineer, region, span: Span { starts, ends } }
+
+  database.write(request, manager, (state, tx) => {
+    member = error.check_field("engineer", tx.members.get(engineer), "must be someone's id")
+    if member.disabled {
+      fail error.conflict("That engineer has left.", code: "has_left")
+    }
+
+    id = tx.new_id()
+    rota.add(edit state, id, shift, tx.now)
+    Created(view(id, shift)).respond()
+  })
+}
+
+fn cancel(manager: Staff<Text>, request: Request, id: Str) -> Response {
+  database.write(request, manager, (state, tx) => {
+    rota.cancel(edit state, id, tx.now)
+    http.empty(204)
+  })
+}

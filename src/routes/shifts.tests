@@ -1,0 +1,57 @@
+import server/scenarios { move_clock }
+import ./scene { add_shift, at, hire, log_in, with_server }
+
+with scenarios
+
+test "a manager adds shifts of up to a day, which don't overlap" {
+  with_server(() => {
+    admin = log_in("admin")
+    ann = hire(admin, "ann")
+    expect add_shift(ann.client, ann, 9h, 17h).status() == 403
+    expect add_shift(admin, ann, 9h, 9h).text_at("error") == "bad_shift"
+    expect add_shift(admin, ann, 9h, 34h).text_at("error") == "bad_shift"
+    expect add_shift(admin, ann, 1h, 8h).text_at("error") == "shift_over"
+    expect add_shift(admin, ann, 9h, 33h).status() == 201
+    expect add_shift(admin, ann, 32h, 40h).text_at("error") == "overlap"
+    expect add_shift(admin, ann, 33h, 40h).status() == 201
+
+    first = ann.client.get("/shifts?limit=1")
+    move_clock(1m)
+    second = ann.client.get("/shifts?limit=1&cursor={first.text_at("next")}")
+    expect second.text_at("shifts.0.starts") == "{at(33h)}"
+  })
+}
+
+test "canceling a shift keeps the part that was worked" {
+  with_server(() => {
+    admin = log_in("admin")
+    ann = hire(admin, "ann")
+    today = add_shift(admin, ann, 8h, 17h).text_at("id")
+    tomorrow = add_shift(admin, ann, 32h, 41h).text_at("id")
+    expect ann.client.delete("/shifts/{today}").status() == 403
+    for id in [today, tomorrow] { expect admin.delete("/shifts/{id}").status() == 204 }
+
+    left = admin.get("/shifts?from={at(0h)}")
+    expect left.int_at("shifts.size") == 1
+    expect left.text_at("shifts.0.ends").starts_with("2027-03-01T09:00")
+    expect admin.delete("/shifts/{today}").text_at("error") == "shift_over"
+  })
+}
+
+test "someone who leaves loses their session and their shifts" {
+  with_server(() => {
+    admin = log_in("admin")
+    (ann, bo) = (hire(admin, "ann"), hire(admin, "bo"))
+    for person in [ann, bo] {
+      for start in [8h, 32h] {
+        expect add_shift(admin, person, start, start + 8h).status() == 201
+      }
+    }
+
+    expect admin.delete("/people/{ann.id}").status() == 204
+    expect ann.client.get("/shifts").status() == 401
+    expect admin.get("/shifts?engineer={ann.id}").int_at("shifts.size") == 0
+    expect admin.get("/shifts?engineer={bo.id}").int_at("shifts.size") == 2
+    expect add_shift(admin, ann, 56h, 64h).text_at("error") == "has_left"
+  })
+}
