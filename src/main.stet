@@ -12,6 +12,7 @@ import server/saved_state
 import ./access { Role }
 import ./routes/cases
 import ./routes/people
+import ./routes/reports
 import ./routes/shifts
 import ./state { database }
 
@@ -19,6 +20,7 @@ fn add_routes(edit router: http.Router<Text>) {
   people.add_routes(edit router)
   cases.add_routes(edit router)
   shifts.add_routes(edit router)
+  reports.add_routes(edit router)
   router.health("/healthz", () => true)
 }
 

@@ -5,11 +5,11 @@ import ./state { Shift, State, longest_shift }
 
 const max_upcoming_shifts = 1_000  // for each engineer
 
-// Returns the shifts that overlap `window` with their ids, by their start.
-pub fn shifts_during(state: State, window: Span) -> List<(Text, Shift)> {
+// Returns the shifts that overlap `window`.
+pub fn shifts_during(state: State, window: Span) -> List<Shift> {
   rows =
     state.shifts.all_by(it => it.starts).after(window.starts - longest_shift).before(window.ends)
-  rows.to_list().filter(((_, shift)) => shift.span.ends > window.starts)
+  rows.values().filter(shift => shift.span.ends > window.starts)
 }
 
 // Returns the times of one engineer's shifts that overlap `window`.

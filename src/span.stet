@@ -9,3 +9,46 @@ pub Span is Json
 pub fn Span.has(self, time: Moment) -> Bool { @starts <= time < @ends }
 
 pub fn Span.length(self) -> Duration { @ends - @starts }
+
+pub spec fn covers(spans: [Span], time: Moment) -> Bool {
+  any span in spans { span.starts <= time < span.ends }
+}
+
+// Returns the parts of `window` that none of the spans covers. They may overlap, in any order.
+pub fn gaps(spans: [Span], window: Span) -> List<Span> {
+  claim every time: Moment {
+    covers(result, time) == (window.starts <= time < window.ends and not covers(spans, time))
+  }
+
+  // The gaps are in order, and none is reported in two pieces.
+  claim every i in 1..result.size { result[i - 1].ends < result[i].starts }
+
+  sorted = spans.sorted_by(span => span.starts)
+  var found = List<Span>(), reached = window.starts
+  for at, span in sorted {
+    invariant reached >= window.starts
+    invariant every time: Moment {
+      if covers(sorted[..at], time) { time < reached }
+    }
+
+    invariant every time: Moment {
+      covers(found, time) == (window.has(time) and time < reached and not covers(sorted, time))
+    }
+
+    invariant every gap in found { gap.ends < reached }
+    invariant every i in 1..found.size { found[i - 1].ends < found[i].starts }
+
+    ends = min(span.starts, window.ends)
+    if reached < ends { found.push(Span { starts: reached, ends }) }
+    reached = max(reached, span.ends)
+  }
+
+  if reached < window.ends { found.push(Span { starts: reached, ends: window.ends }) }
+  found
+}
+
+pub fn total_length(spans: [Span]) -> Duration {
+  var total = 0s
+  for span in spans { total += span.length() }
+  total
+}
