@@ -1,4 +1,5 @@
 // A customer's problem, and who is answerable for it.
+import error
 import unicode
 
 pub type Severity = urgent | normal
@@ -13,4 +14,26 @@ pub data Case {
   severity: Severity,
   opened_at: Moment,
   due: Moment? = none,  // when the customer has been promised an update
+  owner: Text? = none,
+  resolved_at: Moment? = none,
 }
+
+pub fn Case.is_open(self) -> Bool { @resolved_at is none }
+
+pub fn Case.is_urgent(self) -> Bool { @is_open() and @severity is :urgent }
+
+pub fn Case.check_open(self) {
+  if not @is_open() {
+    fail error.conflict("That case is resolved.", code: "resolved")
+  }
+}
+
+pub fn Case.claim_for(edit self, engineer: Str) {
+  if @owner is not none {
+    fail error.conflict("That case has an owner.", code: "already_claimed")
+  }
+
+  @owner = engineer
+}
+
+pub fn Case.resolve(edit self, now: Moment) { @resolved_at = now }

@@ -1,62 +1,97 @@
 // Who is on duty when. Duty is always worked out from the shifts and the clock, and never stored.
 import error
+import ./case { Label }
 import ./span { Span }
-import ./state { Shift, State, longest_shift }
+import ./state { ShiftKey, ShiftRow, State, longest_shift }
 
 const max_upcoming_shifts = 1_000  // for each engineer
+
+pub data Shift { id: Text, engineer: Text, region: Label, span: Span }
+  where span.length() <= longest_shift
+
+pub fn Shift.from_row(key: ShiftKey, row: ShiftRow) -> Shift {
+  (engineer, starts) = key
+  Shift {
+    id: row.id,
+    engineer,
+    region: row.region,
+    span: Span { starts, ends: starts + row.length },
+  }
+}
 
 // Returns the shifts that overlap `window`.
 pub fn shifts_during(state: State, window: Span) -> List<Shift> {
   rows =
     state.shifts.all_by(it => it.starts).after(window.starts - longest_shift).before(window.ends)
-  rows.values().filter(shift => shift.span.ends > window.starts)
+  rows
+    .map(row => Shift.from_row(row.key(), row.value()))
+    .filter(shift => shift.span.ends > window.starts)
 }
 
 // Returns the times of one engineer's shifts that overlap `window`.
 pub fn duty_during(state: State, engineer: Str, window: Span) -> List<Span> {
-  rows = state.shifts
-    .all_by(it => it.engineer)
+  rows = state.shifts.all()
     .after((engineer, window.starts - longest_shift))
     .before((engineer, window.ends))
-  rows.values().map(shift => shift.span).filter(duty => duty.ends > window.starts)
+  rows
+    .map(row => Shift.from_row(row.key(), row.value()).span)
+    .filter(duty => duty.ends > window.starts)
 }
 
-pub fn add(edit state: State, id: Str, take shift: Shift, now: Moment) {
-  error.check(shift.span.ends > now, "That shift is already over.", code: "shift_over")
-  if not duty_during(state, shift.engineer, shift.span).is_empty() {
+pub spec fn has_shift_at(state: State, engineer: Str, time: Moment) -> Bool {
+  any starts: Moment {
+    state.shifts.row((engineer, starts)) is some(shift)
+      and starts <= time
+      and time - starts < shift.length
+  }
+}
+
+pub fn is_on_duty(state: State, engineer: Str, now: Moment) -> Bool {
+  claim result == has_shift_at(state, engineer, now)
+
+  rows = state.shifts.all().from((engineer, now - longest_shift)).through((engineer, now))
+  rows.to_list().any((((_, starts), shift)) => now - starts < shift.length)
+}
+
+// Nobody takes on a case while they're off duty, since it would be unattended from the start.
+pub fn check_on_duty(state: State, engineer: Str, now: Moment) {
+  if not is_on_duty(state, engineer, now) {
+    fail error.conflict("You aren't on duty.", code: "off_duty")
+  }
+}
+
+pub fn add(edit state: State, shift: Shift, now: Moment) {
+  Shift { id, engineer, region, span } = shift
+  error.check(span.ends > now, "That shift is already over.", code: "shift_over")
+  if not duty_during(state, engineer, span).is_empty() {
     fail error.conflict("They already have a shift at that time.", code: "overlap")
   }
 
-  upcoming =
-    state.shifts.all_by(it => it.engineer).under(shift.engineer).after((shift.engineer, now))
-  if upcoming.count() >= max_upcoming_shifts {
+  if state.shifts.all().under(engineer).after((engineer, now)).count() >= max_upcoming_shifts {
     fail error.conflict("They have too many upcoming shifts.", code: "too_many_shifts")
   }
 
-  state.shifts.insert(id, shift)
+  state.shifts.insert((engineer, span.starts), ShiftRow { id, region, length: span.length() })
 }
 
 // Cancels what's left of a shift. The part that was worked stays, since reports look back at it.
 pub fn cancel(edit state: State, id: Str, now: Moment) {
-  shift = error.found(state.shifts.get(id))
-  if shift.span.ends <= now {
+  (key, row) = error.found(state.shifts.find(it => it.id, id))
+  Span { starts, ends } = Shift.from_row(key, row).span
+  if ends <= now {
     fail error.conflict("That shift is already over.", code: "shift_over")
   }
 
-  if shift.span.starts < now {
-    state.shifts.put(id, Shift { ..shift, span: Span { starts: shift.span.starts, ends: now } })
+  if starts < now {
+    state.shifts.put(key, ShiftRow { ..row, length: now - starts })
   } else {
-    state.shifts.remove(id)
+    state.shifts.remove(key)
   }
 }
 
 pub fn cancel_all(edit state: State, engineer: Str, now: Moment) {
-  rows = state.shifts
-    .all_by(it => it.engineer)
-    .under(engineer)
-    .after((engineer, now - longest_shift))
-    .to_list()
-  for (id, shift) in rows {
-    if shift.span.ends > now { cancel(edit state, id, now) }
+  rows = state.shifts.all().under(engineer).after((engineer, now - longest_shift)).to_list()
+  for ((_, starts), row) in rows {
+    if starts + row.length > now { cancel(edit state, row.id, now) }
   }
 }

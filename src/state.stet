@@ -2,25 +2,39 @@
 import server/saved_state { Tx }
 import server/store
 import ./case { Case, Label }
-import ./span { Span }
 
-// The shifts at a given time are found by looking back this far in an index of their starts.
+// The shifts at a given time are found by looking back this far among their starts.
 pub const longest_shift = 24h
 
-pub data Shift { engineer: Text, region: Label, span: Span } where span.length() <= longest_shift
+pub type ShiftLength = Duration where 0s < it <= longest_shift
+pub type ShiftKey = (Text, Moment)  // its engineer and its start
+pub data ShiftRow { id: Text, region: Label, length: ShiftLength }
+pub data ShiftIndexes { id: store.Index<Text>, starts: store.Index<Moment> }
 
-pub data ShiftIndexes { starts: store.Index<Moment>, engineer: store.Index<(Text, Moment)> }
+pub ShiftIndexes is store.Indexes<ShiftKey, ShiftRow> {
+  fn add_keys(edit self, key: ShiftKey, shift: ShiftRow) {
+    @id.add_unique(shift.id)
+    @starts.add(key.1)
+  }
+}
 
-pub ShiftIndexes is store.Indexes<Text, Shift> {
-  fn add_keys(edit self, _id: Text, shift: Shift) {
-    @starts.add(shift.span.starts)
-    @engineer.add((shift.engineer, shift.span.starts))
+pub data CaseIndexes {
+  queue: store.Index<(Int, Moment)>,  // the open cases, by severity and then by age
+  resolved: store.Index<Moment>,
+}
+
+pub CaseIndexes is store.Indexes<Text, Case> {
+  fn add_keys(edit self, _id: Text, case: Case) {
+    match case.resolved_at {
+      none => @queue.add((Int(case.severity), case.opened_at))
+      some(time) => @resolved.add(time)
+    }
   }
 }
 
 pub type State {
-  pub cases: store.Table<Text, Case> = store.Table(),
-  pub shifts: store.Table<Text, Shift, store.InMemory, ShiftIndexes> = store.Table(),
+  pub cases: store.Table<Text, Case, store.InMemory, CaseIndexes> = store.Table(),
+  pub shifts: store.Table<ShiftKey, ShiftRow, store.InMemory, ShiftIndexes> = store.Table(),
 }
 
 pub State is store.Tables
@@ -34,9 +48,16 @@ pub State is saved_state.Stored {
     // A new table won't compile until it's listed here.
     State { cases, shifts: _ } = after
 
-    tx.guard_rule(
-      "no case is deleted",
-      cases.all_changes(before.cases, (_, _, now) => now is not none),
-    )
+    owners_stay =
+      cases.all_changes(before.cases, (_, was, now) => is_fair_to_owner(was, now, tx.user_id))
+    kept_owners = tx.keeps_rule("a claimed case keeps its owner", owners_stay)
+    proved require kept_owners
   }
+}
+
+// A case is never deleted, and its owner only changes when `user` takes it.
+fn is_fair_to_owner(before: Case?, after: Case?, user: Str) -> Bool {
+  now = after else return false
+  was = before else return now.owner is none
+  now.owner == was.owner or (now.owner == user and was.owner is none)
 }

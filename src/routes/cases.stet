@@ -1,11 +1,27 @@
 // The queue of cases.
+import error
 import json { Json }
 import server/http { Created, Reply, Request, Response, SignedIn }
+import server/saved_state { Tx }
 import server/verbs { Verbs }
+import ../access
 import ../case { Case, Label, Severity }
-import ../state { database }
+import ../flags { Flag }
+import ../rota
+import ../state { State, database }
+import ./inputs { PageSize }
 
-pub fn add_routes(edit router: http.Router<Text>) { router.write("POST /cases", open) }
+const max_open_cases = 2_000
+
+pub fn add_routes(edit router: http.Router<Text>) {
+  router.read("GET /cases", list)
+  router.read("GET /cases/:id", show)
+  router.write("POST /cases", open)
+  router.write("PATCH /cases/:id", revise)
+  router.write("POST /cases/:id/claim", claim_case)
+  router.write("POST /cases/:id/escalate", escalate)
+  router.write("POST /cases/:id/resolve", resolve)
+}
 
 data CaseView {
   id: Text,
@@ -14,23 +30,133 @@ data CaseView {
   severity: Severity,
   opened_at: Moment,
   due: Moment?,
+  owner: Text?,
+  resolved_at: Moment?,
+  flags: List<Flag>,
 }
 
 CaseView is Json { writes_null = true }
 
-fn view(id: Str, case: Case) -> CaseView {
-  Case { title, customer, severity, opened_at, due } = case
-  CaseView { id, title, customer, severity, opened_at, due }
+fn view(state: State, id: Str, case: Case, now: Moment) -> CaseView {
+  Case { title, customer, severity, opened_at, due, owner, resolved_at } = case
+  CaseView {
+    id,
+    title,
+    customer,
+    severity,
+    opened_at,
+    due,
+    owner,
+    resolved_at,
+    flags: flags.of(state, case, now),
+  }
 }
 
-data NewCase is Json { title: Label, customer: Label, severity: Severity, due: Moment? }
+data Wanted is http.Query {
+  resolved: Bool = false,
+  flagged: Bool = false,
+  owner: Text?,
+  cursor: Text = "",
+  limit: PageSize = 50,
+}
 
-fn open(caller: SignedIn<Text>, request: Request, new: NewCase) -> Response {
+// Returns none if the filters leave this case out.
+fn Wanted.pick(self, take case: CaseView) -> CaseView? {
+  if @flagged and case.flags.is_empty() { return none }
+  if @owner is not none and @owner != case.owner { return none }
+  case
+}
+
+data Cases { cases: List<CaseView>, next: Text? }
+Cases is Json { writes_null = true }
+
+fn list(_: SignedIn<Text>, request: Request, wanted: Wanted) -> Cases {
+  now = Clock.now()
+  database.read(request, state => {
+    page = if wanted.resolved {
+      rows = state.cases.all_by(it => it.resolved).reversed()
+      rows.page(wanted.cursor, wanted.limit, (id, case) => wanted.pick(view(state, id, case, now)))
+    } else {
+      rows = state.cases.all_by(it => it.queue)
+      rows.page(wanted.cursor, wanted.limit, (id, case) => wanted.pick(view(state, id, case, now)))
+    }
+
+    Cases { cases: page.items, next: page.next }
+  })
+}
+
+fn show(_: SignedIn<Text>, request: Request, id: Str) -> CaseView {
+  now = Clock.now()
+  database.read(request, state => view(state, id, error.found(state.cases.get(id)), now))
+}
+
+data Details is Json { title: Label, customer: Label, severity: Severity, due: Moment? }
+
+fn open(caller: SignedIn<Text>, request: Request, details: Details) -> Response {
   database.write(request, caller, (state, tx) => {
-    NewCase { title, customer, severity, due } = new
+    if state.cases.all_by(it => it.queue).count() >= max_open_cases {
+      fail error.conflict("There are too many open cases.", code: "too_many_cases")
+    }
+
+    Details { title, customer, severity, due } = details
     case = Case { title, customer, severity, due, opened_at: tx.now }
     id = tx.new_id()
     state.cases.insert(id, case)
-    Created(view(id, case)).respond()
+    Created(view(state, id, case, tx.now)).respond()
+  })
+}
+
+// Edits an open case in one change, and responds with the case as it then is.
+inline fn change(
+  caller: SignedIn<Text>,
+  request: Request,
+  id: Str,
+  make_edit: pure fn(State, Tx, edit Case) fails error.Error,
+) -> Response {
+  database.write(request, caller, (state, tx) => {
+    var case = error.found(state.cases.get(id))
+    case.check_open()
+    make_edit(state, tx, edit case)
+    state.cases.put(id, case)
+    http.json_of(200, view(state, id, case, tx.now))
+  })
+}
+
+fn revise(
+  caller: SignedIn<Text>,
+  request: Request,
+  id: Str,
+  patch: http.Patch<Details>,
+) -> Response {
+  change(caller, request, id, (_, tx, case) => {
+    access.check_in_charge(tx, case)
+    current = Details {
+      title: case.title,
+      customer: case.customer,
+      severity: case.severity,
+      due: case.due,
+    }
+
+    Details { title, customer, severity, due } = patch.applied_to(current)
+    case = Case { ..case, title, customer, severity, due }
+  })
+}
+
+fn claim_case(caller: SignedIn<Text>, request: Request, id: Str) -> Response {
+  change(caller, request, id, (state, tx, case) => {
+    rota.check_on_duty(state, tx.user_id, tx.now)
+    case.claim_for(tx.user_id)
+  })
+}
+
+// Anyone may do this, since a case can turn urgent while its owner is asleep.
+fn escalate(caller: SignedIn<Text>, request: Request, id: Str) -> Response {
+  change(caller, request, id, (_, _, case) => { case.severity = :urgent })
+}
+
+fn resolve(caller: SignedIn<Text>, request: Request, id: Str) -> Response {
+  change(caller, request, id, (_, tx, case) => {
+    access.check_in_charge(tx, case)
+    case.resolve(tx.now)
   })
 }

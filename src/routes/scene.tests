@@ -1,7 +1,7 @@
 // Steps that the scenario tests share. A scene starts on Monday 2027-03-01, just after 09:00 UTC.
 import json
 import time
-import server/scenarios { Reply, TestClient, anonymous, as_user }
+import server/scenarios { Reply, TestClient, anonymous, as_user, checkpoint, move_clock }
 import ../main
 
 pub fn with_server(scene: fn()) {
@@ -44,3 +44,22 @@ pub fn add_shift(
   shift = json.object().put("engineer", person.id).put("region", region)
   manager.post("/shifts", shift.put("starts", at(starts)).put("ends", at(ends)).finish())
 }
+
+// Hires someone who works these hours on the scene's first two days.
+pub fn hire_for(manager: TestClient, name: Str, starts: Duration, ends: Duration) -> Person {
+  person = hire(manager, name)
+  for day in [0h, 24h] {
+    expect add_shift(manager, person, day + starts, day + ends).status() == 201
+  }
+
+  person
+}
+
+// Opens a case and claims it. Returns its id.
+pub fn own_case(owner: Person, severity: Str) -> Text {
+  id = open_case(owner.client, severity)
+  expect owner.client.post("/cases/{id}/claim", "").status() == 200
+  id
+}
+
+pub fn set_clock(offset: Duration) { move_clock(at(offset) - Moment.from_ms(checkpoint().at)) }

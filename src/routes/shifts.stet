@@ -4,9 +4,9 @@ import json { Json }
 import server/http { Created, Reply, Request, Response, SignedIn, Staff }
 import server/verbs { Verbs }
 import ../case { Label }
-import ../rota
+import ../rota { Shift }
 import ../span { Span }
-import ../state { Shift, database, longest_shift }
+import ../state { database, longest_shift }
 import ./inputs { PageSize }
 
 pub fn add_routes(edit router: http.Router<Text>) {
@@ -17,9 +17,9 @@ pub fn add_routes(edit router: http.Router<Text>) {
 
 data ShiftView is Json { id: Text, engineer: Text, region: Text, starts: Moment, ends: Moment }
 
-fn view(id: Str, shift: Shift) -> ShiftView {
+fn view(shift: Shift) -> ShiftView {
   Span { starts, ends } = shift.span
-  ShiftView { id, engineer: shift.engineer, region: shift.region, starts, ends }
+  ShiftView { id: shift.id, engineer: shift.engineer, region: shift.region, starts, ends }
 }
 
 data Wanted is http.Query {
@@ -36,9 +36,10 @@ fn list(_: SignedIn<Text>, request: Request, wanted: Wanted) -> Shifts {
   from = wanted.from else Clock.now()
   database.read(request, state => {
     rows = state.shifts.all_by(it => it.starts).after(from - longest_shift)
-    page = rows.page(wanted.cursor, wanted.limit, (id, shift) => {
+    page = rows.page(wanted.cursor, wanted.limit, (key, row) => {
+      shift = Shift.from_row(key, row)
       is_wanted = wanted.engineer is none or wanted.engineer == shift.engineer
-      if is_wanted and shift.span.ends > from { view(id, shift) } else { none }
+      if is_wanted and shift.span.ends > from { view(shift) } else { none }
     })
 
     Shifts { shifts: page.items, next: page.next }
@@ -54,7 +55,6 @@ fn add(manager: Staff<Text>, request: Request, new: NewShift) -> Response {
     "A shift must end after it starts, by at most 24 hours.",
     code: "bad_shift",
   )
-  shift = Shift { engineer, region, span: Span { starts, ends } }
 
   database.write(request, manager, (state, tx) => {
     member = error.check_field("engineer", tx.members.get(engineer), "must be someone's id")
@@ -62,9 +62,9 @@ fn add(manager: Staff<Text>, request: Request, new: NewShift) -> Response {
       fail error.conflict("That engineer has left.", code: "has_left")
     }
 
-    id = tx.new_id()
-    rota.add(edit state, id, shift, tx.now)
-    Created(view(id, shift)).respond()
+    shift = Shift { id: tx.new_id(), engineer, region, span: Span { starts, ends } }
+    rota.add(edit state, shift, tx.now)
+    Created(view(shift)).respond()
   })
 }
 

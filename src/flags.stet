@@ -1,0 +1,28 @@
+// What needs a manager's attention. Flags are worked out each time that a case is shown, so they
+// don't depend on a background job having run.
+import ./case { Case }
+import ./rota
+import ./state { State }
+
+pub type Flag = unclaimed | owner_off_duty
+
+pub fn of(state: State, case: Case, now: Moment) -> List<Flag> {
+  spec is_urgent = case.severity is :urgent and case.resolved_at is none
+  claim result.has(:owner_off_duty)
+    == (is_urgent and case.owner is some(owner) and not rota.has_shift_at(state, owner, now))
+
+  // An urgent case that raises no flag really is in the hands of someone on duty.
+  claim if is_urgent and result.is_empty() {
+    case.owner is some(owner) and rota.has_shift_at(state, owner, now)
+  }
+
+  var flags = List<Flag>()
+  if case.is_urgent() {
+    match case.owner {
+      none => flags.push(:unclaimed)
+      some(owner) => if not rota.is_on_duty(state, owner, now) { flags.push(:owner_off_duty) }
+    }
+  }
+
+  flags
+}
