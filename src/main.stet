@@ -11,6 +11,7 @@ import server/members
 import server/saved_state
 import ./access { Role }
 import ./routes/cases
+import ./routes/entries
 import ./routes/people
 import ./routes/reports
 import ./routes/shifts
@@ -21,6 +22,7 @@ fn add_routes(edit router: http.Router<Text>) {
   cases.add_routes(edit router)
   shifts.add_routes(edit router)
   reports.add_routes(edit router)
+  entries.add_routes(edit router)
   router.health("/healthz", () => true)
 }
 

@@ -32,9 +32,21 @@ pub CaseIndexes is store.Indexes<Text, Case> {
   }
 }
 
+pub type EntryText = Text where 1 <= it.size <= 10_000
+pub type EntryKey = (Text, Int)  // its case's id, and its number from 1
+
+pub data Entry {
+  author: Text,
+  logged_at: Moment,
+  text: EntryText,
+  running_time: Duration,  // how long this entry and all the earlier ones take to read
+}
+
 pub type State {
   pub cases: store.Table<Text, Case, store.InMemory, CaseIndexes> = store.Table(),
   pub shifts: store.Table<ShiftKey, ShiftRow, store.InMemory, ShiftIndexes> = store.Table(),
+  pub entries: store.Table<EntryKey, Entry> = store.Table(),
+  pub bookmarks: store.Table<(Text, Text), Int> = store.Table(),  // by case and reader
 }
 
 pub State is store.Tables
@@ -46,12 +58,32 @@ pub State is saved_state.Stored {
 
   fn rules(before: State, after: State, edit tx: Tx) {
     // A new table won't compile until it's listed here.
-    State { cases, shifts: _ } = after
+    State { cases, shifts: _, entries, bookmarks } = after
 
     owners_stay =
       cases.all_changes(before.cases, (_, was, now) => is_fair_to_owner(was, now, tx.user_id))
     kept_owners = tx.keeps_rule("a claimed case keeps its owner", owners_stay)
     proved require kept_owners
+
+    only_appends = entries.all_changes(before.entries, ((id, number), was, now) => {
+      was is none
+        and now?.author == tx.user_id
+        and (number == 1 or (number > 1 and entries.has((id, number - 1))))
+    })
+
+    kept_entries =
+      tx.keeps_rule("a history only grows at its end, in the author's name", only_appends)
+    proved require kept_entries
+
+    only_advances = bookmarks.all_changes(before.bookmarks, ((id, reader), was, now) => {
+      reader == tx.user_id
+        and now is some(number)
+        and number >= (was else 0)
+        and entries.has((id, number))
+    })
+
+    kept_bookmarks = tx.keeps_rule("only its reader moves a bookmark, forward", only_advances)
+    proved require kept_bookmarks
   }
 }
 

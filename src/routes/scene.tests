@@ -63,3 +63,12 @@ pub fn own_case(owner: Person, severity: Str) -> Text {
 }
 
 pub fn set_clock(offset: Duration) { move_clock(at(offset) - Moment.from_ms(checkpoint().at)) }
+
+pub fn log_finding(client: TestClient, id: Str, text: Str) {
+  expect client.post("/cases/{id}/entries", json.object().put("text", text).finish()).status()
+    == 201
+}
+
+pub fn read_through(reader: Person, id: Str, through: Int) -> Reply {
+  reader.client.post("/cases/{id}/acknowledge", json.object().put("through", through).finish())
+}

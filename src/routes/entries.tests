@@ -1,0 +1,54 @@
+import tasks
+import server/scenarios
+import ./scene { hire, log_finding, log_in, open_case, read_through, with_server }
+
+with scenarios
+
+test "a bookmark only moves forward, and only to an entry that exists" {
+  with_server(() => {
+    admin = log_in("admin")
+    (ann, id) = (hire(admin, "ann"), open_case(admin, "normal"))
+    for _ in 0..3 { log_finding(admin, id, "é".repeat(500)) }
+
+    expect ann.client.get("/cases/{id}/entries?after=1").int_at("entries.0.number") == 2
+    expect ann.client.get("/cases/{id}/entries").int_at("acknowledged") == 0
+    expect read_through(ann, id, 2).int_at("catch_up_seconds") == 60
+    expect read_through(ann, id, 1).int_at("acknowledged") == 2
+    for number in [-1, 0, 4] { expect read_through(ann, id, number).status() == 400 }
+
+    readers = admin.get("/cases/{id}/readers")
+    expect readers.int_at("readers.0.unread") == 0 and readers.text_at("readers.1.person") == ann.id
+  })
+}
+
+test "writing a finding doesn't acknowledge the ones before it" {
+  with_server(() => {
+    admin = log_in("admin")
+    (ann, id) = (hire(admin, "ann"), open_case(admin, "normal"))
+    log_finding(ann.client, id, "The replica is behind.")
+    log_finding(admin, id, "Don't restart it!")
+    log_finding(ann.client, id, "I'll try a restart.")
+    expect ann.client.get("/cases/{id}/entries").int_at("acknowledged") == 1
+  })
+}
+
+test "whatever fails, a finding that was confirmed is kept, and a retry doesn't log it twice" {
+  with_server(() => {
+    admin = log_in("admin")
+    path = "/cases/{open_case(admin, "urgent")}/entries"
+    writers = ["a", "b", "c"].map(key => admin.with_header("idempotency-key", key))
+    replies =
+      simulate(() => tasks.map_index(3, i => writers[i].post(path, "\{\"text\":\"clue {i}\"}")))
+
+    saved = admin.get(path)
+    for i, reply in replies {
+      if reply.end is :status(201) {
+        expect saved.text_at("entries.{reply.int_at("number") - 1}.text") == "clue {i}"
+      }
+
+      expect writers[i].post(path, "\{\"text\":\"clue {i}\"}").status() == 201
+    }
+
+    expect admin.get(path).int_at("total") == 3
+  })
+}
