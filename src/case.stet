@@ -1,6 +1,7 @@
 // A customer's problem, and who is answerable for it.
 import error
 import unicode
+import ./handover { Handover }
 
 pub type Severity = urgent | normal
 
@@ -15,12 +16,15 @@ pub data Case {
   opened_at: Moment,
   due: Moment? = none,  // when the customer has been promised an update
   owner: Text? = none,
+  handover: Handover? = none,
   resolved_at: Moment? = none,
 }
 
 pub fn Case.is_open(self) -> Bool { @resolved_at is none }
 
 pub fn Case.is_urgent(self) -> Bool { @is_open() and @severity is :urgent }
+
+pub fn Case.receiver(self) -> Text? { @handover?.receiver }
 
 pub fn Case.check_open(self) {
   if not @is_open() {

@@ -4,7 +4,7 @@ import ./case { Case }
 import ./rota
 import ./state { State }
 
-pub type Flag = unclaimed | owner_off_duty
+pub type Flag = unclaimed | owner_off_duty | no_receiver
 
 pub fn of(state: State, case: Case, now: Moment) -> List<Flag> {
   spec is_urgent = case.severity is :urgent and case.resolved_at is none
@@ -24,5 +24,6 @@ pub fn of(state: State, case: Case, now: Moment) -> List<Flag> {
     }
   }
 
+  if case.handover is not none and case.receiver() is none { flags.push(:no_receiver) }
   flags
 }

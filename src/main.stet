@@ -7,11 +7,14 @@ import system
 import server/auth
 import server/config
 import server/http
+import server/jobs
 import server/members
 import server/saved_state
 import ./access { Role }
+import ./dispatch
 import ./routes/cases
 import ./routes/entries
+import ./routes/handovers
 import ./routes/people
 import ./routes/reports
 import ./routes/shifts
@@ -23,6 +26,16 @@ fn add_routes(edit router: http.Router<Text>) {
   shifts.add_routes(edit router)
   reports.add_routes(edit router)
   entries.add_routes(edit router)
+  handovers.add_routes(edit router)
+  router.background(() => {
+    jobs.every(
+      database,
+      "sweep",
+      dispatch.sweep_period,
+      (state, tx) => dispatch.sweep(edit state, tx.now),
+    )
+  })
+
   router.health("/healthz", () => true)
 }
 

@@ -38,6 +38,16 @@ pub fn duty_during(state: State, engineer: Str, window: Span) -> List<Span> {
     .filter(duty => duty.ends > window.starts)
 }
 
+// The same for every engineer who has such a shift.
+pub fn duties_during(state: State, window: Span) -> Map<Text, List<Span>> {
+  var duties = Map<Text, List<Span>>()
+  for shift in shifts_during(state, window) {
+    duties.get_or_insert(shift.engineer, []).push(shift.span)
+  }
+
+  duties
+}
+
 pub spec fn has_shift_at(state: State, engineer: Str, time: Moment) -> Bool {
   any starts: Moment {
     state.shifts.row((engineer, starts)) is some(shift)

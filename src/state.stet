@@ -21,12 +21,17 @@ pub ShiftIndexes is store.Indexes<ShiftKey, ShiftRow> {
 pub data CaseIndexes {
   queue: store.Index<(Int, Moment)>,  // the open cases, by severity and then by age
   resolved: store.Index<Moment>,
+  workload: store.Index<(Text, Text)>,  // the open cases, by owner or receiver and by severity
 }
 
 pub CaseIndexes is store.Indexes<Text, Case> {
   fn add_keys(edit self, _id: Text, case: Case) {
     match case.resolved_at {
-      none => @queue.add((Int(case.severity), case.opened_at))
+      none => {
+        @queue.add((Int(case.severity), case.opened_at))
+        if case.owner is some(owner) { @workload.add((owner, case.severity.name)) }
+        if case.receiver() is some(receiver) { @workload.add((receiver, case.severity.name)) }
+      }
       some(time) => @resolved.add(time)
     }
   }
@@ -55,6 +60,7 @@ pub const database = saved_state.Database<State>.new()
 
 pub State is saved_state.Stored {
   keeps_members = true
+  keeps_jobs = true
 
   fn rules(before: State, after: State, edit tx: Tx) {
     // A new table won't compile until it's listed here.

@@ -6,6 +6,7 @@ import server/saved_state { Tx }
 import server/verbs { Verbs }
 import ../access
 import ../case { Case, Label, Severity }
+import ../dispatch
 import ../flags { Flag }
 import ../rota
 import ../state { State, database }
@@ -23,6 +24,17 @@ pub fn add_routes(edit router: http.Router<Text>) {
   router.write("POST /cases/:id/resolve", resolve)
 }
 
+type Status = unclaimed | active | sleeping | handing_over | resolved
+
+fn status_of(state: State, case: Case, now: Moment) -> Status {
+  match dispatch.plan_for(state, case, now) {
+    none => if case.is_open() { :unclaimed } else { :resolved }
+    some(:stays) => :active
+    some(:sleeps(_)) => :sleeping
+    some(:moves(_)) => :handing_over
+  }
+}
+
 data CaseView {
   id: Text,
   title: Text,
@@ -30,7 +42,9 @@ data CaseView {
   severity: Severity,
   opened_at: Moment,
   due: Moment?,
+  status: Status,
   owner: Text?,
+  offered_to: Text?,
   resolved_at: Moment?,
   flags: List<Flag>,
 }
@@ -38,7 +52,7 @@ data CaseView {
 CaseView is Json { writes_null = true }
 
 fn view(state: State, id: Str, case: Case, now: Moment) -> CaseView {
-  Case { title, customer, severity, opened_at, due, owner, resolved_at } = case
+  Case { title, customer, severity, opened_at, due, owner, resolved_at, .. } = case
   CaseView {
     id,
     title,
@@ -46,7 +60,9 @@ fn view(state: State, id: Str, case: Case, now: Moment) -> CaseView {
     severity,
     opened_at,
     due,
+    status: status_of(state, case, now),
     owner,
+    offered_to: case.receiver(),
     resolved_at,
     flags: flags.of(state, case, now),
   }
@@ -56,6 +72,7 @@ data Wanted is http.Query {
   resolved: Bool = false,
   flagged: Bool = false,
   owner: Text?,
+  offered_to: Text?,
   cursor: Text = "",
   limit: PageSize = 50,
 }
@@ -64,6 +81,7 @@ data Wanted is http.Query {
 fn Wanted.pick(self, take case: CaseView) -> CaseView? {
   if @flagged and case.flags.is_empty() { return none }
   if @owner is not none and @owner != case.owner { return none }
+  if @offered_to is not none and @offered_to != case.offered_to { return none }
   case
 }
 
@@ -106,7 +124,7 @@ fn open(caller: SignedIn<Text>, request: Request, details: Details) -> Response 
   })
 }
 
-// Edits an open case in one change, and responds with the case as it then is.
+// Edits an open case and brings its handover up to date, in one change. Responds with the case.
 inline fn change(
   caller: SignedIn<Text>,
   request: Request,
@@ -118,7 +136,8 @@ inline fn change(
     case.check_open()
     make_edit(state, tx, edit case)
     state.cases.put(id, case)
-    http.json_of(200, view(state, id, case, tx.now))
+    dispatch.review(edit state, [id], tx.now)
+    http.json_of(200, view(state, id, error.found(state.cases.get(id)), tx.now))
   })
 }
 

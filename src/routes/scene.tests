@@ -1,7 +1,7 @@
 // Steps that the scenario tests share. A scene starts on Monday 2027-03-01, just after 09:00 UTC.
 import json
 import time
-import server/scenarios { Reply, TestClient, anonymous, as_user, checkpoint, move_clock }
+import server/scenarios { Reply, TestClient, anonymous, as_user, checkpoint, move_clock, wait }
 import ../main
 
 pub fn with_server(scene: fn()) {
@@ -71,4 +71,10 @@ pub fn log_finding(client: TestClient, id: Str, text: Str) {
 
 pub fn read_through(reader: Person, id: Str, through: Int) -> Reply {
   reader.client.post("/cases/{id}/acknowledge", json.object().put("through", through).finish())
+}
+
+// Skips to this time, and lets the background job notice.
+pub fn sweep_at(offset: Duration) {
+  set_clock(offset)
+  wait(3s)
 }

@@ -1,0 +1,118 @@
+// Applies the policy to the stored cases: begins handovers, makes offers and calls them off. It
+// works from the state as it now is, so after any outage one sweep catches up.
+import ./case { Case, Severity }
+import ./handover { Handover }
+import ./history
+import ./policy { Candidate, Plan }
+import ./rota
+import ./span { Span }
+import ./state { State }
+
+pub const sweep_period = 30s
+
+// Other writers wait for a sweep, so any more offers than this are left for the next one.
+const max_offers_per_sweep = 100
+
+// Returns none for a case that's unclaimed or resolved.
+pub fn plan_for(state: State, case: Case, now: Moment) -> Plan? {
+  if not case.is_open() { return none }
+  policy.plan(case, rota.duty_during(state, try case.owner, policy.lookahead(now)), now)
+}
+
+pub fn sweep(edit state: State, now: Moment) {
+  review(edit state, state.cases.all_by(it => it.queue).keys(), now)
+}
+
+// A case that needs an offer. `known` is the most that anyone available has already read of it.
+data Waiting { id: Text, severity: Severity, absence: Span, known: Duration }
+
+pub fn review(edit state: State, ids: [Text], now: Moment) {
+  var bench = Bench { now }, waiting = List<Waiting>()
+  for id in ids {
+    case = stored_case(state, id)
+    some(:moves(absence)) = plan_for(state, case, now) else {
+      if case.handover is not none { state.cases.put(id, Case { ..case, handover: none }) }
+      continue
+    }
+
+    available = bench.available(state, absence)
+    var handover = case.handover else Handover(now)
+    handover.withdraw_stale_offer(available, now)
+    handover.begin_round_if_due(available, now)
+    if handover.can_make_offer(available) {
+      waiting.push(Waiting {
+        id,
+        severity: case.severity,
+        absence,
+        known: most_read(state, id, available),
+      })
+    }
+
+    if case.handover != handover { state.cases.put(id, Case { ..case, handover }) }
+  }
+
+  // Each offer makes its receiver less free. So the cases that somebody knows go first, or one
+  // that's new to everyone could use up the only engineer who knows another.
+  waiting.sort_by(it => (Int(it.severity), -it.known))
+  for next in waiting.first_items(max_offers_per_sweep) {
+    make_offer(edit state, next.id, bench.available(state, next.absence), now)
+  }
+}
+
+fn stored_case(state: State, id: Str) -> Case {
+  state.cases.get(id) else panic("cases are never deleted")
+}
+
+fn most_read(state: State, id: Str, available: Map<Text, Span>) -> Duration {
+  var furthest = 0
+  for row in state.bookmarks.all().under(id) {
+    if available.has(row.key().1) { furthest = max(furthest, row.value()) }
+  }
+
+  history.time_to_read(state, id, furthest)
+}
+
+fn make_offer(edit state: State, id: Str, available: Map<Text, Span>, now: Moment) {
+  case = stored_case(state, id)
+  var handover = case.handover else panic("a case that waits for an offer has a handover")
+  var candidates = List<Candidate>()
+  for engineer, stint in available {
+    if handover.asked.has(engineer) { continue }
+    catch_up = history.catch_up(state, id, history.bookmark(state, id, engineer))
+    candidates.push(Candidate {
+      engineer,
+      load: load(state, engineer, case.severity),
+      catch_up,
+      stint,
+    })
+  }
+
+  chosen = policy.best(candidates) else panic("a case only waits if someone is left to ask")
+  is_here = rota.is_on_duty(state, chosen.engineer, now)
+  handover.offer_to(chosen.engineer, if is_here { now } else { chosen.stint.starts })
+  state.cases.put(id, Case { ..case, handover })
+}
+
+// Counts the cases that an engineer owns or is being offered, apart from those that they'd put
+// aside for one of this severity.
+fn load(state: State, engineer: Str, severity: Severity) -> Int {
+  urgent = state.cases.count_by(it => it.workload, (engineer, Severity.urgent.name))
+  match severity {
+    :urgent => urgent
+    :normal => urgent + state.cases.count_by(it => it.workload, (engineer, Severity.normal.name))
+  }
+}
+
+// Remembers who is coming on at each time during one review, since a whole region leaves at once.
+type Bench { now: Moment, coming_on: Map<Moment, Map<Text, Span>> = Map() }
+
+// Returns who could take a case before its owner is back, which leaves out the owner.
+fn Bench.available(edit self, state: State, absence: Span) -> Map<Text, Span> {
+  window = policy.lookahead(@now)
+  var stints = copy @coming_on.get_or_insert_by(absence.starts, () => {
+    policy.coming_on(rota.duties_during(state, window), absence.starts)
+  })
+
+  stints.retain((_, stint) => stint.starts < absence.ends)
+  stints
+}

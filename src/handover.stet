@@ -1,0 +1,37 @@
+// The search for a case's next owner. It asks one engineer at a time, in rounds.
+import ./span { Span }
+
+const time_to_answer = 15m
+
+pub data Handover {
+  since: Moment,
+  receiver: Text? = none,    // who it's offered to
+  answer_by: Moment,         // the latest offer's deadline
+  asked: Set<Text> = Set(),  // in this round
+}
+
+pub fn Handover.new(now: Moment) -> Handover { Handover { since: now, answer_by: now } }
+
+// Withdraws the offer if it has lapsed, or its receiver can no longer take the case.
+pub fn Handover.withdraw_stale_offer(edit self, available: Map<Text, Span>, now: Moment) {
+  if @receiver is some(receiver) and (now >= @answer_by or not available.has(receiver)) {
+    @receiver = none
+  }
+}
+
+// Once everyone has been asked, they're all asked again. That waits for the last offer's deadline,
+// so that a case doesn't come straight back to someone who has just declined it.
+pub fn Handover.begin_round_if_due(edit self, available: Map<Text, Span>, now: Moment) {
+  if now >= @answer_by and available.all((engineer, _) => @asked.has(engineer)) { @asked.clear() }
+}
+
+pub fn Handover.can_make_offer(self, available: Map<Text, Span>) -> Bool {
+  @receiver is none and available.any((engineer, _) => not @asked.has(engineer))
+}
+
+// The receiver's time to answer doesn't start until they're on duty.
+pub fn Handover.offer_to(edit self, engineer: Str, on_duty_from: Moment) {
+  @receiver = engineer
+  @answer_by = on_duty_from + time_to_answer
+  @asked.add(engineer)
+}

@@ -1,0 +1,59 @@
+// Offers, and the answers to them.
+import error
+import json { Json }
+import time { Seconds }
+import server/http { Request, Response, SignedIn }
+import server/verbs { Verbs }
+import ../history
+import ../state { State, database }
+import ./entries { EntryView }
+
+pub fn add_routes(edit router: http.Router<Text>) { router.read("GET /cases/:id/handover", show) }
+
+data Briefing is Json {
+  from: Text?,
+  to: Text,
+  answer_by: Moment,
+  catch_up_seconds: Seconds,
+  entries: List<EntryView>,
+}
+
+// Returns none unless the case is being offered to someone.
+fn briefing(state: State, id: Str) -> Briefing? {
+  // It has only entries that the receiver hasn't acknowledged, and it has all of those.
+  claim if result is some(shown) {
+    every entry in shown.entries {
+      entry.number > (state.bookmarks.row((id, shown.to)) else 0)
+        and state.entries.row((id, entry.number)) is some(stored)
+        and stored.text == entry.text
+    }
+  }
+
+  claim if result is some(shown) {
+    every number: Int {
+      if number > (state.bookmarks.row((id, shown.to)) else 0)
+          and state.entries.row((id, number)) is not none {
+        any entry in shown.entries { entry.number == number }
+      }
+    }
+  }
+
+  claim result?.to == state.cases.row(id)?.handover?.receiver
+
+  case = try state.cases.get(id)
+  handover = try case.handover
+  receiver = try handover.receiver
+  Briefing {
+    from: case.owner,
+    to: receiver,
+    answer_by: handover.answer_by,
+    catch_up_seconds: history.catch_up(state, id, history.bookmark(state, id, receiver)),
+    entries: history.unread(state, id, receiver).map(((key, entry)) => entries.view(key.1, entry)),
+  }
+}
+
+fn show(_: SignedIn<Text>, request: Request, id: Str) -> Response {
+  // A long history takes a while to encode, and inside the read that doesn't hold up other
+  // requests.
+  http.json(200, database.read(request, state => json.encode(error.found(briefing(state, id)))))
+}

@@ -1,0 +1,75 @@
+import server/scenarios { kill, start }
+import ./scene {
+  add_shift, at, hire, hire_for, log_finding, log_in, own_case, read_through, set_clock, sweep_at,
+  with_server,
+}
+
+with scenarios
+
+test "before a shift ends, an urgent case is offered with its unread entries, and a normal one sleeps" {
+  with_server(() => {
+    admin = log_in("admin")
+    ann = hire_for(admin, "ann", 9h, 17h)
+    (bo, cy) = (hire_for(admin, "bo", 17h, 25h), hire_for(admin, "cy", 17h, 25h))
+    (urgent, normal) = (own_case(ann, "urgent"), own_case(ann, "normal"))
+    for text in ["one", "two", "three"] { log_finding(ann.client, urgent, text) }
+    expect read_through(bo, urgent, 1).status() == 200
+    expect read_through(cy, urgent, 2).status() == 200
+
+    sweep_at(16h + 29m)
+    expect admin.get("/cases/{urgent}/handover").status() == 404
+
+    sweep_at(16h + 30m)
+    expect admin.get("/cases/{normal}").text_at("status") == "sleeping"
+    expect admin.get("/cases?offered_to={cy.id}").text_at("cases.0.owner") == ann.id
+    log_finding(ann.client, urgent, "four")
+    offer = cy.client.get("/cases/{urgent}/handover")
+    expect offer.int_at("entries.size") == 2
+    expect offer.text_at("entries.0.text") == "three" and offer.text_at("entries.1.text") == "four"
+    expect offer.text_at("answer_by") == "{at(17h + 15m)}"
+
+    // Nobody answers, so they're asked in turn.
+    for (time, person) in [(17h + 15m, bo), (17h + 31m, cy)] {
+      sweep_at(time)
+      expect admin.get("/cases/{urgent}").text_at("offered_to") == person.id
+    }
+  })
+}
+
+test "a case that's new to everyone doesn't use up the engineer who knows another" {
+  with_server(() => {
+    admin = log_in("admin")
+    ann = hire_for(admin, "ann", 9h, 17h)
+    (bo, cy) = (hire_for(admin, "bo", 17h, 26h), hire_for(admin, "cy", 17h, 25h))
+    (unknown, known) = (own_case(ann, "urgent"), own_case(ann, "urgent"))
+    log_finding(ann.client, known, "clue")
+    expect read_through(bo, known, 1).status() == 200
+
+    sweep_at(16h + 30m)
+    expect admin.get("/cases/{known}").text_at("offered_to") == bo.id
+    expect admin.get("/cases/{unknown}").text_at("offered_to") == cy.id
+  })
+}
+
+test "offers follow the rota and the case, even after an outage" {
+  with_server(() => {
+    admin = log_in("admin")
+    (ann, bo) = (hire_for(admin, "ann", 9h, 17h), hire(admin, "bo"))
+    case = "/cases/{own_case(ann, "urgent")}"
+    kill()
+    set_clock(18h)
+    start([])
+    sweep_at(18h + 1m)
+    expect admin.get(case).json_at("flags") == `["owner_off_duty","no_receiver"]`
+
+    shift = add_shift(admin, bo, 20h, 28h).text_at("id")
+    sweep_at(18h + 2m)
+    expect admin.get(case).text_at("offered_to") == bo.id
+    expect admin.patch(case, `{"severity":"normal"}`).json_at("offered_to") == "null"
+    expect admin.post("{case}/escalate", "").text_at("offered_to") == bo.id
+
+    expect admin.delete("/shifts/{shift}").status() == 204
+    sweep_at(18h + 3m)
+    expect admin.get(case).json_at("offered_to") == "null"
+  })
+}
