@@ -14,9 +14,17 @@ pub fn Handover.new(now: Moment) -> Handover { Handover { since: now, answer_by:
 
 // Withdraws the offer if it has lapsed, or its receiver can no longer take the case.
 pub fn Handover.withdraw_stale_offer(edit self, available: Map<Text, Span>, now: Moment) {
-  if @receiver is some(receiver) and (now >= @answer_by or not available.has(receiver)) {
-    @receiver = none
+  receiver = @receiver else return
+  match available.get(receiver) {
+    // They may have been given an earlier shift since the offer was made.
+    some(stint) => @answer_by = min(@answer_by, stint.starts + time_to_answer)
+    none => {
+      _ = @asked.swap_remove(receiver)
+      @answer_by = now
+    }
   }
+
+  if now >= @answer_by { @receiver = none }
 }
 
 // Once everyone has been asked, they're all asked again. That waits for the last offer's deadline,

@@ -73,3 +73,20 @@ test "offers follow the rota and the case, even after an outage" {
     expect admin.get(case).json_at("offered_to") == "null"
   })
 }
+
+test "a distant deadline doesn't hold up a case when the rota changes" {
+  with_server(() => {
+    admin = log_in("admin")
+    (ann, bo) = (hire_for(admin, "ann", 9h, 17h), hire(admin, "bo"))
+    offer = "/cases/{own_case(ann, "urgent")}/handover"
+    shift = add_shift(admin, bo, 28h, 32h).text_at("id")
+    sweep_at(17h)
+    expect admin.get(offer).text_at("answer_by") == "{at(28h + 15m)}"
+
+    if each(true, false) { expect admin.delete("/shifts/{shift}").status() == 204 }
+    sweep_at(17h + 1m)
+    expect add_shift(admin, bo, 18h, 22h).status() == 201
+    sweep_at(17h + 2m)
+    expect admin.get(offer).text_at("answer_by") == "{at(18h + 15m)}"
+  })
+}
