@@ -40,4 +40,24 @@ pub fn Case.claim_for(edit self, engineer: Str) {
   @owner = engineer
 }
 
+fn Case.check_offered_to(self, engineer: Str) {
+  if @receiver() != engineer {
+    fail error.conflict("That case isn't being offered to you.", code: "not_offered")
+  }
+}
+
+pub fn Case.accept(edit self, engineer: Str) {
+  claim succeeds == ((old self).receiver() == engineer)
+  claim if succeeds { @owner == engineer and @handover is none }
+
+  @check_offered_to(engineer)
+  @owner = engineer
+  @handover = none
+}
+
+pub fn Case.decline(edit self, engineer: Str, now: Moment) {
+  @check_offered_to(engineer)
+  if edit @handover is some(handover) { handover.decline(now) }
+}
+
 pub fn Case.resolve(edit self, now: Moment) { @resolved_at = now }

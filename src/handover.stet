@@ -6,7 +6,7 @@ const time_to_answer = 15m
 pub data Handover {
   since: Moment,
   receiver: Text? = none,    // who it's offered to
-  answer_by: Moment,         // the latest offer's deadline
+  answer_by: Moment,         // With no receiver, it's the earliest time for a new round.
   asked: Set<Text> = Set(),  // in this round
 }
 
@@ -27,7 +27,7 @@ pub fn Handover.withdraw_stale_offer(edit self, available: Map<Text, Span>, now:
   if now >= @answer_by { @receiver = none }
 }
 
-// Once everyone has been asked, they're all asked again. That waits for the last offer's deadline,
+// Once everyone has been asked, they're all asked again. That waits a while after a refusal,
 // so that a case doesn't come straight back to someone who has just declined it.
 pub fn Handover.begin_round_if_due(edit self, available: Map<Text, Span>, now: Moment) {
   if now >= @answer_by and available.all((engineer, _) => @asked.has(engineer)) { @asked.clear() }
@@ -42,4 +42,9 @@ pub fn Handover.offer_to(edit self, engineer: Str, on_duty_from: Moment) {
   @receiver = engineer
   @answer_by = on_duty_from + time_to_answer
   @asked.add(engineer)
+}
+
+pub fn Handover.decline(edit self, now: Moment) {
+  @receiver = none
+  @answer_by = now + time_to_answer
 }

@@ -68,7 +68,8 @@ pub State is saved_state.Stored {
 
     owners_stay =
       cases.all_changes(before.cases, (_, was, now) => is_fair_to_owner(was, now, tx.user_id))
-    kept_owners = tx.keeps_rule("a claimed case keeps its owner", owners_stay)
+    kept_owners =
+      tx.keeps_rule("a claimed case keeps its owner until its receiver accepts", owners_stay)
     proved require kept_owners
 
     only_appends = entries.all_changes(before.entries, ((id, number), was, now) => {
@@ -93,9 +94,10 @@ pub State is saved_state.Stored {
   }
 }
 
-// A case is never deleted, and its owner only changes when `user` takes it.
+// A case is never deleted, and its owner only changes when `user` claims it or accepts it.
 fn is_fair_to_owner(before: Case?, after: Case?, user: Str) -> Bool {
   now = after else return false
   was = before else return now.owner is none
-  now.owner == was.owner or (now.owner == user and was.owner is none)
+  now.owner == was.owner
+    or (now.owner == user and (was.owner is none or was.handover?.receiver == user))
 }

@@ -1,5 +1,6 @@
 // These tests break each rule in `State.rules` on purpose. The routes never do, so nothing else
 // would notice if a rule were weakened.
+import ./handover { Handover }
 
 const start = Moment.epoch()
 
@@ -7,12 +8,13 @@ fn finding(author: Str) -> Entry {
   Entry { author, logged_at: start, text: "clue", running_time: 1m }
 }
 
-// Returns whether the rules let `user` make this edit. Ann owns case "c", which has two entries,
-// and has acknowledged the second.
+// Returns whether the rules let `user` make this edit. Ann owns case "c", and has acknowledged
+// both of its entries. It's being offered to Bo.
 fn is_allowed(user: Str, make_edit: fn(edit State)) -> Bool {
   var before = State {}
   case = Case { title: "Slow", customer: "Acme", severity: :urgent, opened_at: start, owner: "ann" }
-  before.cases.put("c", case)
+  handover = Handover { ..Handover(start), receiver: "bo" }
+  before.cases.put("c", Case { ..case, handover })
   for number in 1..=2 { before.entries.put(("c", number), finding("ann")) }
   before.bookmarks.put(("c", "ann"), 2)
 
@@ -34,6 +36,8 @@ test "a claimed case can't be taken, given away, dropped or deleted" {
   expect not may_set_owner("ann", none)
   expect not is_allowed("ann", state => state.cases.remove("c"))
 }
+
+test "a case's receiver can take it" { expect may_set_owner("bo", "bo") }
 
 test "a history only grows at its end, in the author's own name" {
   expect is_allowed("bo", state => state.entries.put(("c", 3), finding("bo")))

@@ -125,7 +125,7 @@ fn open(caller: SignedIn<Text>, request: Request, details: Details) -> Response 
 }
 
 // Edits an open case and brings its handover up to date, in one change. Responds with the case.
-inline fn change(
+pub inline fn change(
   caller: SignedIn<Text>,
   request: Request,
   id: Str,

@@ -5,10 +5,16 @@ import time { Seconds }
 import server/http { Request, Response, SignedIn }
 import server/verbs { Verbs }
 import ../history
+import ../rota
 import ../state { State, database }
+import ./cases
 import ./entries { EntryView }
 
-pub fn add_routes(edit router: http.Router<Text>) { router.read("GET /cases/:id/handover", show) }
+pub fn add_routes(edit router: http.Router<Text>) {
+  router.read("GET /cases/:id/handover", show)
+  router.write("POST /cases/:id/accept", accept)
+  router.write("POST /cases/:id/decline", decline)
+}
 
 data Briefing is Json {
   from: Text?,
@@ -56,4 +62,15 @@ fn show(_: SignedIn<Text>, request: Request, id: Str) -> Response {
   // A long history takes a while to encode, and inside the read that doesn't hold up other
   // requests.
   http.json(200, database.read(request, state => json.encode(error.found(briefing(state, id)))))
+}
+
+fn accept(caller: SignedIn<Text>, request: Request, id: Str) -> Response {
+  cases.change(caller, request, id, (state, tx, case) => {
+    rota.check_on_duty(state, tx.user_id, tx.now)
+    case.accept(tx.user_id)
+  })
+}
+
+fn decline(caller: SignedIn<Text>, request: Request, id: Str) -> Response {
+  cases.change(caller, request, id, (_, tx, case) => case.decline(tx.user_id, tx.now))
 }

@@ -1,3 +1,4 @@
+import tasks
 import server/scenarios { kill, start }
 import ./scene {
   add_shift, at, hire, hire_for, log_finding, log_in, own_case, read_through, set_clock, sweep_at,
@@ -88,5 +89,65 @@ test "a distant deadline doesn't hold up a case when the rota changes" {
     expect add_shift(admin, bo, 18h, 22h).status() == 201
     sweep_at(17h + 2m)
     expect admin.get(offer).text_at("answer_by") == "{at(18h + 15m)}"
+  })
+}
+
+test "a case follows daylight, and comes back to the engineer who knows it" {
+  with_server(() => {
+    admin = log_in("admin")
+    _ = hire_for(admin, "al", 9h, 17h)
+    ann = hire_for(admin, "ann", 9h, 17h)
+    (bo, cy) = (hire_for(admin, "bo", 17h, 25h), hire_for(admin, "cy", 25h, 33h))
+    id = own_case(ann, "urgent")
+
+    for (time, owner, receiver, unread) in [
+      (17h, ann, bo, 1),
+      (25h, bo, cy, 2),
+      (33h, cy, ann, 2),
+    ] {
+      log_finding(owner.client, id, "clue")
+      sweep_at(time - 30m)
+      expect receiver.client.get("/cases/{id}/handover").int_at("entries.size") == unread
+      expect receiver.client.post("/cases/{id}/accept", "").text_at("error") == "off_duty"
+
+      set_clock(time)
+      waiting = admin.get("/cases/{id}")
+      expect waiting.text_at("owner") == owner.id and waiting.text_at("flags.0") == "owner_off_duty"
+      accepted = receiver.client.post("/cases/{id}/accept", "")
+      expect accepted.text_at("owner") == receiver.id and accepted.json_at("flags") == "[]"
+    }
+  })
+}
+
+test "a declined case goes to the next engineer at once, and is flagged if all decline" {
+  with_server(() => {
+    admin = log_in("admin")
+    ann = hire_for(admin, "ann", 9h, 17h)
+    (bo, cy) = (hire_for(admin, "bo", 16h, 26h), hire_for(admin, "cy", 16h, 25h))
+    case = "/cases/{own_case(ann, "urgent")}"
+    sweep_at(16h + 30m)
+    expect cy.client.post("{case}/decline", "").text_at("error") == "not_offered"
+    expect bo.client.post("{case}/decline", "").text_at("offered_to") == cy.id
+    expect bo.client.post("{case}/accept", "").text_at("error") == "not_offered"
+    expect cy.client.post("{case}/decline", "").json_at("flags") == `["no_receiver"]`
+
+    sweep_at(16h + 46m)
+    expect admin.get(case).text_at("offered_to") == bo.id
+  })
+}
+
+test "whatever fails, racing answers leave one owner" {
+  with_server(() => {
+    admin = log_in("admin")
+    (ann, bo) = (hire_for(admin, "ann", 9h, 17h), hire_for(admin, "bo", 16h, 25h))
+    case = "/cases/{own_case(ann, "urgent")}"
+    sweep_at(16h + 30m)
+    answers = ["accept", "decline"]
+    replies = simulate(() => tasks.map_index(2, i => bo.client.post("{case}/{answers[i]}", "")))
+
+    owner = admin.get(case).text_at("owner")
+    expect owner == ann.id or owner == bo.id
+    if replies[0].end is :status(200) { expect owner == bo.id }
+    if replies[1].end is :status(200) { expect owner == ann.id }
   })
 }
