@@ -3,6 +3,7 @@
 import ./case { Case, Severity }
 import ./handover { Handover }
 import ./history
+import ./lost_time
 import ./policy { Candidate, Plan }
 import ./rota
 import ./span { Span }
@@ -31,7 +32,7 @@ pub fn review(edit state: State, ids: [Text], now: Moment) {
   for id in ids {
     case = stored_case(state, id)
     some(:moves(absence)) = plan_for(state, case, now) else {
-      if case.handover is not none { state.cases.put(id, Case { ..case, handover: none }) }
+      if case.handover is not none { save(edit state, id, Case { ..case, handover: none }, now) }
       continue
     }
 
@@ -57,6 +58,12 @@ pub fn review(edit state: State, ids: [Text], now: Moment) {
   for next in waiting.first_items(max_offers_per_sweep) {
     make_offer(edit state, next.id, bench.available(state, next.absence), now)
   }
+}
+
+// Use this for any edit that may end a handover, so that its cost is recorded.
+pub fn save(edit state: State, id: Str, take case: Case, now: Moment) {
+  lost_time.record(edit state, id, stored_case(state, id), case, now)
+  state.cases.put(id, case)
 }
 
 fn stored_case(state: State, id: Str) -> Case {
@@ -89,7 +96,8 @@ fn make_offer(edit state: State, id: Str, available: Map<Text, Span>, now: Momen
 
   chosen = policy.best(candidates) else panic("a case only waits if someone is left to ask")
   is_here = rota.is_on_duty(state, chosen.engineer, now)
-  handover.offer_to(chosen.engineer, if is_here { now } else { chosen.stint.starts })
+  bookmark = history.bookmark(state, id, chosen.engineer)
+  handover.offer_to(chosen.engineer, bookmark, if is_here { now } else { chosen.stint.starts })
   state.cases.put(id, Case { ..case, handover })
 }
 

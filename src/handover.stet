@@ -8,6 +8,10 @@ pub data Handover {
   receiver: Text? = none,    // who it's offered to
   answer_by: Moment,         // With no receiver, it's the earliest time for a new round.
   asked: Set<Text> = Set(),  // in this round
+
+  // Each receiver's bookmark when they were first asked, so that what they read before accepting
+  // still counts as catching up.
+  read_when_asked: Map<Text, Int> = Map(),
 }
 
 pub fn Handover.new(now: Moment) -> Handover { Handover { since: now, answer_by: now } }
@@ -38,10 +42,11 @@ pub fn Handover.can_make_offer(self, available: Map<Text, Span>) -> Bool {
 }
 
 // The receiver's time to answer doesn't start until they're on duty.
-pub fn Handover.offer_to(edit self, engineer: Str, on_duty_from: Moment) {
+pub fn Handover.offer_to(edit self, engineer: Str, bookmark: Int, on_duty_from: Moment) {
   @receiver = engineer
   @answer_by = on_duty_from + time_to_answer
   @asked.add(engineer)
+  if not @read_when_asked.has(engineer) { @read_when_asked[engineer] = bookmark }
 }
 
 pub fn Handover.decline(edit self, now: Moment) {

@@ -47,11 +47,30 @@ pub data Entry {
   running_time: Duration,  // how long this entry and all the earlier ones take to read
 }
 
+pub data HandoverCost {
+  since: Moment,
+  from: Text,
+  to: Text? = none,         // who accepted it
+  is_return: Bool = false,  // They had already read some of the case.
+  catch_up: Duration = 0s,
+  unattended: Duration = 0s,
+}
+
+pub data HandoverIndexes { since: store.Index<Moment> }
+
+pub HandoverIndexes is store.Indexes<(Text, Int), HandoverCost> {
+  fn add_keys(edit self, _key: (Text, Int), cost: HandoverCost) { @since.add(cost.since) }
+}
+
 pub type State {
   pub cases: store.Table<Text, Case, store.InMemory, CaseIndexes> = store.Table(),
   pub shifts: store.Table<ShiftKey, ShiftRow, store.InMemory, ShiftIndexes> = store.Table(),
   pub entries: store.Table<EntryKey, Entry> = store.Table(),
   pub bookmarks: store.Table<(Text, Text), Int> = store.Table(),  // by case and reader
+
+  // The handovers that have ended, by case and number. One that's under way is part of its case.
+  pub handovers: store.Table<(Text, Int), HandoverCost, store.InMemory, HandoverIndexes> =
+    store.Table(),
 }
 
 pub State is store.Tables
@@ -64,7 +83,7 @@ pub State is saved_state.Stored {
 
   fn rules(before: State, after: State, edit tx: Tx) {
     // A new table won't compile until it's listed here.
-    State { cases, shifts: _, entries, bookmarks } = after
+    State { cases, shifts: _, entries, bookmarks, handovers: _ } = after
 
     owners_stay =
       cases.all_changes(before.cases, (_, was, now) => is_fair_to_owner(was, now, tx.user_id))

@@ -135,7 +135,7 @@ pub inline fn change(
     var case = error.found(state.cases.get(id))
     case.check_open()
     make_edit(state, tx, edit case)
-    state.cases.put(id, case)
+    dispatch.save(edit state, id, case, tx.now)
     dispatch.review(edit state, [id], tx.now)
     http.json_of(200, view(state, id, error.found(state.cases.get(id)), tx.now))
   })

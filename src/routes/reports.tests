@@ -1,5 +1,8 @@
 import server/scenarios
-import ./scene { add_shift, at, hire, log_in, with_server }
+import ./scene {
+  add_shift, at, hire, hire_for, log_finding, log_in, own_case, read_through, set_clock, sweep_at,
+  with_server,
+}
 
 with scenarios
 
@@ -16,5 +19,41 @@ test "managers see when nobody is on duty, anywhere or in one region" {
       == `[{"starts":"2027-03-01T17:00:00.000Z","ends":"2027-03-01T18:00:00.000Z"}]`
     expect admin.get("{report}&region=amer").int_at("uncovered_seconds") == 6 * 3600
     expect admin.get("/reports/coverage?from={at(12h)}&to={at(12h)}").status() == 400
+  })
+}
+
+// Requests take a few simulated milliseconds, so this drops the fraction.
+fn whole_seconds(reply: scenarios.Reply, path: Str) -> Int? {
+  reply.json_at(path).cut('.').0.to_int()
+}
+
+test "time lost is the catching up since the offer, and the wait for an owner on duty" {
+  with_server(() => {
+    admin = log_in("admin")
+    (ann, bo) = (hire_for(admin, "ann", 9h, 17h), hire_for(admin, "bo", 17h, 40h))
+    (taken, ignored) = (own_case(ann, "urgent"), own_case(ann, "urgent"))
+    for _ in 0..3 { log_finding(ann.client, taken, "x".repeat(500)) }
+    expect read_through(bo, taken, 1).status() == 200
+
+    sweep_at(16h + 30m)
+    expect read_through(bo, taken, 3).status() == 200
+    sweep_at(17h + 16m)  // The offers lapse, and are made again.
+    set_clock(17h + 20m)
+    expect bo.client.post("/cases/{taken}/accept", "").status() == 200
+
+    path = "/reports/handovers?from={at(0h)}&to={at(24h)}"
+    expect bo.client.get(path).status() == 403
+    evening = admin.get(path)
+    expect evening.int_at("total.handovers") == 2
+    expect evening.int_at("total.accepted") == 1 and evening.int_at("total.returned") == 1
+    expect evening.int_at("total.catch_up_seconds") == 120
+    expect whole_seconds(evening, "total.unattended_seconds") == 2 * 20 * 60
+
+    sweep_at(34h)  // Ann is back, so the other handover is called off.
+    morning = admin.get(path)
+    expect morning.int_at("total.handovers") == 2 and morning.text_at("costliest.0.case") == ignored
+    expect morning.int_at("costliest.0.total.unattended_seconds") == 16 * 3600
+    expect admin.get("/reports/handovers?from={at(24h)}&to={at(48h)}").int_at("total.handovers")
+      == 0
   })
 }

@@ -1,0 +1,48 @@
+// What handovers cost: the receiver's catching up, and the time that a case waits with no owner on
+// duty.
+import ./case { Case }
+import ./history
+import ./rota
+import ./span { Span }
+import ./state { HandoverCost, State }
+
+// Returns what the case's handover has cost so far, or none if it has none.
+fn cost_so_far(state: State, case: Case, now: Moment) -> HandoverCost? {
+  (since, owner) = (try case.handover?.since, try case.owner)
+  var cost = HandoverCost { since, from: owner }
+  if since < now {
+    window = Span { starts: since, ends: now }
+    cost.unattended = span.total_length(span.gaps(rota.duty_during(state, owner, window), window))
+  }
+
+  cost
+}
+
+// Records the cost if this edit of a case ends its handover. One that's called off counts too,
+// since the costliest are those that nobody ever accepts.
+pub fn record(edit state: State, id: Str, before: Case, after: Case, now: Moment) {
+  if after.handover is not none { return }
+  var cost = cost_so_far(state, before, now) else return
+  if after.owner is some(receiver) and receiver != cost.from {
+    read_count = before.handover?.read_when_asked.get(receiver)
+      else panic("only someone who was asked can accept")
+    cost.to = receiver
+    cost.is_return = read_count > 0
+    cost.catch_up = history.catch_up(state, id, read_count)
+  }
+
+  state.handovers.insert((id, state.handovers.count_under(id) + 1), cost)
+}
+
+// Returns the cost of each handover that began in `window`, ended or not, with its case's id.
+pub fn during(state: State, window: Span, now: Moment) -> List<(Text, HandoverCost)> {
+  ended = state.handovers.all_by(it => it.since).from(window.starts).before(window.ends)
+  var costs = ended.map(row => (copy row.key().0, row.value()))
+  for row in state.cases.all_by(it => it.queue) {
+    if cost_so_far(state, row.value(), now) is some(cost) and window.has(cost.since) {
+      costs.push((row.key(), cost))
+    }
+  }
+
+  costs
+}
