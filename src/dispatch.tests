@@ -1,0 +1,89 @@
+// Compares the order of offers with a plain model, for generated histories and workloads.
+
+type Engineer = bo | cy | di
+type Length = Int where 1 <= it <= 2_000
+
+type Step =
+  | logs(Engineer, Length)
+  | reads(Engineer, u8)
+  | owns(Engineer, Severity)
+  | resolved(Engineer)
+
+fn at(offset: Duration) -> Moment { Moment.epoch() + offset }
+
+fn add_shift(edit state: State, engineer: Str, starts: Duration, ends: Duration) {
+  span = Span { starts: at(starts), ends: at(ends) }
+  rota.add(edit state, rota.Shift { id: engineer, engineer, region: "emea", span }, at(0h))
+}
+
+fn new_case(owner: Str, severity: Severity) -> Case {
+  Case { title: "Slow", customer: "Acme", severity, opened_at: at(0h), owner }
+}
+
+// `unread` has the length of each entry that the engineer hasn't acknowledged.
+data Model { load: Int = 0, unread: List<Int> = [] }
+
+fn Model.rank(self) -> (Int, Int) { (@load, @unread.sum(length => 500 + length)) }
+
+test "everyone coming on is asked, the freest and then the best informed first" (
+  steps: List<Step>,
+  severity: Severity,
+) {
+  now = at(16h + 45m)
+  var state = State {}, models = List.filled(3, Model {}), count = 0
+  add_shift(edit state, "ann", 9h, 17h)
+  for engineer in Engineer.all { add_shift(edit state, engineer.name, 16h, 25h) }
+  state.cases.put("c", new_case("ann", severity))
+
+  for i, step in steps {
+    match step {
+      :logs(author, length) => {
+        count += 1
+        expect history.log(edit state, "c", author.name, "x".repeat(length), now) == count
+        for reader in Engineer.all {
+          edit model = models[Int(reader)]
+          if reader != author or not model.unread.is_empty() { model.unread.push(length) }
+        }
+      }
+      :reads(reader, choice) => if count > 0 {
+        through = 1 + Int(choice) % count
+        history.acknowledge(edit state, "c", reader.name, through)
+        edit model = models[Int(reader)]
+        model.unread = copy model.unread.last_items(count - through)
+      }
+      :owns(owner, other) => {
+        state.cases.put("{i}", new_case(owner.name, other))
+        if other is :urgent or severity is :normal { models[Int(owner)].load += 1 }
+      }
+      :resolved(owner) =>
+        state.cases.put("{i}", Case { ..new_case(owner.name, :urgent), resolved_at: now })
+    }
+  }
+
+  var asked = List<Engineer>()
+  sweep(edit state, now)
+  while stored_case(state, "c").receiver() is some(name) {
+    receiver = Engineer.from_name(name) else panic("it was offered to its owner")
+    expect not asked.has(receiver)
+    expect history.unread(state, "c", name).map(((_, entry)) => Int(entry.text.size))
+      == models[Int(receiver)].unread
+    asked.push(receiver)
+    expect state.cases.update("c", case => case.decline(name, now))
+    sweep(edit state, now)
+  }
+
+  expect asked.size == 3 and asked.map(engineer => models[Int(engineer)].rank()).is_sorted()
+}
+
+test "a backlog is offered over several sweeps, urgent cases first" {
+  var state = State {}
+  add_shift(edit state, "bo", 17h, 25h)
+  for i in 0..max_offers_per_sweep { state.cases.put("urgent {i}", new_case("ann", :urgent)) }
+  state.cases.put("normal", new_case("ann", :normal))
+
+  sweep(edit state, at(17h))
+  expect load(state, "bo", :urgent) == max_offers_per_sweep
+  expect stored_case(state, "normal").receiver() is none
+  sweep(edit state, at(17h + sweep_period))
+  expect stored_case(state, "normal").receiver() == "bo"
+}
