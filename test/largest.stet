@@ -1,0 +1,95 @@
+// Runs the built server at its limits: 2,000 people, 2,000 urgent cases that all have to move at
+// once, and a history of 2,000 entries of the largest size.
+import codec
+import error
+import exec
+import json { Json }
+import settings
+import tasks
+import web
+
+const limit = 2_000
+const clients = 20
+
+data Session is Json { id: Text, token: Text }
+data Row is Json { id: Text }
+data Entry is Json { number: Int }
+data Briefing is Json { entries: List<Entry> }
+data Tally is Json { handovers: Int }
+data TimeLost is Json { total: Tally }
+data Coverage is Json { uncovered_seconds: Int }
+
+// Starts the server, and waits until it says that it's ready.
+fn start() -> exec.Child {
+  program = settings.program("PROGRAM") else panic("PROGRAM isn't set")
+  options = exec.Start {
+    output: :pipe,
+    settings: [
+      exec.EnvVar { name: "ADMIN_NAME", value: "admin" },
+      exec.EnvVar { name: "ADMIN_PASSWORD", value: "a long password" },
+    ],
+    overrides: exec.any_environment(),
+  }
+
+  :started(server) = exec.start(program, options) else panic("the server didn't start")
+  if Exec.stream(server, :output)?.next() is none { panic("the server didn't start") }
+  server
+}
+
+fn repeat(count: Int, send: concurrent fn() fails error.Error) {
+  _ = tasks.map_index(clients, first => for _ in first..count by clients { send() })
+}
+
+fn add_shift(api: web.Client, engineer: Str, starts: Moment) -> Row {
+  shift = json.object().put("engineer", engineer).put("region", "emea")
+  api.post_json<Row>("/shifts", shift.put("starts", starts).put("ends", starts + 8h).finish())
+}
+
+fn own_case(api: web.Client) -> Row {
+  case = api.post_json<Row>("/cases", `{"title":"Slow","customer":"Acme","severity":"urgent"}`)
+  api.post_json<Row>("/cases/{case.id}/claim", `{}`)
+}
+
+fn main() {
+  url = settings.url("URL") else panic("URL isn't set")
+  var api = web.Client { site: web.site(url), timeout: 1m }, server = start()
+  admin = api.post_json<Session>("/login", `{"name":"admin","password":"a long password"}`)
+  api.auth = web.bearer_from_secret(copy admin.token, url)
+
+  now = Clock.now()
+  shift = add_shift(api, admin.id, now - 1h)
+  longest = own_case(api)
+  repeat(limit - 1, () => { _ = own_case(api) })
+  finding = json.object().put("text", "x".repeat(10_000)).finish()
+  repeat(limit, () => {
+    _ = api.post_json<Entry>("/cases/{longest.id}/entries", finding)
+  })
+
+  repeat(limit - 1, () => {
+    invitation = json.object().put("name", codec.hex(Random.bytes(8))).finish()
+    _ = add_shift(api, api.post_json<Row>("/people", invitation).id, now)
+  })
+
+  _ = api.request("/shifts/{shift.id}", web.Request { method: "DELETE" })
+  (deadline, next_year) = (Clock.now() + 2m, now + 24h * 366)
+  while api.get_json<TimeLost>("/reports/handovers?from={now}&to={next_year}").total.handovers
+      != limit {
+    if Clock.now() > deadline { panic("no sweep has finished") }
+    _ = tasks.sleep(1s)
+  }
+
+  _ = exec.stop(server, :kill, 0s)
+  server = start()
+  briefing = api.request("/cases/{longest.id}/handover", web.Request {
+    max_body: 32 << 20,
+  }).parse_json<Briefing>()
+
+  if briefing.entries.size != limit { panic("the handover leaves out entries") }
+
+  coverage = api.get_json<Coverage>("/reports/coverage?from={now}&to={next_year}")
+  if coverage.uncovered_seconds != (next_year - now - 8h).seconds() {
+    panic("the coverage is wrong")
+  }
+
+  if exec.stop(server, :term, 10s) is not :exited(0) { panic("the server didn't stop cleanly") }
+}
