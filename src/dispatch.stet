@@ -4,7 +4,7 @@ import ./case { Case, Severity }
 import ./handover { Handover }
 import ./history
 import ./lost_time
-import ./policy { Candidate, Plan }
+import ./policy { Bench, Candidate, ComingOn, Plan }
 import ./rota
 import ./span { Span }
 import ./state { State }
@@ -24,19 +24,31 @@ pub fn sweep(edit state: State, now: Moment) {
   review(edit state, state.cases.all_by(it => it.queue).keys(), now)
 }
 
+// Brings these cases' handovers up to date.
+pub fn review(edit state: State, ids: [Text], now: Moment) {
+  var moving = List<(Text, Span)>()
+  for id in ids {
+    case = stored_case(state, id)
+    if plan_for(state, case, now) is some(:moves(absence)) {
+      moving.push((id, absence))
+    } else if case.handover is not none {
+      save(edit state, id, Case { ..case, handover: none }, now)
+    }
+  }
+
+  if not moving.is_empty() { hand_over(edit state, moving, now) }
+}
+
 // A case that needs an offer. `known` is the most that anyone available has already read of it.
 data Waiting { id: Text, severity: Severity, absence: Span, known: Duration }
 
-pub fn review(edit state: State, ids: [Text], now: Moment) {
-  var bench = Bench { now }, waiting = List<Waiting>()
-  for id in ids {
+// `moving` has each case's id and its owner's absence.
+fn hand_over(edit state: State, moving: [(Text, Span)], now: Moment) {
+  bench = Bench(rota.duties_during(state, policy.lookahead(now)), now)
+  var waiting = List<Waiting>()
+  for (id, absence) in moving {
     case = stored_case(state, id)
-    some(:moves(absence)) = plan_for(state, case, now) else {
-      if case.handover is not none { save(edit state, id, Case { ..case, handover: none }, now) }
-      continue
-    }
-
-    available = bench.available(state, absence)
+    available = bench.coming_on(absence)
     var handover = case.handover else Handover(now)
     handover.withdraw_stale_offer(available, now)
     handover.begin_round_if_due(available, now)
@@ -56,7 +68,7 @@ pub fn review(edit state: State, ids: [Text], now: Moment) {
   // that's new to everyone could use up the only engineer who knows another.
   waiting.sort_by(it => (Int(it.severity), -it.known))
   for next in waiting.first_items(max_offers_per_sweep) {
-    make_offer(edit state, next.id, bench.available(state, next.absence), now)
+    make_offer(edit state, next.id, bench.coming_on(next.absence), now)
   }
 }
 
@@ -70,21 +82,20 @@ fn stored_case(state: State, id: Str) -> Case {
   state.cases.get(id) else panic("cases are never deleted")
 }
 
-fn most_read(state: State, id: Str, available: Map<Text, Span>) -> Duration {
+fn most_read(state: State, id: Str, available: ComingOn) -> Duration {
   var furthest = 0
   for row in state.bookmarks.all().under(id) {
-    if available.has(row.key().1) { furthest = max(furthest, row.value()) }
+    if available.stint_of(row.key().1) is not none { furthest = max(furthest, row.value()) }
   }
 
   history.time_to_read(state, id, furthest)
 }
 
-fn make_offer(edit state: State, id: Str, available: Map<Text, Span>, now: Moment) {
+fn make_offer(edit state: State, id: Str, available: ComingOn, now: Moment) {
   case = stored_case(state, id)
   var handover = case.handover else panic("a case that waits for an offer has a handover")
   var candidates = List<Candidate>()
-  for engineer, stint in available {
-    if handover.asked.has(engineer) { continue }
+  for (engineer, stint) in available.all_but(handover.asked) {
     catch_up = history.catch_up(state, id, history.bookmark(state, id, engineer))
     candidates.push(Candidate {
       engineer,
@@ -109,18 +120,4 @@ fn load(state: State, engineer: Str, severity: Severity) -> Int {
     :urgent => urgent
     :normal => urgent + state.cases.count_by(it => it.workload, (engineer, Severity.normal.name))
   }
-}
-
-// Remembers who is coming on at each time during one review, since a whole region leaves at once.
-type Bench { now: Moment, coming_on: Map<Moment, Map<Text, Span>> = Map() }
-
-// Returns who could take a case before its owner is back, which leaves out the owner.
-fn Bench.available(edit self, state: State, absence: Span) -> Map<Text, Span> {
-  window = policy.lookahead(@now)
-  var stints = copy @coming_on.get_or_insert_by(absence.starts, () => {
-    policy.coming_on(rota.duties_during(state, window), absence.starts)
-  })
-
-  stints.retain((_, stint) => stint.starts < absence.ends)
-  stints
 }

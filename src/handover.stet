@@ -1,5 +1,5 @@
 // The search for a case's next owner. It asks one engineer at a time, in rounds.
-import ./span { Span }
+import ./policy { ComingOn }
 
 const time_to_answer = 15m
 
@@ -17,9 +17,9 @@ pub data Handover {
 pub fn Handover.new(now: Moment) -> Handover { Handover { since: now, answer_by: now } }
 
 // Withdraws the offer if it has lapsed, or its receiver can no longer take the case.
-pub fn Handover.withdraw_stale_offer(edit self, available: Map<Text, Span>, now: Moment) {
+pub fn Handover.withdraw_stale_offer(edit self, available: ComingOn, now: Moment) {
   receiver = @receiver else return
-  match available.get(receiver) {
+  match available.stint_of(receiver) {
     // They may have been given an earlier shift since the offer was made.
     some(stint) => @answer_by = min(@answer_by, stint.starts + time_to_answer)
     none => {
@@ -33,12 +33,12 @@ pub fn Handover.withdraw_stale_offer(edit self, available: Map<Text, Span>, now:
 
 // Once everyone has been asked, they're all asked again. That waits a while after a refusal,
 // so that a case doesn't come straight back to someone who has just declined it.
-pub fn Handover.begin_round_if_due(edit self, available: Map<Text, Span>, now: Moment) {
-  if now >= @answer_by and available.all((engineer, _) => @asked.has(engineer)) { @asked.clear() }
+pub fn Handover.begin_round_if_due(edit self, available: ComingOn, now: Moment) {
+  if now >= @answer_by and not available.has_anyone_but(@asked) { @asked.clear() }
 }
 
-pub fn Handover.can_make_offer(self, available: Map<Text, Span>) -> Bool {
-  @receiver is none and available.any((engineer, _) => not @asked.has(engineer))
+pub fn Handover.can_make_offer(self, available: ComingOn) -> Bool {
+  @receiver is none and available.has_anyone_but(@asked)
 }
 
 // The receiver's time to answer doesn't start until they're on duty.

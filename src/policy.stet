@@ -38,27 +38,60 @@ fn can_sleep(case: Case, absence: Span) -> Bool {
   case.severity is :normal and absence.length() <= longest_sleep
 }
 
-// Returns an engineer's first unbroken duty from `time` on. One that ends within the lead time
-// doesn't count, since they'd have to pass a case straight on.
-fn first_stint(duty: [Span], time: Moment) -> Span? {
-  window = lookahead(time)
-  time_off = gaps(duty, window)
-  gaps(time_off, window).first_where(stint => stint.length() > lead_time)
+// Each engineer's stints, in order. A stint is unbroken duty, which may be several shifts.
+pub type Bench { stints: Map<Text, List<Span>> }
+
+pub fn Bench.new(duties: Map<Text, List<Span>>, now: Moment) -> Bench {
+  window = lookahead(now)
+  var stints = Map<Text, List<Span>>()
+  for engineer, duty in duties {
+    time_off = gaps(duty, window)
+    stints[engineer] = gaps(time_off, window)
+  }
+
+  Bench { stints }
 }
 
-// Returns who could take over at `time`, or else soonest after it, with the duty that each has
-// then.
-pub fn coming_on(duties: Map<Text, List<Span>>, time: Moment) -> Map<Text, Span> {
-  var stints = Map<Text, Span>()
-  for engineer, duty in duties {
-    if first_stint(duty, time) is some(stint) { stints[engineer] = stint }
+// Returns the part of the first stint that could stand in for this absence. One that ends within
+// the lead time can't, since the case would have to be passed straight on.
+fn first_stint(stints: [Span], absence: Span) -> Span? {
+  for stint in stints {
+    starts = max(stint.starts, absence.starts)
+    if starts < absence.ends and stint.ends - starts > lead_time {
+      return Span { starts, ends: stint.ends }
+    }
   }
 
-  if stints.map((_, stint) => stint.starts).min() is some(soonest) {
-    stints.retain((_, stint) => stint.starts <= soonest + stagger)
+  none
+}
+
+// The engineers who could take over as an absence starts, or else soonest after that. They have to
+// start before it ends, which leaves out the owner.
+pub type ComingOn { bench: read Bench, absence: Span, latest_start: Moment }
+
+pub fn Bench.coming_on(self, absence: Span) -> ComingOn {
+  var soonest = absence.ends
+  for _, stints in @stints {
+    if first_stint(stints, absence) is some(stint) { soonest = min(soonest, stint.starts) }
   }
 
-  stints
+  ComingOn { bench: self, absence, latest_start: soonest + stagger }
+}
+
+// Returns none if the engineer isn't one of them.
+pub fn ComingOn.stint_of(self, engineer: Str) -> Span? {
+  stint = try first_stint(try @bench.stints.get(engineer), @absence)
+  if stint.starts <= @latest_start { stint } else { none }
+}
+
+pub fn ComingOn.has_anyone_but(self, asked: Set<Text>) -> Bool {
+  @bench.stints.any((engineer, _) => not asked.has(engineer) and @stint_of(engineer) is not none)
+}
+
+pub fn ComingOn.all_but(self, asked: Set<Text>) -> List<(Text, Span)> {
+  @bench.stints.filter_map((engineer, _) => {
+    if asked.has(engineer) { none } else { (copy engineer, try @stint_of(engineer)) }
+  })
 }
 
 // `load` counts the cases that would compete with this one for their time.

@@ -40,9 +40,16 @@ test "those coming on are the first who can stay, even after a gap" {
     ("night", [shift(22h, 30h)]),
   ])
 
-  expect coming_on(duties, at(17h)).keys() == ["split", "just after"]
-  expect coming_on(duties, at(20h)).keys() == ["night"]
-  expect coming_on(duties, at(30h)).is_empty()
+  bench = Bench(duties, at(16h + 30m))
+  for (absence, expected) in [
+    (night, "split, just after"),
+    (shift(20h, 33h), "night"),
+    (shift(20h, 22h), ""),
+    (shift(30h, 33h), ""),
+  ] {
+    expect bench.coming_on(absence).all_but(Set()).map(((name, _)) => copy name).join(", ")
+      == expected
+  }
 }
 
 test "freedom comes first, then catching up, then an early start, then a long stay" {
