@@ -13,3 +13,19 @@
 5. An urgent case is never left to sleep.
 6. A finding is never lost or altered, and nobody acknowledges one for me.
 7. The coverage report shows every moment when nobody is on duty, and no others.
+
+## Other rules
+- A shift includes its start but not its end. Back-to-back shifts count as unbroken duty.
+- One engineer's shifts can't overlap. A shift that's over can't be added or canceled.
+- A region is only a label, for the coverage report, and is compared exactly. Offers go by time and cross regions.
+- Nobody is offered a case that they could keep for only 30 minutes or less, or whose owner is back before they start. Offers look 96 hours ahead.
+- Between engineers who are equally free and equally informed, the one who starts first wins, and then the one who stays longest.
+- When several cases move at once, urgent ones are offered first, and then those that someone coming on knows best. At most 100 are offered every 30 seconds.
+- Offers follow the clock and the rota within 30 seconds, and an edit of the case at once. An offer can be accepted until it's withdrawn, even just past its deadline.
+- A handover is called off when the case is resolved, its owner is back, or it can now sleep.
+- An overdue case can't sleep until its `due` is moved or cleared.
+- Unclaimed cases are never offered. A case can't be released, reopened or deleted.
+- Reading entries doesn't acknowledge them. Logging one acknowledges it only if its author had acknowledged all the earlier ones.
+- A handover counts in the report of the period in which it began. If the server was down then, it begins, and its lost time is counted, from when the server is back.
+- Someone who leaves still owns their cases until others accept them.
+- An invitation's code works once, for 7 days. There's no password reset, so someone who is locked out needs a new account.

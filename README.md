@@ -1,3 +1,96 @@
 # Cases That Follow Daylight
 
-An HTTP service that passes urgent support cases between regional shifts.
+An HTTP service that passes urgent support cases between regional shifts. Engineers claim cases and log findings, and it tracks how much of each history they've read, so that a case goes back to someone who already knows it.
+
+## How a case moves
+1. **Half an hour before its owner's shift ends,** the service decides whether a case can sleep. A normal case can if its owner is back within 72 hours, and before it's `due`. An urgent one never can.
+2. **The others are offered** to those on duty when the owner leaves, or else to the first to come on. Anyone starting within 15 minutes of them counts too.
+3. **The freest engineer is asked first,** going by the open cases they own or are offered that are at least as severe. Among equals, the least catching up wins. That's estimated at 30 seconds for each unacknowledged entry, plus a minute for each 1,000 characters.
+4. **The owner keeps the case until the receiver accepts.** If they decline, or don't answer within 15 minutes on duty, the next is asked. When everyone has been asked, it starts again.
+
+A case is flagged `owner_off_duty` or `unclaimed` if it's urgent and unattended, and `no_receiver` if it has to move and isn't on offer to anyone.
+
+## Running it
+Build it with `stet build`, and start it:
+
+    ADMIN_NAME=admin ADMIN_PASSWORD='a long password' tmp/main
+
+`HOST` and `PORT` default to 127.0.0.1 and 8080, and `DATA`, the folder for its data, to data/. In another shell, this hands a case from the admin, whose shift is about to end, to Bo:
+
+```sh
+api() { curl -s "127.0.0.1:8080$2" ${1:+-H "Authorization: Bearer $1"} ${3:+--json "$3"}; echo; }
+field() { python3 -c "import json, sys; print(json.load(sys.stdin)['$1'])"; }
+at() { date -u -d "$1" +%FT%TZ; }
+add_shift() { api $admin /shifts '{"engineer":"'$1'","region":"'$2'","starts":"'$(at now)'","ends":"'$(at $3)'"}'; }
+
+login=$(api "" /login '{"name":"admin","password":"a long password"}')
+admin=$(echo $login | field token)
+invited=$(api $admin /people '{"name":"bo"}')
+api "" /join '{"code":"'$(echo $invited | field code)'","password":"another long one"}'
+bo=$(api "" /login '{"name":"bo","password":"another long one"}' | field token)
+add_shift $(echo $login | field id) emea 20min
+add_shift $(echo $invited | field id) amer 8hours
+
+id=$(api $admin /cases '{"title":"Replica lags","customer":"Acme","severity":"urgent"}' | field id)
+api $admin /cases/$id/claim '{}'
+api $admin /cases/$id/entries '{"text":"It began after the index rebuild."}'
+api $bo /cases/$id/handover
+api $bo /cases/$id/acknowledge '{"through":1}'
+api $bo /cases/$id/accept '{}'
+api $admin "/reports/handovers?from=$(at -1day)&to=$(at 1day)"
+```
+
+## The API
+Bodies are JSON, times are RFC 3339, and people are named by id. Send the login's `token` as a bearer token, and an `idempotency-key` header to make a write safe to retry. An error looks like `{"error":"off_duty","message":"You aren't on duty."}`.
+
+| Route | Who | What |
+|-|-|-|
+| `POST /join` | public | Uses an invitation: `code`, `password` |
+| `POST /login` | public | `name`, `password` |
+| `GET /healthz` | public | Whether the server is up |
+| `POST /logout` | everyone | Ends the session |
+| `PUT /password` | everyone | `old_password`, `password` |
+| `GET /people` | everyone | Ids, names and roles |
+| `POST /people` | managers | Invites `name`, and returns a `code` to give them |
+| `PUT /people/:id/role` | managers | Gives someone below the caller a `role` up to the caller's: `engineer`, `manager` or `admin` |
+| `DELETE /people/:id` | managers | Shuts out someone below the caller, and cancels their shifts |
+| `GET /shifts` | everyone | Shifts that end after `from` (by default, now), optionally for one `engineer` |
+| `POST /shifts` | managers | `engineer`, `region`, `starts`, `ends` |
+| `DELETE /shifts/:id` | managers | Cancels what's left of a shift |
+| `GET /cases` | everyone | Open cases, urgent and oldest first. Filters: `owner`, `offered_to`, `flagged=true`, `resolved=true` |
+| `POST /cases` | everyone | `title`, `customer`, `severity` (`urgent` or `normal`), and optionally `due` |
+| `GET /cases/:id` | everyone | The case with its `flags` and `status`: `unclaimed`, `active`, `sleeping`, `handing_over` or `resolved` |
+| `PATCH /cases/:id` | owner, managers | Edits the same four fields. Anyone may while it's unclaimed |
+| `POST /cases/:id/resolve` | owner, managers | Closes it. Anyone may while it's unclaimed |
+| `POST /cases/:id/escalate` | everyone | Makes it urgent |
+| `POST /cases/:id/claim` | those on duty | Takes an unclaimed case |
+| `GET /cases/:id/entries` | everyone | The history, `after` an entry's number |
+| `POST /cases/:id/entries` | everyone | Logs a finding: `text` |
+| `POST /cases/:id/acknowledge` | everyone | The caller has read `through` this entry's number |
+| `GET /cases/:id/readers` | everyone | How far each person has read |
+| `GET /cases/:id/handover` | everyone | The current offer, with the entries that its receiver hasn't acknowledged |
+| `POST /cases/:id/accept` | receiver, on duty | Takes the case |
+| `POST /cases/:id/decline` | receiver | Passes the offer on |
+| `GET /reports/coverage` | managers | When nobody is on duty between `from` and `to`, optionally in one `region` |
+| `GET /reports/handovers` | managers | Time lost to handovers begun between `from` and `to`, in total and for the 100 costliest cases |
+
+Nothing is pushed, so engineers poll `/cases?offered_to=ID` and managers `/cases?flagged=true`. Cases, shifts and entries come 50 at a time, or up to 200 with `limit`. For more cases or shifts, pass a reply's `next` as `cursor`.
+
+Time lost has two parts: `catch_up_seconds` is what receivers had left to read when first asked, plus what was logged before they accepted, and `unattended_seconds` is how long cases waited with their owner off duty. `returned` counts the handovers accepted by someone who had already read part of the case.
+
+The limits are 2,000 people, 2,000 open cases, 2,000 entries of 10,000 bytes in a case, 1,000 upcoming shifts of up to 24 hours for each engineer, and 366 days in a report.
+
+## What's proved, and what's tested
+The proofs take the library's store and sign-in on trust.
+
+| Proved | Only tested |
+|-|-|
+| No route or job can take a claimed case from its owner, except in a request by the person it's offered to, who becomes the owner. | That only the accept route does so, and only on duty. |
+| An open urgent case gets `owner_off_duty` exactly when its owner has no stored shift at that moment. One with no flag has an owner on duty. | That replies and filters carry those flags. |
+| A handover has every stored entry past its receiver's bookmark, with its text, and no others. | Their order, that none comes twice, and that acknowledging and logging move the bookmark to the right entry. |
+| Of the candidates, the one chosen has the lowest load, and among those the least catching up. | Finding the candidates, their loads and their catching up. The last two are compared with a plain model. |
+| Given its owner's shifts, a case stays active exactly if they cover the next 30 minutes. It's never left to sleep if it's urgent, is due by their return, or would wait more than 72½ hours from now. | Finding those shifts, letting the other cases sleep, and making, withdrawing and repeating offers. |
+| No route or job can alter or remove a finding, log one in another's name, or move a bookmark backward or for someone else. | That confirmed findings and acceptances survive crashes, power cuts and races. |
+| The gaps in a list of shifts are exactly the moments of the period that none of them covers. | Finding the shifts for a report, and all of the report on time lost. |
+
+The rules on owners, findings and bookmarks are also checked on every write. Who may call each route is only tested. test/largest.stet runs the built server with the most people, open cases and entries that it allows.
