@@ -23,6 +23,8 @@ pub fn plan(case: Case, owner_duty: [Span], now: Moment) -> Plan {
   // No case sleeps through a promise to its customer, or with nobody coming back to it.
   claim if result is :sleeps(absence) {
     case.severity is not :urgent
+      and now <= absence.starts
+      and not covers(owner_duty, absence.starts)
       and covers(owner_duty, absence.ends)
       and absence.ends - now <= 72h + 30m
       and if case.due is some(due) { absence.ends < due }
