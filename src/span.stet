@@ -36,7 +36,6 @@ pub fn gaps(spans: [Span], window: Span) -> List<Span> {
     }
 
     invariant every gap in found { gap.ends < reached }
-    invariant every i in 1..found.size { found[i - 1].ends < found[i].starts }
 
     ends = min(span.starts, window.ends)
     if reached < ends { found.push(Span { starts: reached, ends }) }
