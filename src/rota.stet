@@ -1,7 +1,7 @@
 // Who is on duty when. Duty is always worked out from the shifts and the clock, and never stored.
 import error
 import ./case { Label }
-import ./span { Span }
+import ./span { Span, covers }
 import ./state { ShiftKey, ShiftRow, State, longest_shift }
 
 const max_upcoming_shifts = 1_000  // for each engineer
@@ -21,27 +21,99 @@ pub fn Shift.from_row(key: ShiftKey, row: ShiftRow) -> Shift {
 
 // Returns the shifts that overlap `window`.
 pub fn shifts_during(state: State, window: Span) -> List<Shift> {
-  rows =
-    state.shifts.all_by(it => it.starts).after(window.starts - longest_shift).before(window.ends)
-  rows
-    .map(row => Shift.from_row(row.key(), row.value()))
-    .filter(shift => shift.span.ends > window.starts)
+  claim every shift in result {
+    state.shifts.row((shift.engineer, shift.span.starts)) is some(row)
+      and shift.region == row.region
+      and shift.span.ends == shift.span.starts + row.length
+  }
+
+  claim every key: ShiftKey {
+    if state.shifts.row(key) is some(row)
+        and key.1 < window.ends
+        and key.1 + row.length > window.starts {
+      any shift in result { shift.engineer == key.0 and shift.span.starts == key.1 }
+    }
+  }
+
+  rows = state.shifts
+    .all_by(it => it.starts)
+    .from(window.starts - longest_shift)
+    .before(window.ends)
+    .to_list()
+  prove every key: ShiftKey {
+    if state.shifts.row(key) is some(row) and window.starts - longest_shift <= key.1 < window.ends {
+      rows.has((key, row))
+    }
+  }
+
+  var shifts = rows.map(((key, row)) => Shift.from_row(key, row))
+  prove every (key, _) in rows {
+    any shift in shifts { shift.engineer == key.0 and shift.span.starts == key.1 }
+  }
+
+  shifts.retain(shift => shift.span.ends > window.starts)
+  shifts
 }
 
 // Returns the times of one engineer's shifts that overlap `window`.
 pub fn duty_during(state: State, engineer: Str, window: Span) -> List<Span> {
+  claim every time: Moment {
+    if window.has(time) { covers(result, time) == has_shift_at(state, engineer, time) }
+  }
+
   rows = state.shifts.all()
-    .after((engineer, window.starts - longest_shift))
+    .from((engineer, window.starts - longest_shift))
     .before((engineer, window.ends))
-  rows
-    .map(row => Shift.from_row(row.key(), row.value()).span)
-    .filter(duty => duty.ends > window.starts)
+    .to_list()
+  prove every (key, row) in rows {
+    key.0 == engineer and state.shifts.row((engineer, key.1)) == some(row)
+  }
+
+  prove every starts: Moment {
+    if state.shifts.row((engineer, starts)) is some(row)
+        and window.starts - longest_shift <= starts < window.ends {
+      any (key, found) in rows { key.1 == starts and found.length == row.length }
+    }
+  }
+
+  spans = rows.map(((key, row)) => Shift.from_row(key, row).span)
+  prove every time: Moment {
+    if covers(spans, time) { has_shift_at(state, engineer, time) }
+  }
+
+  prove every time: Moment {
+    if window.has(time) and has_shift_at(state, engineer, time) { covers(spans, time) }
+  }
+
+  spans.filter(duty => duty.ends > window.starts)
 }
 
 // The same for every engineer who has such a shift.
 pub fn duties_during(state: State, window: Span) -> Map<Text, List<Span>> {
+  claim every engineer: Text {
+    every time: Moment {
+      if window.has(time) {
+        (result.get(engineer) is some(duty) and covers(duty, time))
+          == has_shift_at(state, engineer, time)
+      }
+    }
+  }
+
+  shifts = shifts_during(state, window)
   var duties = Map<Text, List<Span>>()
-  for shift in shifts_during(state, window) {
+  for at, shift in shifts {
+    invariant every engineer: Text {
+      every time: Moment {
+        if duties.get(engineer) is some(duty) and covers(duty, time) {
+          has_shift_at(state, engineer, time)
+        }
+      }
+    }
+
+    invariant every done in shifts[..at] {
+      duties.get(done.engineer) is some(duty) and duty.has(done.span)
+    }
+
     duties.get_or_insert(shift.engineer, []).push(shift.span)
   }
 

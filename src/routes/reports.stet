@@ -5,8 +5,8 @@ import server/http { Request, Staff }
 import server/verbs { Verbs }
 import ../lost_time
 import ../rota
-import ../span { Span }
-import ../state { HandoverCost, database }
+import ../span { Span, covers }
+import ../state { HandoverCost, ShiftKey, State, database }
 import ./inputs
 
 pub fn add_routes(edit router: http.Router<Text>) {
@@ -17,14 +17,42 @@ pub fn add_routes(edit router: http.Router<Text>) {
 data CoverageWanted is http.Query { from: Moment, to: Moment, region: Text? }
 data Coverage is Json { gaps: List<Span>, uncovered_seconds: Seconds }
 
+// Whether anyone has a shift at this time. With no region, any shift counts.
+spec fn is_staffed(state: State, region: Text?, time: Moment) -> Bool {
+  any key: ShiftKey {
+    state.shifts.row(key) is some(shift)
+      and (region is none or region == shift.region)
+      and key.1 <= time
+      and time - key.1 < shift.length
+  }
+}
+
+fn coverage_during(state: State, window: Span, region: Text?) -> Coverage {
+  claim every time: Moment {
+    covers(result.gaps, time)
+      == (window.starts <= time < window.ends and not is_staffed(state, region, time))
+  }
+
+  shifts =
+    rota.shifts_during(state, window).filter(shift => region is none or region == shift.region)
+  staffed = shifts.map(shift => shift.span)
+  prove every time: Moment {
+    if covers(staffed, time) { is_staffed(state, region, time) }
+  }
+
+  prove every time: Moment {
+    if window.has(time) and is_staffed(state, region, time) {
+      any shift in shifts { shift.span.has(time) }
+    }
+  }
+
+  gaps = span.gaps(staffed, window)
+  Coverage { gaps, uncovered_seconds: span.total_length(gaps) }
+}
+
 fn coverage(_: Staff<Text>, request: Request, wanted: CoverageWanted) -> Coverage {
   window = inputs.window(wanted.from, wanted.to)
-  database.read(request, state => {
-    shifts = rota.shifts_during(state, window)
-      .filter(shift => wanted.region is none or wanted.region == shift.region)
-    gaps = span.gaps(shifts.map(shift => shift.span), window)
-    Coverage { gaps, uncovered_seconds: span.total_length(gaps) }
-  })
+  database.read(request, state => coverage_during(state, window, wanted.region))
 }
 
 data Tally is Json {

@@ -22,6 +22,25 @@ test "managers see when nobody is on duty, anywhere or in one region" {
   })
 }
 
+test "a shift of a whole day counts until its last moment" {
+  with_server(() => {
+    admin = log_in("admin")
+    expect add_shift(admin, hire(admin, "ann"), 9h, 33h).status() == 201
+    report = admin.get("/reports/coverage?from={at(33h - 1ms)}&to={at(34h)}")
+    expect report.int_at("gaps.size") == 1 and report.text_at("gaps.0.starts") == "{at(33h)}"
+  })
+}
+
+test "a report adds up its gaps, over as much as 366 days" {
+  with_server(() => {
+    admin = log_in("admin")
+    _ = hire_for(admin, "ann", 9h, 17h)
+    (report, year) = ("/reports/coverage?from={at(0h)}", 24h * 366)
+    expect admin.get("{report}&to={at(year)}").int_at("uncovered_seconds") == (year - 16h).seconds()
+    expect admin.get("{report}&to={at(year + 1s)}").text_at("error") == "bad_window"
+  })
+}
+
 // Requests take a few simulated milliseconds, so this drops the fraction.
 fn whole_seconds(reply: scenarios.Reply, path: Str) -> Int? {
   reply.json_at(path).cut('.').0.to_int()

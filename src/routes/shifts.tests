@@ -1,5 +1,5 @@
 import server/scenarios { move_clock }
-import ./scene { add_shift, at, hire, log_in, with_server }
+import ./scene { add_shift, at, hire, log_in, set_clock, with_server }
 
 with scenarios
 
@@ -53,5 +53,17 @@ test "someone who leaves loses their session and their shifts" {
     expect admin.get("/shifts?engineer={ann.id}").int_at("shifts.size") == 0
     expect admin.get("/shifts?engineer={bo.id}").int_at("shifts.size") == 2
     expect add_shift(admin, ann, 56h, 64h).text_at("error") == "has_left"
+  })
+}
+
+test "in the last minute of a whole day's shift, it's still listed, and ends if its engineer leaves" {
+  with_server(() => {
+    admin = log_in("admin")
+    ann = hire(admin, "ann")
+    expect add_shift(admin, ann, 9h, 33h).status() == 201
+    set_clock(33h - 1m)
+    expect admin.get("/shifts").int_at("shifts.size") == 1
+    expect admin.delete("/people/{ann.id}").status() == 204
+    expect admin.get("/shifts").int_at("shifts.size") == 0
   })
 }
