@@ -2,6 +2,7 @@
 import server/saved_state { Tx }
 import server/store
 import ./case { Case, Label }
+import ./history
 
 // The shifts at a given time are found by looking back this far among their starts.
 pub const longest_shift = 24h
@@ -100,6 +101,15 @@ pub State is saved_state.Stored {
     kept_entries =
       tx.keeps_rule("a history only grows at its end, in the author's name", only_appends)
     proved require kept_entries
+
+    times_add_up = entries.all_changes(before.entries, ((id, number), _, now) => {
+      entry = now else return true
+      earlier = if number > 1 { entries.get((id, number - 1))?.running_time else 0s } else { 0s }
+      entry.running_time == earlier + history.reading_time(entry.text)
+    })
+
+    kept_times = tx.keeps_rule("a running time adds up the history so far", times_add_up)
+    proved require kept_times
 
     only_advances = bookmarks.all_changes(before.bookmarks, ((id, reader), was, now) => {
       reader == tx.user_id

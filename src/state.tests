@@ -4,8 +4,15 @@ import ./handover { Handover }
 
 const start = Moment.epoch()
 
-fn finding(author: Str) -> Entry {
-  Entry { author, logged_at: start, text: "clue", running_time: 1m }
+// Stores a finding that takes a minute to read, and adds `counted` to the running time for it.
+fn put_finding(edit state: State, number: Int, author: Str, counted: Duration = 1m) {
+  running_time = (state.entries.get(("c", number - 1))?.running_time else 0s) + counted
+  state.entries.put(("c", number), Entry {
+    author,
+    logged_at: start,
+    text: "x".repeat(500),
+    running_time,
+  })
 }
 
 // Returns whether the rules let `user` make this edit. Ann owns case "c", and has acknowledged
@@ -15,7 +22,7 @@ fn is_allowed(user: Str, make_edit: fn(edit State)) -> Bool {
   case = Case { title: "Slow", customer: "Acme", severity: :urgent, opened_at: start, owner: "ann" }
   handover = Handover { ..Handover(start), receiver: "bo" }
   before.cases.put("c", Case { ..case, handover })
-  for number in 1..=2 { before.entries.put(("c", number), finding("ann")) }
+  for number in 1..=2 { put_finding(edit before, number, "ann") }
   before.bookmarks.put(("c", "ann"), 2)
 
   var after = copy before, tx = saved_state.fake_tx(user, start)
@@ -40,10 +47,14 @@ test "a claimed case can't be taken, given away, dropped or deleted" {
 test "a case's receiver can take it" { expect may_set_owner("bo", "bo") }
 
 test "a history only grows at its end, in the author's own name" {
-  expect is_allowed("bo", state => state.entries.put(("c", 3), finding("bo")))
-  expect not is_allowed("bo", state => state.entries.put(("c", 3), finding("ann")))
-  expect not is_allowed("bo", state => state.entries.put(("c", each(0, 2, 4)), finding("bo")))
+  expect is_allowed("bo", state => put_finding(edit state, 3, "bo"))
+  expect not is_allowed("bo", state => put_finding(edit state, 3, "ann"))
+  expect not is_allowed("bo", state => put_finding(edit state, each(0, 2, 4), "bo"))
   expect not is_allowed("ann", state => state.entries.remove(("c", 2)))
+}
+
+test "a finding adds its own reading time to the history's" {
+  expect not is_allowed("bo", state => put_finding(edit state, 3, "bo", each(0s, 59s, 61s)))
 }
 
 test "only its reader moves a bookmark, and only forward to an entry" {

@@ -4,7 +4,7 @@ import json { Json }
 import time { Seconds }
 import server/http { Request, Response, SignedIn }
 import server/verbs { Verbs }
-import ../history
+import ../history { acknowledged }
 import ../rota
 import ../state { State, database }
 import ./cases
@@ -29,19 +29,30 @@ fn briefing(state: State, id: Str) -> Briefing? {
   // It has only entries that the receiver hasn't acknowledged, and it has all of those.
   claim if result is some(shown) {
     every entry in shown.entries {
-      entry.number > (state.bookmarks.row((id, shown.to)) else 0)
+      entry.number > acknowledged(state, id, shown.to)
         and state.entries.row((id, entry.number)) is some(stored)
         and stored.text == entry.text
+        and stored.author == entry.author
+        and stored.logged_at == entry.logged_at
     }
   }
 
   claim if result is some(shown) {
     every number: Int {
-      if number > (state.bookmarks.row((id, shown.to)) else 0)
+      if number > acknowledged(state, id, shown.to)
           and state.entries.row((id, number)) is not none {
         any entry in shown.entries { entry.number == number }
       }
     }
+  }
+
+  // They're oldest first, and none comes twice.
+  claim if result is some(shown) {
+    every i in 1..shown.entries.size { shown.entries[i - 1].number < shown.entries[i].number }
+  }
+
+  claim if result is some(shown) {
+    shown.catch_up_seconds == history.time_after(state, id, acknowledged(state, id, shown.to))
   }
 
   claim result?.to == state.cases.row(id)?.handover?.receiver

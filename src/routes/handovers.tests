@@ -37,6 +37,30 @@ test "before a shift ends, an urgent case is offered with its unread entries, an
   })
 }
 
+test "a handover says who found what, and its catching up shrinks as the receiver reads" {
+  with_server(() => {
+    admin = log_in("admin")
+    (ann, bo, cy) =
+      (hire_for(admin, "ann", 9h, 17h), hire_for(admin, "bo", 17h, 25h), hire(admin, "cy"))
+    (id, authors) = (own_case(ann, "urgent"), [ann, cy, bo])
+    for author in authors { log_finding(author.client, id, "x".repeat(500)) }
+    sweep_at(16h + 30m)
+
+    for read_count, author in authors {
+      offer = admin.get("/cases/{id}/handover")
+      expect offer.text_at("from") == ann.id and offer.text_at("to") == bo.id
+      expect offer.text_at("entries.0.author") == author.id
+      expect offer.json_at("entries")
+        == admin.get("/cases/{id}/entries?after={read_count}").json_at("entries")
+      expect offer.int_at("catch_up_seconds") == 60 * (3 - read_count)
+      expect read_through(bo, id, read_count + 1).status() == 200
+    }
+
+    caught_up = admin.get("/cases/{id}/handover")
+    expect caught_up.json_at("entries") == "[]" and caught_up.int_at("catch_up_seconds") == 0
+  })
+}
+
 test "a case that's new to everyone doesn't use up the engineer who knows another" {
   with_server(() => {
     admin = log_in("admin")
