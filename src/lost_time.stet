@@ -21,6 +21,20 @@ fn cost_so_far(state: State, case: Case, now: Moment) -> HandoverCost? {
 // Records the cost if this edit of a case ends its handover. One that's called off counts too,
 // since the costliest are those that nobody ever accepts.
 pub fn record(edit state: State, id: Str, before: Case, after: Case, now: Moment) {
+  spec number = (old state).handovers.count_under(id) + 1
+  claim if before.handover is some(ended) and before.owner is not none and after.handover is none {
+    state.handovers.row((id, number)) is some(cost)
+      and cost.since == ended.since
+      and if after.owner is some(receiver) and before.owner != receiver {
+        cost.to == receiver
+          and ended.read_when_asked.get(receiver) is some(known)
+          and cost.is_return == (known > 0)
+          and cost.catch_up == history.time_after(old state, id, known)
+      } else {
+        cost.to is none and not cost.is_return and cost.catch_up == 0s
+      }
+  }
+
   if after.handover is not none { return }
   var cost = cost_so_far(state, before, now) else return
   if after.owner is some(receiver) and receiver != cost.from {

@@ -84,7 +84,7 @@ pub State is saved_state.Stored {
 
   fn rules(before: State, after: State, edit tx: Tx) {
     // A new table won't compile until it's listed here.
-    State { cases, shifts: _, entries, bookmarks, handovers: _ } = after
+    State { cases, shifts: _, entries, bookmarks, handovers } = after
 
     owners_stay =
       cases.all_changes(before.cases, (_, was, now) => is_fair_to_owner(was, now, tx.user_id))
@@ -120,6 +120,18 @@ pub State is saved_state.Stored {
 
     kept_bookmarks = tx.keeps_rule("only its reader moves a bookmark, forward", only_advances)
     proved require kept_bookmarks
+
+    costs_stay = handovers.all_old_rows(before.handovers, _ => false)
+    kept_costs = tx.keeps_rule("a handover's recorded cost never changes", costs_stay)
+    proved require kept_costs
+
+    ends_are_recorded = cases.all_changes(before.cases, (id, was, now) => {
+      was?.handover is none
+        or now?.handover?.since == was?.handover?.since
+        or handovers.count_under(id) > before.handovers.count_under(id)
+    })
+
+    tx.guard_rule("a handover that ends has its cost recorded", ends_are_recorded)
   }
 }
 

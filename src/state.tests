@@ -16,7 +16,7 @@ fn put_finding(edit state: State, number: Int, author: Str, counted: Duration = 
 }
 
 // Returns whether the rules let `user` make this edit. Ann owns case "c", and has acknowledged
-// both of its entries. It's being offered to Bo.
+// both of its entries. She got it from Cy, and it's being offered to Bo.
 fn is_allowed(user: Str, make_edit: fn(edit State)) -> Bool {
   var before = State {}
   case = Case { title: "Slow", customer: "Acme", severity: :urgent, opened_at: start, owner: "ann" }
@@ -24,6 +24,7 @@ fn is_allowed(user: Str, make_edit: fn(edit State)) -> Bool {
   before.cases.put("c", Case { ..case, handover })
   for number in 1..=2 { put_finding(edit before, number, "ann") }
   before.bookmarks.put(("c", "ann"), 2)
+  before.handovers.put(("c", 1), HandoverCost { since: start, from: "cy", to: "ann" })
 
   var after = copy before, tx = saved_state.fake_tx(user, start)
   make_edit(edit after)
@@ -62,4 +63,18 @@ test "only its reader moves a bookmark, and only forward to an entry" {
   expect not is_allowed("ann", state => state.bookmarks.put(("c", "bo"), 1))
   expect not is_allowed("ann", state => state.bookmarks.put(("c", "ann"), each(1, 3)))
   expect not is_allowed("ann", state => state.bookmarks.remove(("c", "ann")))
+}
+
+test "a handover can't end without a record of its cost, which then stays as it is" {
+  cost = HandoverCost { since: start, from: "ann" }
+  next: Handover? = each(none, Handover(start + 1h))
+  for is_recorded in [false, true] {
+    expect is_recorded == is_allowed("ann", state => {
+      _ = state.cases.update("c", case => { case.handover = next })
+      if is_recorded { state.handovers.put(("c", 2), cost) }
+    })
+  }
+
+  expect not is_allowed("ann", state => state.handovers.put(("c", 1), cost))
+  expect not is_allowed("ann", state => state.handovers.remove(("c", 1)))
 }

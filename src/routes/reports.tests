@@ -76,3 +76,42 @@ test "time lost is the catching up since the offer, and the wait for an owner on
       == 0
   })
 }
+
+test "a case is only returned if its receiver knew it before they were asked" {
+  with_server(() => {
+    admin = log_in("admin")
+    (ann, bo) = (hire_for(admin, "ann", 9h, 17h), hire_for(admin, "bo", 16h, 25h))
+    (known, unread, read_late) =
+      (own_case(ann, "urgent"), own_case(ann, "urgent"), own_case(ann, "urgent"))
+    for id in [known, unread, read_late] { log_finding(ann.client, id, "x".repeat(500)) }
+    expect read_through(bo, known, 1).status() == 200
+
+    sweep_at(16h + 30m)
+    expect read_through(bo, read_late, 1).status() == 200
+    log_finding(ann.client, unread, "x".repeat(500))
+    for id in [known, unread, read_late] {
+      expect bo.client.post("/cases/{id}/accept", "").status() == 200
+    }
+
+    report = admin.get("/reports/handovers?from={at(0h)}&to={at(24h)}")
+    expect report.json_at("total")
+      == `{"handovers":3,"accepted":3,"returned":1,"catch_up_seconds":180,"unattended_seconds":0}`
+    for i, id in [unread, read_late, known] { expect report.text_at("costliest.{i}.case") == id }
+    expect report.int_at("costliest.2.total.returned") == 1
+  })
+}
+
+test "a handover counts once, in the period in which it began, even if its case is resolved" {
+  with_server(() => {
+    admin = log_in("admin")
+    id = own_case(hire_for(admin, "ann", 9h, 17h), "urgent")
+    sweep_at(16h + 30m)
+    sweep_at(18h)
+    if each(false, true) { expect admin.post("/cases/{id}/resolve", "").status() == 200 }
+
+    for (from, count) in [(15h, 0), (16h, 1), (17h, 0), (18h, 0)] {
+      report = admin.get("/reports/handovers?from={at(from)}&to={at(from + 1h)}")
+      expect report.int_at("total.handovers") == count and report.int_at("total.accepted") == 0
+    }
+  })
+}
