@@ -2,7 +2,7 @@
 // works from the state as it now is, so after any outage one sweep catches up.
 import ./case { Case, Severity }
 import ./handover { Handover }
-import ./history
+import ./history { acknowledged, time_after }
 import ./lost_time
 import ./policy { Bench, Candidate, ComingOn, Plan }
 import ./rota
@@ -85,24 +85,55 @@ fn stored_case(state: State, id: Str) -> Case {
 fn most_read(state: State, id: Str, available: ComingOn) -> Duration {
   var furthest = 0
   for row in state.bookmarks.all().under(id) {
-    if available.stint_of(row.key().1) is not none { furthest = max(furthest, row.value()) }
+    if available.has(row.key().1) { furthest = max(furthest, row.value()) }
   }
 
   history.time_to_read(state, id, furthest)
 }
 
+// Whether `chosen` is freer than `other`, or is as free and has no more catching up to do.
+spec fn is_as_good(state: State, id: Str, severity: Severity, chosen: Str, other: Str) -> Bool {
+  (chosen_load, other_load) = (load(state, chosen, severity), load(state, other, severity))
+  if chosen_load != other_load { return chosen_load < other_load }
+  time_after(state, id, acknowledged(state, id, chosen))
+    <= time_after(state, id, acknowledged(state, id, other))
+}
+
 fn make_offer(edit state: State, id: Str, available: ComingOn, now: Moment) {
+  // The stored offer goes to the best of those who are coming on and haven't been asked.
+  claim (old state).cases.row(id) is some(was)
+    and was.handover is some(search)
+    and state.cases.row(id)?.handover?.receiver is some(receiver)
+    and available.has(receiver)
+    and not search.asked.has(receiver)
+    and every other: Text {
+      if available.has(other) and not search.asked.has(other) {
+        is_as_good(old state, id, was.severity, receiver, other)
+      }
+    }
+
   case = stored_case(state, id)
+  severity = case.severity
   var handover = case.handover else panic("a case that waits for an offer has a handover")
-  var candidates = List<Candidate>()
-  for (engineer, stint) in available.all_but(handover.asked) {
-    catch_up = history.catch_up(state, id, history.bookmark(state, id, engineer))
-    candidates.push(Candidate {
-      engineer,
-      load: load(state, engineer, case.severity),
-      catch_up,
-      stint,
-    })
+  unasked = available.all_but(handover.asked)
+  candidates = unasked.map(((engineer, stint)) => Candidate {
+    engineer,
+    load: load(state, engineer, severity),
+    catch_up: history.catch_up(state, id, history.bookmark(state, id, engineer)),
+    stint,
+  })
+
+  prove every candidate in candidates {
+    available.has(candidate.engineer)
+      and not handover.asked.has(candidate.engineer)
+      and candidate.load == load(state, candidate.engineer, severity)
+      and candidate.catch_up == time_after(state, id, acknowledged(state, id, candidate.engineer))
+  }
+
+  prove every other: Text {
+    if available.has(other) and not handover.asked.has(other) {
+      any candidate in candidates { candidate.engineer == other }
+    }
   }
 
   chosen = policy.best(candidates) else panic("a case only waits if someone is left to ask")

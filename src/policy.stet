@@ -1,6 +1,6 @@
 // The decisions: which cases have to move, who could take them, and who is asked first.
 import ./case { Case }
-import ./span { Span, covers, gaps }
+import ./span { Span, are_apart, covers, gaps }
 
 const lead_time = 30m      // how long before a shift ends its cases are offered
 const longest_sleep = 72h  // enough for a weekend
@@ -42,21 +42,72 @@ fn can_sleep(case: Case, absence: Span) -> Bool {
 
 // Each engineer's stints, in order. A stint is unbroken duty, which may be several shifts.
 pub type Bench { stints: Map<Text, List<Span>> }
+  claim every _, stints in @stints { are_apart(stints) }
 
-pub fn Bench.new(duties: Map<Text, List<Span>>, now: Moment) -> Bench {
-  window = lookahead(now)
-  var stints = Map<Text, List<Span>>()
-  for engineer, duty in duties {
-    time_off = gaps(duty, window)
-    stints[engineer] = gaps(time_off, window)
+// Whether one of the stints is under way at this time, with more than half an hour to go.
+spec fn has_time_left(stints: [Span], time: Moment) -> Bool {
+  any stint in stints { stint.starts <= time and stint.ends - time > 30m }
+}
+
+pub spec fn Bench.can_start(self, engineer: Str, time: Moment) -> Bool {
+  @stints.get(engineer) is some(stints) and has_time_left(stints, time)
+}
+
+// A stint can't end while its engineer is still on duty.
+proof fn unbroken_duty_is_one_stint(stints: [Span], time: Moment) {
+  require are_apart(stints)
+  claim has_time_left(stints, time) == every later: Moment {
+    if 0s <= later - time <= 30m { covers(stints, later) }
   }
 
+  prove every stint in stints { not covers(stints, stint.ends) }
+  prove if has_time_left(stints, time) { covers(stints, time) }
+}
+
+pub fn Bench.new(duties: Map<Text, List<Span>>, now: Moment) -> Bench {
+  claim every engineer: Text {
+    every time: Moment {
+      result.can_start(engineer, time)
+        == (duties.get(engineer) is some(duty) and every later: Moment {
+          if 0s <= later - time <= 30m { lookahead(now).has(later) and covers(duty, later) }
+        })
+    }
+  }
+
+  window = lookahead(now)
+  var stints = Map<Text, List<Span>>()
+  for engineer, duty in duties { stints[engineer] = stints_during(duty, window) }
   Bench { stints }
+}
+
+fn stints_during(duty: [Span], window: Span) -> List<Span> {
+  claim are_apart(result)
+  claim every time: Moment {
+    has_time_left(result, time) == every later: Moment {
+      if 0s <= later - time <= 30m { window.has(later) and covers(duty, later) }
+    }
+  } by {
+    unbroken_duty_is_one_stint(result, time)
+  }
+
+  time_off = gaps(duty, window)
+  gaps(time_off, window)
 }
 
 // Returns the part of the first stint that could stand in for this absence. One that ends within
 // the lead time can't, since the case would have to be passed straight on.
 fn first_stint(stints: [Span], absence: Span) -> Span? {
+  proved require are_apart(stints)
+  claim if result is some(first) {
+    absence.has(first.starts) and has_time_left(stints, first.starts)
+  }
+
+  claim every time: Moment {
+    if absence.has(time) and has_time_left(stints, time) {
+      result is some(first) and first.starts <= time
+    }
+  }
+
   for stint in stints {
     starts = max(stint.starts, absence.starts)
     if starts < absence.ends and stint.ends - starts > lead_time {
@@ -71,10 +122,38 @@ fn first_stint(stints: [Span], absence: Span) -> Span? {
 // start before it ends, which leaves out the owner.
 pub type ComingOn { bench: read Bench, absence: Span, latest_start: Moment }
 
+// Whether this time is in the absence, and nobody could take over more than 15 minutes sooner.
+spec fn Bench.is_soon(self, absence: Span, time: Moment) -> Bool {
+  absence.has(time) and every other: Text {
+    every sooner: Moment {
+      if absence.has(sooner) and @can_start(other, sooner) { time - sooner <= 15m }
+    }
+  }
+}
+
 pub fn Bench.coming_on(self, absence: Span) -> ComingOn {
+  claim every engineer: Text {
+    result.has(engineer)
+      == any time: Moment { @can_start(engineer, time) and @is_soon(absence, time) }
+  }
+
   var soonest = absence.ends
   for _, stints in @stints {
+    invariant soonest == absence.ends
+      or (absence.has(soonest) and any first: Text { @can_start(first, soonest) })
+    invariant every other: Text {
+      every time: Moment {
+        if not _rest.has(other) and absence.has(time) and @can_start(other, time) {
+          soonest <= time
+        }
+      }
+    }
+
     if first_stint(stints, absence) is some(stint) { soonest = min(soonest, stint.starts) }
+  }
+
+  prove every time: Moment {
+    @is_soon(absence, time) == (absence.has(time) and time <= soonest + stagger)
   }
 
   ComingOn { bench: self, absence, latest_start: soonest + stagger }
@@ -82,15 +161,28 @@ pub fn Bench.coming_on(self, absence: Span) -> ComingOn {
 
 // Returns none if the engineer isn't one of them.
 pub fn ComingOn.stint_of(self, engineer: Str) -> Span? {
+  claim (result is not none) == any time: Moment {
+    @bench.can_start(engineer, time) and @absence.has(time) and time <= @latest_start
+  }
+
   stint = try first_stint(try @bench.stints.get(engineer), @absence)
   if stint.starts <= @latest_start { stint } else { none }
 }
 
+pub fn ComingOn.has(self, engineer: Str) -> Bool { @stint_of(engineer) is not none }
+
 pub fn ComingOn.has_anyone_but(self, asked: Set<Text>) -> Bool {
-  @bench.stints.any((engineer, _) => not asked.has(engineer) and @stint_of(engineer) is not none)
+  @bench.stints.any((engineer, _) => not asked.has(engineer) and @has(engineer))
 }
 
 pub fn ComingOn.all_but(self, asked: Set<Text>) -> List<(Text, Span)> {
+  claim every (engineer, _) in result { @has(engineer) and not asked.has(engineer) }
+  claim every engineer: Text {
+    if @has(engineer) and not asked.has(engineer) {
+      any (listed, _) in result { listed == engineer }
+    }
+  }
+
   @bench.stints.filter_map((engineer, _) => {
     if asked.has(engineer) { none } else { (copy engineer, try @stint_of(engineer)) }
   })

@@ -14,6 +14,13 @@ pub spec fn covers(spans: [Span], time: Moment) -> Bool {
   any span in spans { span.starts <= time < span.ends }
 }
 
+// Whether the spans are in order, and no two of them touch.
+pub spec fn are_apart(spans: [Span]) -> Bool {
+  every j in 0..spans.size {
+    every i in 0..j { spans[i].ends < spans[j].starts }
+  }
+}
+
 // Returns the parts of `window` that none of the spans covers. They may overlap, in any order.
 pub fn gaps(spans: [Span], window: Span) -> List<Span> {
   claim every time: Moment {
@@ -21,7 +28,7 @@ pub fn gaps(spans: [Span], window: Span) -> List<Span> {
   }
 
   // The gaps are in order, and none is reported in two pieces.
-  claim every i in 1..result.size { result[i - 1].ends < result[i].starts }
+  claim are_apart(result)
 
   sorted = spans.sorted_by(span => span.starts)
   var found = List<Span>(), reached = window.starts
