@@ -35,6 +35,10 @@ pub fn record(edit state: State, id: Str, before: Case, after: Case, now: Moment
       }
   }
 
+  claim every key: (Text, Int) {
+    if (old state).handovers.row(key) is some(earlier) { state.handovers.row(key) == earlier }
+  }
+
   if after.handover is not none { return }
   var cost = cost_so_far(state, before, now) else return
   if after.owner is some(receiver) and receiver != cost.from {
