@@ -137,9 +137,8 @@ fn make_offer(edit state: State, id: Str, available: ComingOn, now: Moment) {
   }
 
   chosen = policy.best(candidates) else panic("a case only waits if someone is left to ask")
-  is_here = rota.is_on_duty(state, chosen.engineer, now)
   bookmark = history.bookmark(state, id, chosen.engineer)
-  handover.offer_to(chosen.engineer, bookmark, if is_here { now } else { chosen.stint.starts })
+  handover.offer_to(chosen.engineer, bookmark, available, now)
   state.cases.put(id, Case { ..case, handover })
 }
 

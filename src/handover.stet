@@ -1,5 +1,6 @@
 // The search for a case's next owner. It asks one engineer at a time, in rounds.
 import ./policy { ComingOn }
+import ./span { Span }
 
 const time_to_answer = 15m
 
@@ -16,16 +17,30 @@ pub data Handover {
 
 pub fn Handover.new(now: Moment) -> Handover { Handover { since: now, answer_by: now } }
 
+// The time to answer only runs on duty, in the first stint that's long enough for it. If it's
+// already running in that stint, it isn't started again.
+fn Handover.fit_deadline_to(edit self, stints: [Span], now: Moment) {
+  for stint in stints {
+    var deadline = stint.starts + time_to_answer
+    if stint.has(now) { deadline = min(deadline, @answer_by) }
+    if deadline < stint.ends {
+      @answer_by = deadline
+      return
+    }
+  }
+
+  panic("anyone who is coming on has a stint of over half an hour")
+}
+
 // Withdraws the offer if it has lapsed, or its receiver can no longer take the case.
 pub fn Handover.withdraw_stale_offer(edit self, available: ComingOn, now: Moment) {
   receiver = @receiver else return
-  match available.stint_of(receiver) {
-    // They may have been given an earlier shift since the offer was made.
-    some(stint) => @answer_by = min(@answer_by, stint.starts + time_to_answer)
-    none => {
-      _ = @asked.swap_remove(receiver)
-      @answer_by = now
-    }
+  if available.has(receiver) {
+    // Their shifts may have changed since the offer was made.
+    @fit_deadline_to(available.schedule_of(receiver), now)
+  } else {
+    _ = @asked.swap_remove(receiver)
+    @answer_by = now
   }
 
   if now >= @answer_by { @receiver = none }
@@ -41,10 +56,16 @@ pub fn Handover.can_make_offer(self, available: ComingOn) -> Bool {
   @receiver is none and available.has_anyone_but(@asked)
 }
 
-// The receiver's time to answer doesn't start until they're on duty.
-pub fn Handover.offer_to(edit self, engineer: Str, bookmark: Int, on_duty_from: Moment) {
+pub fn Handover.offer_to(
+  edit self,
+  engineer: Str,
+  bookmark: Int,
+  available: ComingOn,
+  now: Moment,
+) {
   @receiver = engineer
-  @answer_by = on_duty_from + time_to_answer
+  @answer_by = now + time_to_answer
+  @fit_deadline_to(available.schedule_of(engineer), now)
   @asked.add(engineer)
   if not @read_when_asked.has(engineer) { @read_when_asked[engineer] = bookmark }
 }

@@ -160,13 +160,18 @@ pub fn Bench.coming_on(self, absence: Span) -> ComingOn {
 }
 
 // Returns none if the engineer isn't one of them.
-pub fn ComingOn.stint_of(self, engineer: Str) -> Span? {
+fn ComingOn.stint_of(self, engineer: Str) -> Span? {
   claim (result is not none) == any time: Moment {
     @bench.can_start(engineer, time) and @absence.has(time) and time <= @latest_start
   }
 
   stint = try first_stint(try @bench.stints.get(engineer), @absence)
   if stint.starts <= @latest_start { stint } else { none }
+}
+
+// Returns all of the engineer's stints from now on, including any before the absence.
+pub fn ComingOn.schedule_of(self, engineer: Str) -> List<Span> {
+  @bench.stints.get(engineer) else []
 }
 
 pub fn ComingOn.has(self, engineer: Str) -> Bool { @stint_of(engineer) is not none }

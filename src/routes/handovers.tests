@@ -116,6 +116,31 @@ test "a distant deadline doesn't hold up a case when the rota changes" {
   })
 }
 
+test "the time to answer is spent on duty, however the receiver's shifts meet the owner's" {
+  (starts, ends, answer_by) = each((16h + 40m, 17h, 16h + 55m), (9h, 16h + 35m, 17h + 15m))
+  with_server(() => {
+    admin = log_in("admin")
+    (ann, bo) = (hire_for(admin, "ann", 9h, 17h), hire_for(admin, "bo", 17h, 25h))
+    expect add_shift(admin, bo, starts, ends).status() == 201
+    offer = "/cases/{own_case(ann, "urgent")}/handover"
+    sweep_at(16h + 30m)
+    expect admin.get(offer).text_at("answer_by") == "{at(answer_by)}"
+  })
+}
+
+test "an offer waits for a receiver whose shift is put off" {
+  with_server(() => {
+    admin = log_in("admin")
+    (ann, bo) = (hire_for(admin, "ann", 9h, 17h), hire_for(admin, "bo", 20h, 28h))
+    early = add_shift(admin, bo, 17h, 20h).text_at("id")
+    offer = "/cases/{own_case(ann, "urgent")}/handover"
+    sweep_at(16h + 30m)
+    expect admin.delete("/shifts/{early}").status() == 204
+    sweep_at(16h + 31m)
+    expect admin.get(offer).text_at("answer_by") == "{at(20h + 15m)}"
+  })
+}
+
 test "a case follows daylight, and comes back to the engineer who knows it" {
   with_server(() => {
     admin = log_in("admin")
