@@ -11,6 +11,8 @@ pub fn of(state: State, case: Case, now: Moment) -> List<Flag> {
   claim result.has(:owner_off_duty)
     == (is_urgent and case.owner is some(owner) and not rota.has_shift_at(state, owner, now))
 
+  claim result.has(:unclaimed) == (is_urgent and case.owner is none)
+
   // An urgent case that raises no flag really is in the hands of someone on duty.
   claim if is_urgent and result.is_empty() {
     case.owner is some(owner) and rota.has_shift_at(state, owner, now)

@@ -30,6 +30,18 @@ pub fn plan(case: Case, owner_duty: [Span], now: Moment) -> Plan {
       and if case.due is some(due) { absence.ends < due }
   }
 
+  // A case moves for the whole of its owner's next absence, and only if it can't sleep through it.
+  claim if result is :moves(absence) {
+    now <= absence.starts <= now + 30m
+      and (covers(owner_duty, absence.ends) or absence.ends == now + 96h)
+      and (case.severity is :urgent
+        or absence.length() > 72h
+        or (case.due is some(due) and due <= absence.ends))
+      and every time: Moment {
+        if now <= time < absence.ends { covers(owner_duty, time) == (time < absence.starts) }
+      }
+  }
+
   absence = gaps(owner_duty, lookahead(now)).first() else return :stays
   if absence.starts > now + lead_time { return :stays }
   if can_sleep(case, absence) { :sleeps(absence) } else { :moves(absence) }

@@ -27,6 +27,19 @@ pub fn add_routes(edit router: http.Router<Text>) {
 type Status = unclaimed | active | sleeping | handing_over | resolved
 
 fn status_of(state: State, case: Case, now: Moment) -> Status {
+  claim (result is :active)
+    == (case.resolved_at is none and case.owner is some(owner) and every time: Moment {
+      if now <= time <= now + 30m { rota.has_shift_at(state, owner, time) }
+    })
+
+  claim if result is :sleeping {
+    case.severity is not :urgent and case.owner is some(owner) and any back: Moment {
+      rota.has_shift_at(state, owner, back)
+        and now < back <= now + 72h + 30m
+        and if case.due is some(due) { back < due }
+    }
+  }
+
   match dispatch.plan_for(state, case, now) {
     none => if case.is_open() { :unclaimed } else { :resolved }
     some(:stays) => :active
@@ -52,6 +65,9 @@ data CaseView {
 CaseView is Json { writes_null = true }
 
 fn view(state: State, id: Str, case: Case, now: Moment) -> CaseView {
+  claim result.owner == case.owner and result.severity == case.severity
+  claim result.status == status_of(state, case, now) and result.flags == flags.of(state, case, now)
+
   Case { title, customer, severity, opened_at, due, owner, resolved_at, .. } = case
   CaseView {
     id,
@@ -79,6 +95,11 @@ data Wanted is http.Query {
 
 // Returns none if the filters leave this case out.
 fn Wanted.pick(self, take case: CaseView) -> CaseView? {
+  // Asking for the flagged cases never hides one.
+  claim if @owner is none and @offered_to is none and not (old case).flags.is_empty() {
+    result == old case
+  }
+
   if @flagged and case.flags.is_empty() { return none }
   if @owner is not none and @owner != case.owner { return none }
   if @offered_to is not none and @offered_to != case.offered_to { return none }

@@ -1,6 +1,7 @@
+import json
 import tasks
-import server/scenarios { anonymous }
-import ./scene { hire_for, log_in, open_case, own_case, set_clock, with_server }
+import server/scenarios { TestClient, anonymous }
+import ./scene { at, hire_for, log_in, open_case, own_case, set_clock, sweep_at, with_server }
 
 with scenarios
 
@@ -81,5 +82,54 @@ test "the queue has the open cases, urgent ones first" {
     expect queue.int_at("cases.size") == 2 and queue.text_at("cases.0.id") == urgent
     expect admin.get("/cases?owner={ann.id}").text_at("cases.0.id") == normal
     expect admin.get("/cases?resolved=true").text_at("cases.0.id") == done
+  })
+}
+
+// Returns the ids of the cases that match, fetching them one page at a time.
+fn listed(client: TestClient, filters: Str) -> List<Text> {
+  var ids = List<Text>(), cursor = ""
+  loop {
+    page = client.get("/cases?{filters}&limit=1&cursor={cursor}")
+    for i in 0..page.int_at("cases.size") { ids.push(page.text_at("cases.{i}.id")) }
+    if page.json_at("next") == "null" { return ids }
+    cursor = page.text_at("next")
+  }
+}
+
+test "each filter lists exactly its cases, urgent and oldest first" {
+  with_server(() => {
+    admin = log_in("admin")
+    (ann, bo) = (hire_for(admin, "ann", 9h, 17h), hire_for(admin, "bo", 9h, 25h))
+    (asleep, ignored) = (own_case(ann, "normal"), open_case(admin, "normal"))
+    (offered, active) = (own_case(ann, "urgent"), own_case(bo, "urgent"))
+    (unclaimed, done) = (open_case(admin, "urgent"), own_case(ann, "urgent"))
+    expect admin.post("/cases/{done}/resolve", "").status() == 200
+    sweep_at(17h)
+
+    expect listed(admin, "flagged=false") == [offered, active, unclaimed, asleep, ignored]
+    expect listed(admin, "flagged=true") == [offered, unclaimed]
+    expect listed(admin, "owner={ann.id}") == [offered, asleep]
+    expect listed(admin, "owner={ann.id}&flagged=true") == [offered]
+    expect listed(admin, "offered_to={bo.id}") == [offered]
+    expect listed(admin, "resolved=true") == [done]
+    expect [asleep, offered, active, unclaimed, done].map(
+      id => admin.get("/cases/{id}").text_at("status")
+    ) == ["sleeping", "handing_over", "active", "unclaimed", "resolved"]
+  })
+}
+
+test "a promise to the customer keeps a case awake, until it's moved or cleared" {
+  with_server(() => {
+    ann = hire_for(log_in("admin"), "ann", 9h, 17h).client
+    details = json.object().put("title", "Slow").put("customer", "Acme").put("severity", "normal")
+    case = "/cases/{ann.post("/cases", details.put("due", at(20h)).finish()).text_at("id")}"
+    expect ann.post("{case}/claim", "").status() == 200
+    sweep_at(17h)
+
+    renamed = ann.patch(case, `{"title":"Stuck"}`)
+    expect renamed.text_at("title") == "Stuck" and renamed.text_at("customer") == "Acme"
+    expect renamed.text_at("due") == "{at(20h)}" and renamed.text_at("status") == "handing_over"
+    relaxed = each(`{"due":null}`, `{"due":"2027-03-02T10:00:00Z"}`)
+    expect ann.patch(case, relaxed).text_at("status") == "sleeping"
   })
 }
