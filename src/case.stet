@@ -33,6 +33,9 @@ pub fn Case.check_open(self) {
 }
 
 pub fn Case.claim_for(edit self, engineer: Str) {
+  claim succeeds == (old @owner is none)
+  claim if succeeds { @owner == engineer }
+
   if @owner is not none {
     fail error.conflict("That case has an owner.", code: "already_claimed")
   }

@@ -156,8 +156,20 @@ pub fn add(edit state: State, shift: Shift, now: Moment) {
   state.shifts.insert((engineer, span.starts), ShiftRow { id, region, length: span.length() })
 }
 
+spec fn keeps_past(before: State, after: State, now: Moment) -> Bool {
+  every key: ShiftKey {
+    if before.shifts.row(key) is some(shift) and key.1 < now {
+      after.shifts.row(key) is some(kept)
+        and kept.region == shift.region
+        and kept.length >= min(shift.length, now - key.1)
+    }
+  }
+}
+
 // Cancels what's left of a shift. The part that was worked stays, since reports look back at it.
 pub fn cancel(edit state: State, id: Str, now: Moment) {
+  claim keeps_past(old state, state, now)
+
   (key, row) = error.found(state.shifts.find(it => it.id, id))
   Span { starts, ends } = Shift.from_row(key, row).span
   if ends <= now {
@@ -172,8 +184,12 @@ pub fn cancel(edit state: State, id: Str, now: Moment) {
 }
 
 pub fn cancel_all(edit state: State, engineer: Str, now: Moment) {
+  claim keeps_past(old state, state, now)
+
   rows = state.shifts.all().under(engineer).after((engineer, now - longest_shift)).to_list()
   for ((_, starts), row) in rows {
+    invariant keeps_past(old state, state, now)
+
     if starts + row.length > now { cancel(edit state, row.id, now) }
   }
 }

@@ -3,6 +3,7 @@ import server/saved_state { Tx }
 import server/store
 import ./case { Case, Label }
 import ./history
+import ./rota
 
 // The shifts at a given time are found by looking back this far among their starts.
 pub const longest_shift = 24h
@@ -84,13 +85,29 @@ pub State is saved_state.Stored {
 
   fn rules(before: State, after: State, edit tx: Tx) {
     // A new table won't compile until it's listed here.
-    State { cases, shifts: _, entries, bookmarks, handovers } = after
+    State { cases, shifts, entries, bookmarks, handovers } = after
 
     owners_stay =
       cases.all_changes(before.cases, (_, was, now) => is_fair_to_owner(was, now, tx.user_id))
     kept_owners =
       tx.keeps_rule("a claimed case keeps its owner until its receiver accepts", owners_stay)
     proved require kept_owners
+
+    taken_on_duty = cases.all_changes(before.cases, (_, was, now) => {
+      now?.owner == was?.owner or rota.is_on_duty(before, tx.user_id, tx.now)
+    })
+
+    kept_duty = tx.keeps_rule("only someone on duty takes a case", taken_on_duty)
+    proved require kept_duty
+
+    past_stays = shifts.all_changes(before.shifts, ((_, starts), was, now) => {
+      shift = was else return true
+      worked = min(shift.length, tx.now - starts)
+      worked <= 0s or (now is some(kept) and kept.length >= worked and kept.region == shift.region)
+    })
+
+    kept_past = tx.keeps_rule("time that was worked stays on the rota", past_stays)
+    proved require kept_past
 
     only_appends = entries.all_changes(before.entries, ((id, number), was, now) => {
       was is none

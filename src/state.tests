@@ -16,8 +16,9 @@ fn put_finding(edit state: State, number: Int, author: Str, counted: Duration = 
 }
 
 // Returns whether the rules let `user` make this edit. Ann owns case "c", and has acknowledged
-// both of its entries. She got it from Cy, and it's being offered to Bo.
-fn is_allowed(user: Str, make_edit: fn(edit State)) -> Bool {
+// both of its entries. She got it from Cy, and it's being offered to Bo. All three have been on
+// duty for an hour.
+fn is_allowed(user: Str, make_edit: fn(edit State), now: Moment = start) -> Bool {
   var before = State {}
   case = Case { title: "Slow", customer: "Acme", severity: :urgent, opened_at: start, owner: "ann" }
   handover = Handover { ..Handover(start), receiver: "bo" }
@@ -25,17 +26,20 @@ fn is_allowed(user: Str, make_edit: fn(edit State)) -> Bool {
   for number in 1..=2 { put_finding(edit before, number, "ann") }
   before.bookmarks.put(("c", "ann"), 2)
   before.handovers.put(("c", 1), HandoverCost { since: start, from: "cy", to: "ann" })
+  for engineer in ["ann", "bo", "cy"] {
+    before.shifts.put((engineer, start - 1h), ShiftRow { id: engineer, region: "emea", length: 8h })
+  }
 
-  var after = copy before, tx = saved_state.fake_tx(user, start)
+  var after = copy before, tx = saved_state.fake_tx(user, now)
   make_edit(edit after)
   saved_state.run_rules(before, after, edit tx)
   tx.broken_rule is none
 }
 
-fn may_set_owner(user: Str, owner: Text?) -> Bool {
+fn may_set_owner(user: Str, owner: Text?, now: Moment = start) -> Bool {
   is_allowed(user, state => {
     _ = state.cases.update("c", case => { case.owner = owner })
-  })
+  }, now)
 }
 
 test "a claimed case can't be taken, given away, dropped or deleted" {
@@ -46,6 +50,24 @@ test "a claimed case can't be taken, given away, dropped or deleted" {
 }
 
 test "a case's receiver can take it" { expect may_set_owner("bo", "bo") }
+
+test "nobody takes a case while they're off duty" {
+  expect not may_set_owner("bo", "bo", each(start - 2h, start + 7h))
+}
+
+test "only the part of a shift that's still to come can be taken off the rota" {
+  key: ShiftKey = ("bo", start - 1h)
+  worked = ShiftRow { id: "bo", region: "emea", length: 1h }
+  expect is_allowed("ann", state => state.shifts.put(key, worked))
+  expect is_allowed("ann", state => state.shifts.remove(key), start - 1h)
+  expect not is_allowed("ann", state => state.shifts.put(key, ShiftRow { ..worked, length: 59m }))
+  expect not is_allowed("ann", state => state.shifts.put(key, ShiftRow {
+    ..worked,
+    region: "amer",
+  }))
+
+  expect not is_allowed("ann", state => state.shifts.remove(key))
+}
 
 test "a history only grows at its end, in the author's own name" {
   expect is_allowed("bo", state => put_finding(edit state, 3, "bo"))
