@@ -78,12 +78,32 @@ test "everyone coming on is asked, the freest and then the best informed first" 
 test "a backlog is offered over several sweeps, urgent cases first" {
   var state = State {}
   add_shift(edit state, "bo", 17h, 25h)
-  for i in 0..max_offers_per_sweep { state.cases.put("urgent {i}", new_case("ann", :urgent)) }
+  for i in 0..100 { state.cases.put("urgent {i}", new_case("ann", :urgent)) }
   state.cases.put("normal", new_case("ann", :normal))
 
   sweep(edit state, at(17h))
-  expect load(state, "bo", :urgent) == max_offers_per_sweep
+  expect load(state, "bo", :urgent) == 100
   expect stored_case(state, "normal").receiver() is none
   sweep(edit state, at(17h + sweep_period))
   expect stored_case(state, "normal").receiver() == "bo"
+}
+
+test "offers look 96 hours ahead" {
+  (starts, is_found) = each((95h, true), (96h, false))
+  var state = State {}
+  add_shift(edit state, "bo", starts, starts + 8h)
+  state.cases.put("c", new_case("ann", :urgent))
+  sweep(edit state, at(0h))
+  expect (stored_case(state, "c").receiver() == "bo") == is_found
+}
+
+test "a handover that begins as one period meets the next counts in the later one" {
+  var state = State {}
+  state.cases.put("c", new_case("ann", :urgent))
+  add_shift(edit state, "ann", 33h, 41h)
+  for now in [at(24h), at(33h)] {  // It's under way, and then called off.
+    sweep(edit state, now)
+    expect lost_time.during(state, Span { starts: at(0h), ends: at(24h) }, now).is_empty()
+    expect lost_time.during(state, Span { starts: at(24h), ends: at(48h) }, now).size == 1
+  }
 }

@@ -1,5 +1,7 @@
 // Runs several cases over a generated rota, and compares every offer and the time lost with a plain
 // model of README.md and NOTES.md. The model counts time in ticks, and calls none of the real code.
+import arrays
+import random { Rng }
 import ./case { Case, Severity }
 import ./dispatch
 import ./history
@@ -299,11 +301,7 @@ fn World.step(edit self, step: Step) {
 data FirstShifts { time_left: Ticks, break_length: Ticks, next_length: Ticks }
 data FirstCase { owner: Engineer, severity: Severity, lengths: [Length; 2], reading: [u8; 4] }
 
-test "offers and time lost match the model, as cases move between uneven shifts" (
-  shifts: [FirstShifts; 4],
-  cases: [FirstCase; 4],
-  steps: List<Step>,
-) {
+fn run(shifts: [FirstShifts], cases: [FirstCase], steps: [Step]) {
   var world = World {}
   for engineer in Engineer.all {
     first = shifts[Int(engineer)]
@@ -335,4 +333,44 @@ test "offers and time lost match the model, as cases move between uneven shifts"
   world.sweep()
   for step in steps { world.step(step) }
   world.step(:waits(15))
+}
+
+test "offers and time lost match the model, as cases move between uneven shifts" (
+  shifts: [FirstShifts; 4],
+  cases: [FirstCase; 4],
+  steps: List<Step>,
+) {
+  run(shifts, cases, steps)
+}
+
+fn draw_step(edit rng: Rng) -> Step {
+  (number, engineer) = (rng.below(4), Engineer.all[rng.below(4)])
+  match rng.below(10) {
+    0..=2 => :waits(rng.below(4))
+    3..=4 => :gets_shift(engineer, rng.below(16), rng.below(16))
+    5 => :loses_shifts(engineer)
+    6 => :logs(number, engineer, 1 + rng.below(2_000))
+    7 => :reads(number, engineer, u8(rng.below(256)))
+    else => :edits(number, Edit.all[rng.below(Edit.all.size)])
+  }
+}
+
+// Generated inputs lean toward short runs and small numbers, in which cases seldom compete.
+test "they also match in long runs that are drawn evenly" {
+  set_time_limit(2m)
+  var rng = random.new(each(0..300))
+  shifts = List.filled_by(4, _ => FirstShifts {
+    time_left: rng.below(16),
+    break_length: rng.below(16),
+    next_length: rng.below(16),
+  })
+
+  cases = List.filled_by(4, _ => FirstCase {
+    owner: Engineer.all[rng.below(4)],
+    severity: Severity.all[rng.below(2)],
+    lengths: [1 + rng.below(2_000), 1 + rng.below(2_000)],
+    reading: arrays.map([0; 4], _ => u8(rng.below(3))),
+  })
+
+  run(shifts, cases, List.filled_by(40, _ => draw_step(edit rng)))
 }

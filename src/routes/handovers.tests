@@ -1,5 +1,5 @@
 import tasks
-import server/scenarios { kill, start }
+import server/scenarios { kill, start, wait }
 import ./scene {
   add_shift, at, hire, hire_for, log_finding, log_in, own_case, read_through, set_clock, sweep_at,
   with_server,
@@ -182,6 +182,41 @@ test "a declined case goes to the next engineer at once, and is flagged if all d
 
     sweep_at(16h + 46m)
     expect admin.get(case).text_at("offered_to") == bo.id
+  })
+}
+
+test "nothing that a receiver does with a case acknowledges its entries for them" {
+  with_server(() => {
+    admin = log_in("admin")
+    (ann, bo) = (hire_for(admin, "ann", 9h, 17h), hire_for(admin, "bo", 16h, 25h))
+    id = own_case(ann, "urgent")
+    log_finding(ann.client, id, "Don't restart it!")
+    sweep_at(16h + 30m)
+    for page in ["handover", "entries"] {
+      expect bo.client.get("/cases/{id}/{page}").int_at("entries.size") == 1
+    }
+
+    for action in ["escalate", each("accept", "decline")] {
+      expect bo.client.post("/cases/{id}/{action}", "").status() == 200
+    }
+
+    expect bo.client.get("/cases/{id}/entries").int_at("acknowledged") == 0
+  })
+}
+
+test "within 30 seconds, a leaver's normal case is flagged, and then offered to a new hire" {
+  with_server(() => {
+    admin = log_in("admin")
+    ann = hire_for(admin, "ann", 9h, 17h)
+    case = "/cases/{own_case(ann, "normal")}"
+    expect admin.delete("/people/{ann.id}").status() == 204
+    wait(31s)
+    expect admin.get(case).json_at("flags") == `["no_receiver"]`
+
+    bo = hire_for(admin, "bo", 9h, 17h)
+    wait(31s)
+    offered = admin.get(case)
+    expect offered.text_at("owner") == ann.id and offered.text_at("offered_to") == bo.id
   })
 }
 
