@@ -10,13 +10,15 @@ import web
 
 const limit = 2_000
 const clients = 20
+const new_case = `{"title":"Slow","customer":"Acme","severity":"urgent"}`
 
 data Session is Json { id: Text, token: Text }
 data Row is Json { id: Text }
 data Entry is Json { number: Int }
 data Briefing is Json { entries: List<Entry> }
 data Tally is Json { handovers: Int }
-data TimeLost is Json { total: Tally }
+data CaseTally is Json { total: Tally }
+data TimeLost is Json { total: Tally, costliest: List<CaseTally> }
 data Coverage is Json { uncovered_seconds: Int }
 
 // Starts the server, and waits until it says that it's ready.
@@ -46,8 +48,15 @@ fn add_shift(api: web.Client, engineer: Str, starts: Moment) -> Row {
 }
 
 fn own_case(api: web.Client) -> Row {
-  case = api.post_json<Row>("/cases", `{"title":"Slow","customer":"Acme","severity":"urgent"}`)
+  case = api.post_json<Row>("/cases", new_case)
   api.post_json<Row>("/cases/{case.id}/claim", `{}`)
+}
+
+fn check_refused(api: web.Client, path: Url, body: json.Whole) {
+  sent = api.send(path, web.Request { method: "POST", body: :json(body) })
+  if not (sent is :response(response) and response.status == 409) {
+    panic("a write past a limit wasn't refused")
+  }
 }
 
 fn main() {
@@ -58,12 +67,16 @@ fn main() {
 
   now = Clock.now()
   shift = add_shift(api, admin.id, now - 1h)
+  _ = api.post_json<Row>("/cases/{own_case(api).id}/resolve", `{}`)  // Only open cases are limited.
   longest = own_case(api)
   repeat(limit - 1, () => { _ = own_case(api) })
   finding = json.object().put("text", "x".repeat(10_000)).finish()
   repeat(limit, () => {
     _ = api.post_json<Entry>("/cases/{longest.id}/entries", finding)
   })
+
+  check_refused(api, "/cases", new_case)
+  check_refused(api, "/cases/{longest.id}/entries", finding)
 
   repeat(limit - 1, () => {
     invitation = json.object().put("name", codec.hex(Random.bytes(8))).finish()
@@ -72,8 +85,13 @@ fn main() {
 
   _ = api.request("/shifts/{shift.id}", web.Request { method: "DELETE" })
   (deadline, next_year) = (Clock.now() + 2m, now + 24h * 366)
-  while api.get_json<TimeLost>("/reports/handovers?from={now}&to={next_year}").total.handovers
-      != limit {
+  loop {
+    lost = api.get_json<TimeLost>("/reports/handovers?from={now}&to={next_year}")
+    if lost.costliest.size != min(lost.total.handovers, 100) {
+      panic("the costliest cases are wrong")
+    }
+
+    if lost.total.handovers == limit { break }
     if Clock.now() > deadline { panic("no sweep has finished") }
     _ = tasks.sleep(1s)
   }

@@ -1,7 +1,7 @@
 import json
 import tasks
 import server/scenarios { TestClient, anonymous }
-import ./scene { at, hire_for, log_in, open_case, own_case, set_clock, sweep_at, with_server }
+import ./scene { at, hire, hire_for, log_in, open_case, own_case, set_clock, sweep_at, with_server }
 
 with scenarios
 
@@ -67,6 +67,18 @@ test "anyone may escalate a case, but only its owner or a manager may edit or re
     expect admin.patch(case, `{"severity":"normal"}`).text_at("severity") == "normal"
     expect ann.client.post("{case}/resolve", "").text_at("owner") == ann.id
     expect bo.client.post("{case}/escalate", "").text_at("error") == "resolved"
+  })
+}
+
+test "any manager may resolve a claimed case, and anyone an unclaimed one" {
+  with_server(() => {
+    admin = log_in("admin")
+    (ann, bo) = (hire_for(admin, "ann", 9h, 17h), hire(admin, "bo"))
+    (unclaimed, claimed) = (open_case(ann.client, "urgent"), own_case(ann, "urgent"))
+    expect bo.client.post("/cases/{unclaimed}/resolve", "").status() == 200
+    expect admin.put("/people/{bo.id}/role", `{"role":"manager"}`).status() == 204
+    expect bo.client.post("/cases/{claimed}/resolve", "").status() == 200
+    expect listed(admin, "resolved=true") == [claimed, unclaimed]
   })
 }
 

@@ -32,6 +32,28 @@ test "writing a finding doesn't acknowledge the ones before it" {
   })
 }
 
+test "the history comes 50 entries at a time, and is closed but kept once its case is resolved" {
+  with_server(() => {
+    admin = log_in("admin")
+    (ann, id) = (hire(admin, "ann"), open_case(admin, "normal"))
+    for number in 1..=52 { log_finding(admin, id, "clue {number}") }
+    expect admin.post("/cases/{id}/resolve", "").status() == 200
+
+    path = "/cases/{id}/entries"
+    expect admin.post(path, `{"text":"too late"}`).text_at("error") == "resolved"
+    for (query, first, size) in [("", 1, 50), ("?after=50", 51, 2), ("?limit=51", 1, 51)] {
+      page = admin.get("{path}{query}")
+      expect page.int_at("entries.size") == size and page.int_at("total") == 52
+      expect page.is_time_near("entries.0.logged_at", 0s)
+      for i in 0..size {
+        expect page.text_at("entries.{i}.text") == "clue {first + i}"
+      }
+    }
+
+    expect read_through(ann, id, 50).int_at("unread") == 2
+  })
+}
+
 test "whatever fails, a finding that was confirmed is kept, and a retry doesn't log it twice" {
   with_server(() => {
     admin = log_in("admin")

@@ -19,6 +19,8 @@ test "a manager adds shifts of up to a day, which don't overlap" {
     move_clock(1m)
     second = ann.client.get("/shifts?limit=1&cursor={first.text_at("next")}")
     expect second.text_at("shifts.0.starts") == "{at(33h)}"
+    expect second.text_at("shifts.0.engineer") == ann.id
+      and second.text_at("shifts.0.region") == "emea"
   })
 }
 
@@ -50,6 +52,7 @@ test "someone who leaves loses their session and their shifts" {
 
     expect admin.delete("/people/{ann.id}").status() == 204
     expect ann.client.get("/shifts").status() == 401
+    expect [1, 2].map(i => admin.get("/people").json_at("people.{i}.has_left")) == ["true", "false"]
     expect admin.get("/shifts?engineer={ann.id}").int_at("shifts.size") == 0
     expect admin.get("/shifts?engineer={bo.id}").int_at("shifts.size") == 2
     expect add_shift(admin, ann, 56h, 64h).text_at("error") == "has_left"
