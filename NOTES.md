@@ -22,7 +22,7 @@
 - Between engineers who are equally free and equally informed, the one who starts first wins, and then the one who stays longest.
 - When several cases move at once, urgent ones are offered first, and then those that someone coming on knows best. At most 100 are offered every 30 seconds.
 - Offers follow the clock and the rota within 30 seconds, and an edit of the case at once. An offer can be accepted until it's withdrawn, even just past its deadline.
-- A receiver's 15 minutes to answer are unbroken time on duty. If they go off duty sooner, the time starts again when they're back.
+- A receiver's 15 minutes to answer are unbroken time on duty. If they go off duty by then, the time starts again when they're back.
 - A handover is called off when the case is resolved, its owner is back, or it can now sleep.
 - An overdue case can't sleep until its `due` is moved or cleared.
 - Unclaimed cases are never offered. A case can't be released, reopened or deleted.

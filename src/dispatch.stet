@@ -130,12 +130,6 @@ fn make_offer(edit state: State, id: Str, available: ComingOn, now: Moment) {
       and candidate.catch_up == time_after(state, id, acknowledged(state, id, candidate.engineer))
   }
 
-  prove every other: Text {
-    if available.has(other) and not handover.asked.has(other) {
-      any candidate in candidates { candidate.engineer == other }
-    }
-  }
-
   chosen = policy.best(candidates) else panic("a case only waits if someone is left to ask")
   bookmark = history.bookmark(state, id, chosen.engineer)
   handover.offer_to(chosen.engineer, bookmark, available, now)

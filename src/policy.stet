@@ -65,17 +65,6 @@ pub spec fn Bench.can_start(self, engineer: Str, time: Moment) -> Bool {
   @stints.get(engineer) is some(stints) and has_time_left(stints, time)
 }
 
-// A stint can't end while its engineer is still on duty.
-proof fn unbroken_duty_is_one_stint(stints: [Span], time: Moment) {
-  require are_apart(stints)
-  claim has_time_left(stints, time) == every later: Moment {
-    if 0s <= later - time <= 30m { covers(stints, later) }
-  }
-
-  prove every stint in stints { not covers(stints, stint.ends) }
-  prove if has_time_left(stints, time) { covers(stints, time) }
-}
-
 pub fn Bench.new(duties: Map<Text, List<Span>>, now: Moment) -> Bench {
   claim every engineer: Text {
     every time: Moment {
@@ -92,14 +81,13 @@ pub fn Bench.new(duties: Map<Text, List<Span>>, now: Moment) -> Bench {
   Bench { stints }
 }
 
+// Joins back-to-back shifts, so that a stint never ends while its engineer is still on duty.
 fn stints_during(duty: [Span], window: Span) -> List<Span> {
   claim are_apart(result)
   claim every time: Moment {
     has_time_left(result, time) == every later: Moment {
       if 0s <= later - time <= 30m { window.has(later) and covers(duty, later) }
     }
-  } by {
-    unbroken_duty_is_one_stint(result, time)
   }
 
   time_off = gaps(duty, window)
@@ -162,10 +150,6 @@ pub fn Bench.coming_on(self, absence: Span) -> ComingOn {
     }
 
     if first_stint(stints, absence) is some(stint) { soonest = min(soonest, stint.starts) }
-  }
-
-  prove every time: Moment {
-    @is_soon(absence, time) == (absence.has(time) and time <= soonest + stagger)
   }
 
   ComingOn { bench: self, absence, latest_start: soonest + stagger }

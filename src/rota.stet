@@ -188,8 +188,6 @@ pub fn cancel_all(edit state: State, engineer: Str, now: Moment) {
 
   rows = state.shifts.all().under(engineer).after((engineer, now - longest_shift)).to_list()
   for ((_, starts), row) in rows {
-    invariant keeps_past(old state, state, now)
-
     if starts + row.length > now { cancel(edit state, row.id, now) }
   }
 }

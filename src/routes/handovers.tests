@@ -117,7 +117,8 @@ test "a distant deadline doesn't hold up a case when the rota changes" {
 }
 
 test "the time to answer is spent on duty, however the receiver's shifts meet the owner's" {
-  (starts, ends, answer_by) = each((16h + 40m, 17h, 16h + 55m), (9h, 16h + 35m, 17h + 15m))
+  (starts, ends, answer_by) =
+    each((16h + 40m, 17h, 16h + 55m), (9h, 16h + 35m, 17h + 15m), (16h + 40m, 16h + 55m, 17h + 15m))
   with_server(() => {
     admin = log_in("admin")
     (ann, bo) = (hire_for(admin, "ann", 9h, 17h), hire_for(admin, "bo", 17h, 25h))

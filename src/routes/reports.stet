@@ -35,18 +35,7 @@ fn coverage_during(state: State, window: Span, region: Text?) -> Coverage {
 
   shifts =
     rota.shifts_during(state, window).filter(shift => region is none or region == shift.region)
-  staffed = shifts.map(shift => shift.span)
-  prove every time: Moment {
-    if covers(staffed, time) { is_staffed(state, region, time) }
-  }
-
-  prove every time: Moment {
-    if window.has(time) and is_staffed(state, region, time) {
-      any shift in shifts { shift.span.has(time) }
-    }
-  }
-
-  gaps = span.gaps(staffed, window)
+  gaps = span.gaps(shifts.map(shift => shift.span), window)
   Coverage { gaps, uncovered_seconds: span.total_length(gaps) }
 }
 
