@@ -4,6 +4,7 @@
 - **What makes two engineers "equally free"?** Here, they own or are being offered the same number of open cases that are at least as severe as the one on offer. A freer engineer wins even over one who knows the case.
 - **Which cases can sleep?** Here, never an urgent one. A normal one sleeps if its owner is back within 72 hours, and before the case is due.
 - **Must a receiver read everything before accepting?** Here, no, so that an urgent case gets an owner on duty at once. Accepting acknowledges nothing.
+- **May a manager add a shift that has already begun?** Here, yes, until it's over. It counts from its start, so it can take up to 24 hours of a past gap out of the coverage report.
 
 ## Rules that must always hold
 1. A case that I've claimed is mine alone, until the person it's offered to accepts it.
@@ -20,12 +21,12 @@
 - A region is only a label, for the coverage report, and is compared exactly. Offers go by time and cross regions.
 - Nobody is offered a case that they could keep for only 30 minutes or less, or whose owner is back before they start. Offers look 96 hours ahead.
 - Between engineers who are equally free and equally informed, the one who starts first wins, and then the one who stays longest.
-- When several cases move at once, urgent ones are offered first, and then those that someone coming on knows best. At most 100 are offered every 30 seconds.
+- When several cases move at once, urgent ones are offered first, then those that someone coming on knows best, and then the oldest. At most 100 are offered every 30 seconds.
 - Offers follow the clock and the rota within 30 seconds, and an edit of the case at once. An offer can be accepted until it's withdrawn, even just past its deadline.
 - A receiver's 15 minutes to answer are unbroken time on duty. If they go off duty by then, the time starts again when they're back.
 - A handover is called off when the case is resolved, its owner is back, or it can now sleep.
 - An overdue case can't sleep until its `due` is moved or cleared.
-- Unclaimed cases are never offered. A case can't be released, reopened or deleted.
+- Unclaimed cases are never offered. A case can't be released, reopened or deleted. Resolved cases are listed latest first, and take no more findings.
 - Reading entries doesn't acknowledge them. Logging one acknowledges it only if its author had acknowledged all the earlier ones.
 - A handover counts in the report of the period in which it began. If the server was down then, it begins, and its lost time is counted, from when the server is back.
 - Someone who leaves still owns their cases until others accept them.

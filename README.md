@@ -81,16 +81,19 @@ Time lost has two parts: `catch_up_seconds` is what receivers had left to read w
 The limits are 2,000 people, 2,000 open cases, 2,000 entries of 10,000 bytes in a case, 1,000 upcoming shifts of up to 24 hours for each engineer, and 366 days in a report.
 
 ## What's proved, and what's tested
-The proofs take the library's store and sign-in on trust.
+The proofs take the library's store and sign-in on trust, and say nothing of a call that panics. Those about a reply stop at the value that the handler is given to send. That it passes on the request's inputs and the time, and sends that value as JSON, is only tested.
 
 | Proved | Only tested |
 |-|-|
-| No route or job can take a claimed case from its owner, except in a request by the person it's offered to, who becomes the owner. | That only the accept route does so, and only on duty. |
-| An open urgent case gets `owner_off_duty` exactly when its owner has no stored shift at that moment. One with no flag has an owner on duty. | That replies and filters carry those flags. |
-| A handover has every stored entry past its receiver's bookmark, with its text, and no others. | Their order, that none comes twice, and that acknowledging and logging move the bookmark to the right entry. |
-| Of the candidates, the one chosen has the lowest load, and among those the least catching up. | Finding the candidates, their loads and their catching up. The last two are compared with a plain model. |
-| Given its owner's shifts, a case stays active exactly if they cover the next 30 minutes. It's never left to sleep if it's urgent, is due by their return, or would wait more than 72½ hours from now. | Finding those shifts, letting the other cases sleep, and making, withdrawing and repeating offers. |
-| No route or job can alter or remove a finding, log one in another's name, or move a bookmark backward or for someone else. | That confirmed findings and acceptances survive crashes, power cuts and races. |
-| The gaps in a list of shifts are exactly the moments of the period that none of them covers. | Finding the shifts for a report, and all of the report on time lost. |
+| No route or job can take a claimed case from its owner, except in a request by the person it's offered to, who becomes the owner. Nobody claims or accepts a case while off duty. | That only the accept route moves a case, and that the routes let a valid claim or acceptance through. |
+| An open urgent case is shown with `owner_off_duty` exactly when its owner has no stored shift at that moment, and with `unclaimed` exactly when it has no owner. The `flagged` filter alone drops no flagged case. | That a list's pages reach every case, the other filters, and `no_receiver`. |
+| A handover has every stored entry past its receiver's bookmark and no others, once each and in order, with their text, author and time. Its catching up is the history's running total of reading time, less the total at that bookmark. Every route or job that logs an entry adds just that entry's reading time to the total. | The estimate of one entry's reading time, and the pages of the history. |
+| The search for receivers sees exactly the duty stored for the next 96 hours. For a given absence, those coming on are exactly those who could start during it and stay over 30 minutes, within 15 minutes of the first who could. Of those not yet asked, an offer goes to one with the lowest load, and among those the least catching up. | That a sweep joins those steps up for each case that has to move. Also counting loads, breaking ties, the order of several cases, deadlines, and withdrawing and repeating offers. |
+| An open, claimed case is shown as active exactly if its owner's stored shifts cover the next 30 minutes. It's never shown as sleeping if it's urgent, or unless its owner has a shift before it's due and within 72½ hours. A normal case is only chosen to move if its owner is away over 72 hours, or it's due by their return. | That sweeps run every 30 seconds, and begin and call off handovers to match. |
+| No route or job can alter or remove a finding, log one in another's name, or move a bookmark backward or for someone else. Acknowledging moves a bookmark up to the entry named and no further. Logging moves it only over the new entry, and only if its author was caught up. | That nothing else moves the caller's own bookmark, and that confirmed findings and acceptances survive crashes, power cuts and races. |
+| The coverage report's gaps are exactly the moments of the period that no stored shift covers, in the region if one is given. No route or job takes time that was worked off the rota. | The sum in `uncovered_seconds`, and refusing shifts that overlap. |
+| The cost recorded for an accepted handover names its receiver. It counts as `returned` exactly if the bookmark noted for them was past the start, and its catching up is from that bookmark. One that's called off has neither. No route or job changes a recorded cost. | Noting that bookmark when they're first asked, the unattended time, and the report's periods and sums. |
 
-The rules on owners, findings and bookmarks are also checked on every write. Who may call each route is only tested. test/largest.stet runs the built server with the most people, open cases and entries that it allows.
+The rules in src/state.stet, which are those above about every route or job, are also checked on every write. That a handover can't end without its cost being recorded is checked on every write too, but isn't proved.
+
+src/model.tests moves four cases between four engineers on generated, changing rotas, and compares each offer and each handover's cost with a plain model. Who may call each route is only tested. Everyone who is signed in may read every case, and the library keeps the passwords and codes. test/largest.stet runs the built server with the most people, open cases and entries that it allows.
