@@ -1,6 +1,5 @@
 // Runs several cases over a generated rota, and compares every offer and the time lost with a plain
 // model of README.md and NOTES.md. The model counts time in ticks, and calls none of the real code.
-import arrays
 import random { Rng }
 import ./case { Case, Severity }
 import ./dispatch
@@ -369,7 +368,7 @@ test "they also match in long runs that are drawn evenly" {
     owner: Engineer.all[rng.below(4)],
     severity: Severity.all[rng.below(2)],
     lengths: [1 + rng.below(2_000), 1 + rng.below(2_000)],
-    reading: arrays.map([0; 4], _ => u8(rng.below(3))),
+    reading: [u8(rng.below(3)), u8(rng.below(3)), u8(rng.below(3)), u8(rng.below(3))],
   })
 
   run(shifts, cases, List.filled_by(40, _ => draw_step(edit rng)))
