@@ -14,6 +14,21 @@ test "an invitation's code works once" {
   })
 }
 
+test "a dismissed manager can't come back with a code that they kept" {
+  with_server(() => {
+    admin = scene.log_in("admin")
+    ann = hire(admin, "ann")
+    expect admin.put("/people/{ann.id}/role", `{"role":"manager"}`).status() == 204
+    spare = ann.client.post("/people", `{"name":"spare"}`)
+    expect ann.client.put("/people/{spare.text_at("id")}/role", `{"role":"manager"}`).status()
+      == 204
+    expect admin.delete("/people/{ann.id}").status() == 204
+
+    expect scene.join("spare", spare.text_at("code")).status() == 403
+    expect scene.try_log_in("spare").status() == 401
+  })
+}
+
 test "only a manager invites people or changes a role" {
   with_server(() => {
     admin = scene.log_in("admin")

@@ -8,10 +8,17 @@ pub fn with_server(scene: fn()) {
   scenarios.run(main.main, settings: ["ADMIN_NAME=admin", "ADMIN_PASSWORD=admin passphrase"], scene)
 }
 
-pub fn log_in(name: Str) -> TestClient {
-  login = json.object().put("name", name).put("password", "{name} passphrase").finish()
-  as_user(name).with_login(anonymous().post("/login", login))
+pub fn join(name: Str, code: Str) -> Reply {
+  joining = json.object().put("code", code).put("password", "{name} passphrase")
+  anonymous().post("/join", joining.finish())
 }
+
+pub fn try_log_in(name: Str) -> Reply {
+  login = json.object().put("name", name).put("password", "{name} passphrase")
+  anonymous().post("/login", login.finish())
+}
+
+pub fn log_in(name: Str) -> TestClient { as_user(name).with_login(try_log_in(name)) }
 
 // Returns the new case's id.
 pub fn open_case(client: TestClient, severity: Str) -> Text {
@@ -24,8 +31,7 @@ pub data Person { id: Text, client: TestClient }
 
 pub fn hire(manager: TestClient, name: Str) -> Person {
   invited = manager.post("/people", json.object().put("name", name).finish())
-  joining = json.object().put("code", invited.text_at("code")).put("password", "{name} passphrase")
-  expect anonymous().post("/join", joining.finish()).status() == 204
+  expect join(name, invited.text_at("code")).status() == 204
   Person { id: invited.text_at("id"), client: log_in(name) }
 }
 
