@@ -1,4 +1,5 @@
-import server/scenarios { anonymous }
+import json
+import server/scenarios { anonymous, kill, start }
 import ./scene { hire, with_server }
 
 with scenarios
@@ -26,6 +27,62 @@ test "a dismissed manager can't come back with a code that they kept" {
 
     expect scene.join("spare", spare.text_at("code")).status() == 403
     expect scene.try_log_in("spare").status() == 401
+  })
+}
+
+type Sender = ann | bo
+type Invitee = cy | di
+type Standing = manager | engineer | dismissed
+type Step = invites(Sender, Invitee) | becomes(Sender, Standing) | joins(Invitee) | restarts
+
+test "a code lets someone in exactly if its sender could still invite them" (steps: List<Step>) {
+  with_server(() => {
+    admin = scene.log_in("admin")
+    senders = Sender.all.map(sender => hire(admin, sender.name))
+    var standings = [Standing.engineer; 2], codes = Map<Invitee, (Sender, Text)>()
+    var joined = Set<Invitee>()
+    opening: List<Step> = [
+      :becomes(:ann, :manager),
+      :becomes(:bo, :manager),
+      :invites(:ann, :cy),
+      :invites(:bo, :di),
+    ]
+
+    for step in opening + steps + Invitee.all.map(invitee => Step.joins(invitee)) {
+      match step {
+        :invites(sender, invitee) => {
+          invitation = json.object().put("name", invitee.name).finish()
+          reply = senders[Int(sender)].client.post("/people", invitation)
+          may_invite = standings[Int(sender)] is :manager and not joined.has(invitee)
+          expect (reply.status() == 201) == may_invite
+          if may_invite { codes[invitee] = (sender, reply.text_at("code")) }
+        }
+        :becomes(sender, standing) => if standings[Int(sender)] is not :dismissed {
+          person = "/people/{senders[Int(sender)].id}"
+          reply = match standing {
+            :dismissed => admin.delete(person)
+            else => admin.put("{person}/role", json.object().put("role", standing.name).finish())
+          }
+
+          expect reply.status() == 204
+          standings[Int(sender)] = standing
+        }
+        :joins(invitee) => {
+          (sender, code) = codes[invitee]
+          may_join = standings[Int(sender)] is :manager and not joined.has(invitee)
+          expect scene.join(invitee.name, code).status() == if may_join { 204 } else { 403 }
+          if may_join { joined.add(invitee) }
+        }
+        :restarts => {
+          kill()
+          start([])
+        }
+      }
+    }
+
+    for invitee in Invitee.all {
+      expect scene.try_log_in(invitee.name).status() == if joined.has(invitee) { 200 } else { 401 }
+    }
   })
 }
 
