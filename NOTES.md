@@ -30,4 +30,5 @@
 - Reading entries doesn't acknowledge them. Logging one acknowledges it only if its author had acknowledged all the earlier ones.
 - A handover counts in the report of the period in which it began. If the server was down then, it begins, and its lost time is counted, from when the server is back.
 - Someone who leaves still owns their cases until others accept them.
-- An invitation's code works once, for 7 days. There's no password reset, so someone who is locked out needs a new account.
+- An invitation's code works once, for 7 days, and only while whoever sent it is a manager or an admin who hasn't left. Inviting a name again before they've joined replaces their code.
+- There's no password reset, so someone who is locked out needs a new account.

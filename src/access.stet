@@ -2,9 +2,21 @@
 import error
 import server/saved_state { Tx }
 import ./case { Case }
+import ./state { State }
 
 // A role's position is the number that server/members stores, so the order mustn't change.
 pub type Role = engineer | manager | admin
+
+// Whoever sent a code may have kept it, so it only works while they could still invite someone.
+pub fn check_invited(state: State, tx: Tx, invitee: Str) {
+  if not (state.inviters.get(invitee) is some(id) and is_manager(tx, id)) {
+    fail error.forbidden("That code no longer works. Ask a manager for another.", code: "bad_code")
+  }
+}
+
+fn is_manager(tx: Tx, id: Str) -> Bool {
+  tx.members.get(id) is some(member) and not member.disabled and member.role >= Int(Role.manager)
+}
 
 // Once a case is claimed, only its owner or a manager may edit or resolve it.
 pub fn check_in_charge(tx: Tx, case: Case) {

@@ -73,6 +73,8 @@ pub type State {
   // The handovers that have ended, by case and number. One that's under way is part of its case.
   pub handovers: store.Table<(Text, Int), HandoverCost, store.InMemory, HandoverIndexes> =
     store.Table(),
+
+  pub inviters: store.Table<Text, Text> = store.Table(),  // who sent each person's latest code
 }
 
 pub State is store.Tables
@@ -85,7 +87,7 @@ pub State is saved_state.Stored {
 
   fn rules(before: State, after: State, edit tx: Tx) {
     // A new table won't compile until it's listed here.
-    State { cases, shifts, entries, bookmarks, handovers } = after
+    State { cases, shifts, entries, bookmarks, handovers, inviters } = after
 
     owners_stay =
       cases.all_changes(before.cases, (_, was, now) => is_fair_to_owner(was, now, tx.user_id))
@@ -149,6 +151,10 @@ pub State is saved_state.Stored {
     })
 
     tx.guard_rule("a handover that ends has its cost recorded", ends_are_recorded)
+
+    invites_as_self = inviters.all_changes(before.inviters, (_, _, now) => now == tx.user_id)
+    kept_inviters = tx.keeps_rule("an invitation is in its sender's name", invites_as_self)
+    proved require kept_inviters
   }
 }
 

@@ -100,3 +100,8 @@ test "a handover can't end without a record of its cost, which then stays as it 
   expect not is_allowed("ann", state => state.handovers.put(("c", 1), cost))
   expect not is_allowed("ann", state => state.handovers.remove(("c", 1)))
 }
+
+test "nobody records an invitation in another's name" {
+  expect is_allowed("ann", state => state.inviters.put("di", "ann"))
+  expect not is_allowed("ann", state => state.inviters.put("di", "bo"))
+}

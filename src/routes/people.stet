@@ -5,6 +5,7 @@ import server/auth
 import server/http { Anyone, Created, NoLimit, Reply, Request, Response, SignedIn, Staff }
 import server/members
 import server/password_reset
+import server/saved_state { Draft }
 import server/verbs { Verbs }
 import ../access { Role }
 import ../rota
@@ -46,9 +47,10 @@ data Invitation is Json { name: Text }
 
 fn invite(manager: Staff<Text>, request: Request, invitation: Invitation) -> Response {
   code = auth.new_token()
-  response = database.write(request, manager, (_, tx) => {
+  response = database.write(request, manager, (state, tx) => {
     permission = members.as_staff(manager)
     member = password_reset.invite_by_hand(edit tx, invitation.name, code, permission, database)
+    state.inviters.put(member.id, tx.user_id)
     Created(view(member)).respond()
   })
 
@@ -63,7 +65,10 @@ fn join(_: Anyone<NoLimit>, request: Request, joining: Joining) -> Response {
     joining.code,
     joining.password,
     database,
-    (_, _) => http.empty(204),
+    (Draft { state, tx }, member) => {
+      access.check_invited(state, tx, member.id)
+      http.empty(204)
+    },
   )
 }
 
