@@ -1,4 +1,6 @@
+import tasks
 import server/scenarios
+import ../state { ShiftRow }
 import ./scene {
   add_shift, at, hire, hire_for, log_finding, log_in, own_case, read_through, set_clock, sweep_at,
   with_server,
@@ -39,6 +41,27 @@ test "a report adds up its gaps, over as much as 366 days" {
     expect admin.get("{report}&to={at(year)}").int_at("uncovered_seconds") == (year - 16h).seconds()
     expect admin.get("{report}&to={at(year + 1s)}").text_at("error") == "bad_window"
   })
+}
+
+// A request has 256 MiB, and there may be 2,000 people. This is the share of 10 of them.
+const share = tasks.Limits { memory: (256 << 20) / 200 }
+const whole_year = Span { starts: at(0h), ends: at(24h * 366) }
+
+test "a year of daily shifts for everyone fits in a coverage report" {
+  var state = State {}
+  for person in 0..10 {
+    for day in 0..366 {
+      key: ShiftKey = ("{person}".pad_end(33), at(24h * day + 8h * (person % 2)))
+      state.shifts.put(key, ShiftRow {
+        id: "{person} {day}".pad_end(32),
+        region: "emea",
+        length: 8h,
+      })
+    }
+  }
+
+  coverage = tasks.isolated(limits: share, () => coverage_during(state, whole_year, none))
+  expect coverage.gaps.size == 366 and coverage.uncovered_seconds == 8h * 366
 }
 
 // Requests take a few simulated milliseconds, so this drops the fraction.
