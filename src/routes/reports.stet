@@ -66,18 +66,20 @@ data Period is http.Query { from: Moment, to: Moment }
 data CaseTally is Json { case: Text, total: Tally }
 data TimeLost is Json { total: Tally, costliest: List<CaseTally> }
 
+fn time_lost_during(state: State, window: Span, now: Moment) -> TimeLost {
+  var overall = Tally {}, by_case = Map<Text, Tally>()
+  for (id, cost) in lost_time.during(state, window, now) {
+    overall.add(cost)
+    by_case.get_or_insert(id, Tally {}).add(cost)
+  }
+
+  var costliest = by_case.map((case, total) => CaseTally { case, total })
+  costliest.sort_by(it => -(it.total.catch_up_seconds + it.total.unattended_seconds))
+  costliest.truncate(costliest_shown)
+  TimeLost { total: overall, costliest }
+}
+
 fn handovers(_: Staff<Text>, request: Request, period: Period) -> TimeLost {
   (window, now) = (inputs.window(period.from, period.to), Clock.now())
-  database.read(request, state => {
-    var overall = Tally {}, by_case = Map<Text, Tally>()
-    for (id, cost) in lost_time.during(state, window, now) {
-      overall.add(cost)
-      by_case.get_or_insert(id, Tally {}).add(cost)
-    }
-
-    var costliest = by_case.map((case, total) => CaseTally { case, total })
-    costliest.sort_by(it => -(it.total.catch_up_seconds + it.total.unattended_seconds))
-    costliest.truncate(costliest_shown)
-    TimeLost { total: overall, costliest }
-  })
+  database.read(request, state => time_lost_during(state, window, now))
 }

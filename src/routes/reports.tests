@@ -64,6 +64,38 @@ test "a year of daily shifts for everyone fits in a coverage report" {
   expect coverage.gaps.size == 366 and coverage.uncovered_seconds == 8h * 366
 }
 
+// Shifts and handovers pile up without limit, so a report can't hold anything for each one.
+const row_count = 40_000
+const few_bytes_a_row = tasks.Limits { memory: 4 * row_count }
+
+test "a coverage report's memory doesn't grow with the shifts that it covers" {
+  region: Text? = each(none, "emea", "apac")
+  var state = State {}
+  for i in 0..row_count {
+    state.shifts.put(("{i % 100}", at(1m * i)), ShiftRow { id: "{i}", region: "emea", length: 1m })
+  }
+
+  coverage =
+    tasks.isolated(limits: few_bytes_a_row, () => coverage_during(state, whole_year, region))
+  first_gap = if region == "apac" { 0m } else { 1m * row_count }
+  expect coverage.gaps == [Span { starts: at(first_gap), ends: whole_year.ends }]
+}
+
+test "a handover report's memory doesn't grow with the number of times that cases moved" {
+  var state = State {}
+  for i in 0..row_count {
+    cost = HandoverCost { since: at(1m * i), from: "ann", to: "bo", catch_up: 1s * (i % 200) }
+    state.handovers.put(("{i % 200}", 1 + i / 200), cost)
+  }
+
+  lost = tasks.isolated(
+    limits: few_bytes_a_row,
+    () => time_lost_during(state, whole_year, whole_year.ends),
+  )
+  expect lost.total.accepted == row_count
+  expect lost.costliest.map(it => copy it.case) == List.filled_by(100, i => "{199 - i}")
+}
+
 // Requests take a few simulated milliseconds, so this drops the fraction.
 fn whole_seconds(reply: scenarios.Reply, path: Str) -> Int? {
   reply.json_at(path).cut('.').0.to_int()
