@@ -103,7 +103,10 @@ test "a handover that begins as one period meets the next counts in the later on
   add_shift(edit state, "ann", 33h, 41h)
   for now in [at(24h), at(33h)] {  // It's under way, and then called off.
     sweep(edit state, now)
-    expect lost_time.during(state, Span { starts: at(0h), ends: at(24h) }, now).is_empty()
-    expect lost_time.during(state, Span { starts: at(24h), ends: at(48h) }, now).size == 1
+    for (starts, expected) in [(at(0h), 0), (at(24h), 1)] {
+      var count = 0
+      lost_time.each_during(state, Span { starts, ends: starts + 24h }, now, (_, _) => count += 1)
+      expect count == expected
+    }
   }
 }

@@ -52,15 +52,16 @@ pub fn record(edit state: State, id: Str, before: Case, after: Case, now: Moment
   state.handovers.insert((id, state.handovers.count_under(id) + 1), cost)
 }
 
-// Returns the cost of each handover that began in `window`, ended or not, with its case's id.
-pub fn during(state: State, window: Span, now: Moment) -> List<(Text, HandoverCost)> {
-  ended = state.handovers.all_by(it => it.since).from(window.starts).before(window.ends)
-  var costs = ended.map(row => (copy row.key().0, row.value()))
-  for row in state.cases.all_by(it => it.queue) {
-    if cost_so_far(state, row.value(), now) is some(cost) and window.has(cost.since) {
-      costs.push((row.key(), cost))
-    }
+// Visits each handover that began in `window`, ended or not, with its case's id and its cost. A
+// year may have too many to put in a list.
+pub fn each_during(state: State, window: Span, now: Moment, visit: fn(Str, HandoverCost)) {
+  for row in state.handovers.all_by(it => it.since).from(window.starts).before(window.ends) {
+    visit(row.key().0, row.value())
   }
 
-  costs
+  for row in state.cases.all_by(it => it.queue) {
+    if cost_so_far(state, row.value(), now) is some(cost) and window.has(cost.since) {
+      visit(row.key(), cost)
+    }
+  }
 }

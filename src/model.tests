@@ -268,7 +268,8 @@ fn World.compare(edit self, reviewed: [Int]) {
   expect actual == @model.cases.map(case => case.receiver())
 
   so_far = Span { starts: at(0), ends: at(@model.now + 1) }
-  reported = lost_time.during(@state, so_far, at(@model.now))
+  var reported = List<(Text, HandoverCost)>()
+  lost_time.each_during(@state, so_far, at(@model.now), (id, cost) => reported.push((id, cost)))
   for number, case in @model.cases {
     var expected = copy case.costs
     if case.search is some(search) { expected.push(search.cost) }

@@ -20,7 +20,7 @@ pub fn Shift.from_row(key: ShiftKey, row: ShiftRow) -> Shift {
 }
 
 // Returns the shifts that overlap `window`.
-pub fn shifts_during(state: State, window: Span) -> List<Shift> {
+fn shifts_during(state: State, window: Span) -> List<Shift> {
   claim every shift in result {
     state.shifts.row((shift.engineer, shift.span.starts)) is some(row)
       and shift.region == row.region

@@ -21,6 +21,20 @@ pub spec fn are_apart(spans: [Span]) -> Bool {
   }
 }
 
+// Adds a span, joining it to the last one if it starts within that or at its end. So if they come
+// in order, the list has just one for each unbroken stretch.
+pub fn add(edit spans: List<Span>, new: Span) {
+  claim every time: Moment {
+    covers(spans, time) == (covers(old spans, time) or new.has(time))
+  }
+
+  if spans.last() is some(last) and last.starts <= new.starts <= last.ends {
+    spans[spans.size - 1] = Span { starts: last.starts, ends: max(last.ends, new.ends) }
+  } else {
+    spans.push(new)
+  }
+}
+
 // Returns the parts of `window` that none of the spans covers. They may overlap, in any order.
 pub fn gaps(spans: [Span], window: Span) -> List<Span> {
   claim every time: Moment {

@@ -4,9 +4,9 @@ import time { Seconds }
 import server/http { Request, Staff }
 import server/verbs { Verbs }
 import ../lost_time
-import ../rota
+import ../rota { Shift }
 import ../span { Span, covers }
-import ../state { HandoverCost, ShiftKey, State, database }
+import ../state { HandoverCost, ShiftKey, State, database, longest_shift }
 import ./inputs
 
 pub fn add_routes(edit router: http.Router<Text>) {
@@ -17,14 +17,16 @@ pub fn add_routes(edit router: http.Router<Text>) {
 data CoverageWanted is http.Query { from: Moment, to: Moment, region: Text? }
 data Coverage is Json { gaps: List<Span>, uncovered_seconds: Seconds }
 
-// Whether anyone has a shift at this time. With no region, any shift counts.
+// Whether this shift is under way. With no region, any shift counts.
+spec fn is_staffed_by(state: State, key: ShiftKey, region: Text?, time: Moment) -> Bool {
+  state.shifts.row(key) is some(shift)
+    and (region is none or region == shift.region)
+    and key.1 <= time
+    and time - key.1 < shift.length
+}
+
 spec fn is_staffed(state: State, region: Text?, time: Moment) -> Bool {
-  any key: ShiftKey {
-    state.shifts.row(key) is some(shift)
-      and (region is none or region == shift.region)
-      and key.1 <= time
-      and time - key.1 < shift.length
-  }
+  any key: ShiftKey { is_staffed_by(state, key, region, time) }
 }
 
 fn coverage_during(state: State, window: Span, region: Text?) -> Coverage {
@@ -33,9 +35,34 @@ fn coverage_during(state: State, window: Span, region: Text?) -> Coverage {
       == (window.starts <= time < window.ends and not is_staffed(state, region, time))
   }
 
-  shifts =
-    rota.shifts_during(state, window).filter(shift => region is none or region == shift.region)
-  gaps = span.gaps(shifts.map(shift => shift.span), window)
+  // A year may have too many shifts to put in a list, so they're joined up as they're read.
+  var staffed = List<Span>()
+  rows =
+    state.shifts.all_by(it => it.starts).from(window.starts - longest_shift).before(window.ends)
+  for row in rows {
+    invariant every key: ShiftKey {
+      if _rest.rows_left().get(key) is some(left) { state.shifts.row(key) == some(left) }
+    }
+
+    invariant every time: Moment {
+      if covers(staffed, time) { is_staffed(state, region, time) }
+    }
+
+    invariant every key: ShiftKey {
+      every time: Moment {
+        if window.has(time)
+            and is_staffed_by(state, key, region, time)
+            and not _rest.rows_left().has(key) {
+          covers(staffed, time)
+        }
+      }
+    }
+
+    shift = Shift.from_row(row.key(), row.value())
+    if region is none or region == shift.region { span.add(edit staffed, shift.span) }
+  }
+
+  gaps = span.gaps(staffed, window)
   Coverage { gaps, uncovered_seconds: span.total_length(gaps) }
 }
 
@@ -68,10 +95,10 @@ data TimeLost is Json { total: Tally, costliest: List<CaseTally> }
 
 fn time_lost_during(state: State, window: Span, now: Moment) -> TimeLost {
   var overall = Tally {}, by_case = Map<Text, Tally>()
-  for (id, cost) in lost_time.during(state, window, now) {
+  lost_time.each_during(state, window, now, (id, cost) => {
     overall.add(cost)
     by_case.get_or_insert(id, Tally {}).add(cost)
-  }
+  })
 
   var costliest = by_case.map((case, total) => CaseTally { case, total })
   costliest.sort_by(it => -(it.total.catch_up_seconds + it.total.unattended_seconds))
