@@ -17,6 +17,14 @@ test "a case needs a caller, a title, a customer and a severity" {
   })
 }
 
+test "a `due` that's past the year 9999 in UTC is refused" {
+  with_server(() => {
+    case =
+      `{"title":"Slow","customer":"Acme","severity":"normal","due":"9999-12-31T23:59:59-05:00"}`
+    expect log_in("admin").post("/cases", case).status() == 400
+  })
+}
+
 test "a repeated request opens one case" {
   with_server(() => {
     admin = log_in("admin").with_header("idempotency-key", "k")
