@@ -1,0 +1,46 @@
+import json
+import server/scenarios { Reply }
+import ./scene { hire, log_in, open_case, with_server }
+
+with scenarios
+
+// The first and last hours that RFC 3339 can show in UTC.
+const hours_within = [
+  ("0000-01-01T00:00:00Z", "0000-01-01T01:00:00Z"),
+  ("9999-12-31T18:00:00-05:00", "9999-12-31T23:59:59.999999Z"),
+]
+
+// Each of these starts too early, or ends too late.
+const hours_outside = [
+  ("0000-01-01T00:59:59.999999+01:00", "0000-01-01T01:00:00Z"),
+  ("9999-12-31T18:00:00-05:00", "9999-12-31T19:00:00-05:00"),
+  ("-000002-01-01T00:00:00Z", "-000002-01-01T01:00:00Z"),
+  ("+019999-01-01T00:00:00Z", "+019999-01-01T01:00:00Z"),
+]
+
+fn is_refused(reply: Reply) -> Bool {
+  reply.status() == 400 and reply.text_at("error") == "bad_request"
+}
+
+test "every route takes just the times that it can show as RFC 3339" {
+  (starts, ends) = each(hours_within[..] + hours_outside)
+  with_server(() => {
+    admin = log_in("admin")
+    (ann, id) = (hire(admin, "ann"), open_case(admin, "normal"))
+    case = json.object().put("title", "Slow").put("customer", "Acme").put("severity", "normal")
+    shift = json.object().put("engineer", ann.id).put("region", "emea")
+    period = "from={starts.percent_encode()}&to={ends.percent_encode()}"
+    refusals = [
+      [starts, ends].any(due => is_refused(admin.post("/cases", case.put("due", due).finish()))),
+      [starts, ends].any(
+        due => is_refused(admin.patch("/cases/{id}", json.object().put("due", due).finish()))
+      ),
+      is_refused(admin.post("/shifts", shift.put("starts", starts).put("ends", ends).finish())),
+      [starts, ends].any(from => is_refused(admin.get("/shifts?from={from.percent_encode()}"))),
+      is_refused(admin.get("/reports/coverage?{period}")),
+      is_refused(admin.get("/reports/handovers?{period}")),
+    ]
+
+    expect refusals == [hours_outside.has((starts, ends)); 6]
+  })
+}
