@@ -41,7 +41,7 @@ api $admin "/reports/handovers?from=$(at -1day)&to=$(at 1day)"
 ```
 
 ## The API
-Bodies are JSON, times are RFC 3339, and people are named by id. Send the login's `token` as a bearer token, and an `idempotency-key` header to make a write safe to retry. An error looks like `{"error":"off_duty","message":"You aren't on duty."}`.
+Bodies are JSON, times are RFC 3339 and no later than the year 9999 in UTC, and people are named by id. Send the login's `token` as a bearer token, and an `idempotency-key` header to make a write safe to retry. An error looks like `{"error":"off_duty","message":"You aren't on duty."}`.
 
 | Route | Who | What |
 |-|-|-|

@@ -10,7 +10,7 @@ import ../dispatch
 import ../flags { Flag }
 import ../rota
 import ../state { State, database }
-import ./inputs { PageSize }
+import ./inputs { PageSize, Time }
 
 const max_open_cases = 2_000
 
@@ -129,7 +129,7 @@ fn show(_: SignedIn<Text>, request: Request, id: Str) -> CaseView {
   database.read(request, state => view(state, id, error.found(state.cases.get(id)), now))
 }
 
-data Details is Json { title: Label, customer: Label, severity: Severity, due: Moment? }
+data Details is Json { title: Label, customer: Label, severity: Severity, due: Time? }
 
 fn open(caller: SignedIn<Text>, request: Request, details: Details) -> Response {
   database.write(request, caller, (state, tx) => {
@@ -174,7 +174,7 @@ fn revise(
       title: case.title,
       customer: case.customer,
       severity: case.severity,
-      due: case.due,
+      due: case.due.map(inputs.nearest_time),  // An earlier release may have saved any Moment.
     }
 
     Details { title, customer, severity, due } = patch.applied_to(current)

@@ -1,11 +1,20 @@
 // Inputs that several routes read.
 import error
+import time
 import ../span { Span }
+
+const earliest = time.Date { year: 0, month: 1, day: 1 }.start_of_day()
+const latest = time.Date { year: 9999, month: 12, day: 31 }.start_of_day() + 24h - 1us
+
+// Times are shown in UTC, and RFC 3339 has four digits for the year.
+pub type Time = Moment where earliest <= it <= latest, "must be in the years 0000 to 9999, in UTC"
+
+pub fn nearest_time(moment: Moment) -> Time { min(max(moment, earliest), latest) }
 
 const longest_window = 24h * 366
 
 // The period that `?from=…&to=…` asks about.
-pub fn window(from: Moment, to: Moment) -> Span {
+pub fn window(from: Time, to: Time) -> Span {
   error.check(
     from < to and to - from <= longest_window,
     "`to` must be after `from`, by at most 366 days.",

@@ -7,14 +7,14 @@ import ../lost_time
 import ../rota { Shift }
 import ../span { Span, covers }
 import ../state { HandoverCost, ShiftKey, State, database, longest_shift }
-import ./inputs
+import ./inputs { Time }
 
 pub fn add_routes(edit router: http.Router<Text>) {
   router.read("GET /reports/coverage", coverage)
   router.read("GET /reports/handovers", handovers)
 }
 
-data CoverageWanted is http.Query { from: Moment, to: Moment, region: Text? }
+data CoverageWanted is http.Query { from: Time, to: Time, region: Text? }
 data Coverage is Json { gaps: List<Span>, uncovered_seconds: Seconds }
 
 // Whether this shift is under way. With no region, any shift counts.
@@ -89,7 +89,7 @@ fn Tally.add(edit self, cost: HandoverCost) {
 
 const costliest_shown = 100
 
-data Period is http.Query { from: Moment, to: Moment }
+data Period is http.Query { from: Time, to: Time }
 data CaseTally is Json { case: Text, total: Tally }
 data TimeLost is Json { total: Tally, costliest: List<CaseTally> }
 

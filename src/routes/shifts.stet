@@ -7,7 +7,7 @@ import ../case { Label }
 import ../rota { Shift }
 import ../span { Span }
 import ../state { database, longest_shift }
-import ./inputs { PageSize }
+import ./inputs { PageSize, Time }
 
 pub fn add_routes(edit router: http.Router<Text>) {
   router.read("GET /shifts", list)
@@ -22,12 +22,7 @@ fn view(shift: Shift) -> ShiftView {
   ShiftView { id: shift.id, engineer: shift.engineer, region: shift.region, starts, ends }
 }
 
-data Wanted is http.Query {
-  from: Moment?,
-  engineer: Text?,
-  cursor: Text = "",
-  limit: PageSize = 50,
-}
+data Wanted is http.Query { from: Time?, engineer: Text?, cursor: Text = "", limit: PageSize = 50 }
 
 data Shifts { shifts: List<ShiftView>, next: Text? }
 Shifts is Json { writes_null = true }
@@ -46,7 +41,7 @@ fn list(_: SignedIn<Text>, request: Request, wanted: Wanted) -> Shifts {
   })
 }
 
-data NewShift is Json { engineer: Text, region: Label, starts: Moment, ends: Moment }
+data NewShift is Json { engineer: Text, region: Label, starts: Time, ends: Time }
 
 fn add(manager: Staff<Text>, request: Request, new: NewShift) -> Response {
   NewShift { engineer, region, starts, ends } = new
