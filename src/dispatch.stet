@@ -16,6 +16,17 @@ const max_offers_per_sweep = 100
 
 // Returns none for a case that's unclaimed or resolved.
 pub fn plan_for(state: State, case: Case, now: Moment) -> Plan? {
+  // A normal case is never taken from an owner whose stored shifts bring them back in time.
+  claim if result is some(:moves(absence))
+      and case.severity is :normal
+      and case.owner is some(owner) {
+    not rota.has_shift_at(state, owner, absence.starts) and every back: Moment {
+      if 0s <= back - absence.starts <= 72h and rota.has_shift_at(state, owner, back) {
+        case.due is some(due) and due <= back
+      }
+    }
+  }
+
   if not case.is_open() { return none }
   policy.plan(case, rota.duty_during(state, try case.owner, policy.lookahead(now)), now)
 }
