@@ -78,7 +78,7 @@ Nothing is pushed, so engineers poll `/cases?offered_to=ID` and managers `/cases
 
 Time lost has two parts: `catch_up_seconds` is what receivers had left to read when first asked, plus what was logged before they accepted, and `unattended_seconds` is how long cases waited with their owner off duty. `returned` counts the handovers accepted by someone who had already read part of the case.
 
-The limits are 2,000 people, 2,000 open cases, 2,000 entries of 10,000 bytes in a case, 1,000 upcoming shifts of up to 24 hours for each engineer, and 366 days in a report. A handover report on more than a million different cases may get 507, and need a shorter period.
+The limits are 2,000 people, 2,000 open cases, 2,000 entries of 10,000 bytes in a case, 1,000 upcoming shifts of up to 24 hours for each engineer, and 366 days in a report. A rota with nearly a million shifts in the next four days is too much: editing a case that has to move then gets 422. A handover report on more than a million different cases may get 507, and need a shorter period.
 
 ## What's proved, and what's tested
 The proofs take the library's store and sign-in on trust, and say nothing of a call that panics. Those about a reply stop at the value that the handler is given to send. That it passes on the request's inputs and the time, and sends that value as JSON, is only tested.
@@ -93,6 +93,7 @@ The proofs take the library's store and sign-in on trust, and say nothing of a c
 | No route or job can alter or remove a finding, log one in another's name, or move a bookmark backward or for someone else. Acknowledging moves a bookmark up to the entry named and no further. Logging moves it only over the new entry, and only if its author was caught up. | That nothing else moves the caller's own bookmark, and that confirmed findings and acceptances survive crashes, power cuts and races. |
 | The coverage report's gaps are exactly the moments of the period that no stored shift covers, in the region if one is given. No route or job takes time that was worked off the rota. | The sum in `uncovered_seconds`, and refusing shifts that overlap. |
 | The cost recorded for an accepted handover names its receiver. It counts as `returned` exactly if the bookmark noted for them was past the start, and its catching up is from that bookmark. One that's called off has neither. No route or job changes a recorded cost. | Noting that bookmark when they're first asked, the unattended time, and the report's periods and sums. |
+| No route or job records an invitation in another's name. | That each invitation's sender is recorded, and that its code only works while they're a manager. |
 
 The rules in src/state.stet, which are those above about every route or job, are also checked on every write. That a handover can't end without its cost being recorded is checked on every write too, but isn't proved.
 
