@@ -1,16 +1,9 @@
 # Notes
 
 ## Open questions
-- **What makes two engineers "equally free"?** Here, they own or are being offered the same number of open cases that are at least as severe as the one on offer. A freer engineer wins even over one who knows the case.
-- **Which cases can sleep?** Here, never an urgent one. A normal one sleeps if its owner is back within 72 hours, and before the case is due.
-- **Must a receiver read everything before accepting?** Here, no, so that an urgent case gets an owner on duty at once. Accepting acknowledges nothing, so until they acknowledge the earlier entries, even their own later findings count as unread and as time lost.
 - **May a manager add a shift that has already begun?** Here, yes, until it's over. It counts from its start, so it can take up to 24 hours of a past gap out of the coverage report. Canceling it doesn't bring the gap back, so a mistake can't be undone.
-- **Is an outage time lost to handovers?** Here, not for a handover that should have begun during it. That begins, and is counted, from when the server is back. So a case that sat unattended for six hours may be reported as a few seconds.
 - **May a receiver accept just before a break?** Here, yes. Someone who's off from 16:35 to 17:00 may accept at 16:30 from an owner who stays until 17:00. The case then has to move again, or is unattended and flagged for that break.
-- **Should offers be matched across cases?** Here, they're made one at a time. A case goes first even if the engineer who knows it has already been asked, so it can use up the only one who knows another.
 - **How is an admin who leaves shut out?** Here, they can't be, since nobody is above them.
-- **Is it enough to trust whoever sends an invitation?** Here, yes. While they're a manager, they can use the code themselves, and that account outlasts their own. So give someone a role only once they've said that they're in.
-- **Should anything be archived?** Here, nothing is. Findings, shifts and handovers stay in memory until it's full, and those who have left still count toward the 2,000 people.
 
 ## Rules that must always hold
 1. A case that I've claimed is mine alone, until the person it's offered to accepts it.
@@ -25,17 +18,23 @@
 - A shift includes its start but not its end. Back-to-back shifts count as unbroken duty.
 - One engineer's shifts can't overlap. A shift that's over can't be added or canceled.
 - A region is only a label, for the coverage report, and is compared exactly. Offers go by time and cross regions.
+- Two engineers are equally free if they own or are being offered the same number of open cases that are at least as severe as the one on offer. A freer engineer wins even over one who knows the case.
+- An urgent case never sleeps. A normal one sleeps if its owner is back within 72 hours, and before the case is due.
 - Nobody is offered a case that they could keep for only 30 minutes or less, or whose owner is back before they start. Offers look 96 hours ahead.
 - Between engineers who are equally free and equally informed, the one who starts first wins, and then the one who stays longest.
+- Offers are made one case at a time, so one case can use up the only engineer who knows another.
 - When several cases move at once, urgent ones are offered first, then those that someone coming on knows best, and then the oldest. At most 100 are offered every 30 seconds.
 - Offers follow the clock and the rota within 30 seconds, and an edit of the case at once. An offer can be accepted until it's withdrawn, even just past its deadline.
+- A receiver may accept before reading, and accepting acknowledges nothing.
 - A receiver's 15 minutes to answer are unbroken time on duty. If they go off duty by then, the time starts again when they're back.
 - If the last engineer left to ask declines, the next round waits 15 minutes. If their offer lapses or is withdrawn, it starts at once.
 - A handover is called off when the case is resolved, its owner is back, or it can now sleep.
 - An overdue case can't sleep until its `due` is moved or cleared.
 - Unclaimed cases are never offered. A case can't be released, reopened or deleted. Resolved cases are listed latest first, and take no more findings.
 - Reading entries doesn't acknowledge them. Logging one acknowledges it only if its author had acknowledged all the earlier ones.
-- A handover counts in the report of the period in which it began.
+- A handover counts in the report of the period in which it began. One that should have begun during an outage counts from when the server is back.
 - Someone who leaves still owns their cases until others accept them.
 - An invitation's code works once, for 7 days, and only while whoever sent it is a manager or an admin who hasn't left. Inviting a name again before they've joined replaces their code.
+- Whoever sends an invitation is trusted with its code.
+- Nothing is archived, and those who have left count toward the 2,000 people.
 - There's no password reset, so someone who is locked out needs a new account.

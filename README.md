@@ -78,7 +78,12 @@ Nothing is pushed, so engineers poll `/cases?offered_to=ID` and managers `/cases
 
 Time lost has two parts: `catch_up_seconds` is what receivers had left to read when first asked, plus what was logged before they accepted, and `unattended_seconds` is how long cases waited with their owner off duty. `returned` counts the handovers accepted by someone who had already read part of the case.
 
+## Limits
 The limits are 2,000 people, 2,000 open cases, 2,000 entries of 10,000 bytes in a case, 1,000 upcoming shifts of up to 24 hours for each engineer, and 366 days in a report. A rota with nearly a million shifts in the next four days is too much: editing a case that has to move then gets 422. A handover report on more than a million different cases may get 507, and need a shorter period.
+
+- **Nothing is archived.** Findings, shifts and handovers stay in memory until it's full, and those who have left count toward the 2,000 people.
+- **An outage isn't counted as time lost** for a handover that should have begun during it. That counts from when the server is back, so a case that sat unattended for six hours may be reported as a few seconds.
+- **Whoever sends an invitation is trusted with its code.** While they're a manager or an admin, they can use it themselves. That account has any role that it was given, and outlasts their own. So give someone a role only once they've said that they're in.
 
 ## What's proved, and what's tested
 The proofs take the library's store and sign-in on trust, and say nothing of a call that panics. Those about a reply stop at the value that the handler is given to send. That it passes on the request's inputs and the time, and sends that value as JSON, is only tested.
