@@ -1,5 +1,5 @@
 import tasks
-import server/scenarios
+import server/scenarios { TestClient, kill, start }
 import ./scene { hire, log_finding, log_in, open_case, read_through, with_server }
 
 with scenarios
@@ -29,6 +29,39 @@ test "writing a finding doesn't acknowledge the ones before it" {
     log_finding(admin, id, "Don't restart it!")
     log_finding(ann.client, id, "I'll try a restart.")
     expect ann.client.get("/cases/{id}/entries").int_at("acknowledged") == 1
+  })
+}
+
+// Returns each reader's `acknowledged`, `unread` and `catch_up_seconds`, by their id.
+fn readers_of(client: TestClient, id: Str) -> Map<Text, (Int, Int, Int)> {
+  reply = client.get("/cases/{id}/readers")
+  var readers = Map<Text, (Int, Int, Int)>()
+  for i in 0..reply.int_at("readers.size") {
+    person = reply.text_at("readers.{i}.person")
+    expect not readers.has(person)
+    readers[person] = (
+      reply.int_at("readers.{i}.acknowledged"),
+      reply.int_at("readers.{i}.unread"),
+      reply.int_at("readers.{i}.catch_up_seconds"),
+    )
+  }
+
+  readers
+}
+
+test "every author is a reader, and has only other people's findings left to read" {
+  with_server(() => {
+    admin = log_in("admin")
+    (ann, bo, id) = (hire(admin, "ann"), hire(admin, "bo"), open_case(admin, "normal"))
+    for author in [ann, bo, ann, bo] { log_finding(author.client, id, "x".repeat(500)) }
+    if each(false, true) {
+      kill()
+      start([])
+    }
+
+    expect readers_of(admin, id) == Map.of_pairs([(ann.id, (1, 2, 120)), (bo.id, (0, 2, 120))])
+    expect read_through(bo, id, 2).int_at("unread") == 1
+    expect readers_of(admin, id) == Map.of_pairs([(ann.id, (1, 2, 120)), (bo.id, (2, 1, 60))])
   })
 }
 

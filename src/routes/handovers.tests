@@ -169,6 +169,35 @@ test "a case follows daylight, and comes back to the engineer who knows it" {
   })
 }
 
+test "a case comes back to someone who wrote findings without acknowledging any" {
+  with_server(() => {
+    admin = log_in("admin")
+    (ann, bo, cy) = (hire(admin, "ann"), hire_for(admin, "bo", 17h, 25h), hire(admin, "cy"))
+    for (person, starts, ends) in [(ann, 9h, 17h), (ann, 25h, 41h), (cy, 41h, 50h)] {
+      expect add_shift(admin, person, starts, ends).status() == 201
+    }
+
+    id = own_case(ann, "urgent")
+    for (owner, findings, time, receiver) in [(ann, 1, 17h, bo), (bo, 3, 25h, ann)] {
+      for _ in 0..findings { log_finding(owner.client, id, "x".repeat(500)) }
+      sweep_at(time - 30m)
+      set_clock(time)
+      expect receiver.client.post("/cases/{id}/accept", "").status() == 200
+    }
+
+    sweep_at(40h + 30m)
+    offer = admin.get("/cases/{id}/handover")
+    expect offer.text_at("to") == bo.id and offer.int_at("catch_up_seconds") == 60
+    expect offer.int_at("entries.size") == 1 and offer.int_at("entries.0.number") == 1
+
+    set_clock(41h)
+    expect bo.client.post("/cases/{id}/accept", "").status() == 200
+    report = admin.get("/reports/handovers?from={at(0h)}&to={at(48h)}")
+    expect report.int_at("total.accepted") == 3 and report.int_at("total.returned") == 2
+    expect report.int_at("total.catch_up_seconds") == 300
+  })
+}
+
 test "a declined case goes to the next engineer at once, and is flagged if all decline" {
   with_server(() => {
     admin = log_in("admin")
