@@ -20,10 +20,10 @@ fn new_case(owner: Str, severity: Severity) -> Case {
   Case { title: "Slow", customer: "Acme", severity, opened_at: at(0h), owner }
 }
 
-// `unread` has the length of each entry that the engineer hasn't acknowledged.
-data Model { load: Int = 0, unread: List<Int> = [] }
+// `unread` has the number and length of each entry that they've neither written nor acknowledged.
+data Model { load: Int = 0, unread: List<(Int, Int)> = [] }
 
-fn Model.rank(self) -> (Int, Int) { (@load, @unread.sum(length => 500 + length)) }
+fn Model.rank(self) -> (Int, Int) { (@load, @unread.sum(((_, length)) => 500 + length)) }
 
 test "everyone coming on is asked, the freest and then the best informed first" (
   steps: List<Step>,
@@ -41,15 +41,13 @@ test "everyone coming on is asked, the freest and then the best informed first" 
         count += 1
         expect history.log(edit state, "c", author.name, "x".repeat(length), now) == count
         for reader in Engineer.all {
-          edit model = models[Int(reader)]
-          if reader != author or not model.unread.is_empty() { model.unread.push(length) }
+          if reader != author { models[Int(reader)].unread.push((count, length)) }
         }
       }
       :reads(reader, choice) => if count > 0 {
         through = 1 + Int(choice) % count
         history.acknowledge(edit state, "c", reader.name, through)
-        edit model = models[Int(reader)]
-        model.unread = copy model.unread.last_items(count - through)
+        models[Int(reader)].unread.retain(((number, _)) => number > through)
       }
       :owns(owner, other) => {
         state.cases.put("{i}", new_case(owner.name, other))
@@ -65,7 +63,7 @@ test "everyone coming on is asked, the freest and then the best informed first" 
   while stored_case(state, "c").receiver() is some(name) {
     receiver = Engineer.from_name(name) else panic("it was offered to its owner")
     expect not asked.has(receiver)
-    expect history.unread(state, "c", name).map(((_, entry)) => Int(entry.text.size))
+    expect history.unread(state, "c", name).map(((key, entry)) => (key.1, Int(entry.text.size)))
       == models[Int(receiver)].unread
     asked.push(receiver)
     expect state.cases.update("c", case => case.decline(name, now))

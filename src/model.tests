@@ -58,14 +58,16 @@ data Search {
   offer: Offer? = none,
   asked: Set<Engineer> = Set(),
   next_round: Int = 0,
-  first_read: Map<Engineer, Int> = Map(),
+  known_when_asked: Map<Engineer, Set<Int>> = Map(),
 }
+
+data Finding { author: Engineer, length: Int }
 
 data ModelCase {
   owner: Engineer,
   severity: Severity,
   is_open: Bool = true,
-  lengths: List<Int> = [],  // of its entries
+  findings: List<Finding> = [],
   read_counts: [Int; 4] = [0; 4],
   search: Search? = none,
   costs: List<HandoverCost> = [],
@@ -74,6 +76,26 @@ data ModelCase {
 fn reading_time(lengths: [Int]) -> Duration { 30s * lengths.size + 1m * lengths.sum() / 1_000 }
 
 fn ModelCase.read_by(self, engineer: Engineer) -> Int { @read_counts[Int(engineer)] }
+
+// Returns the positions of the findings that the engineer has written or acknowledged.
+fn ModelCase.known_to(self, engineer: Engineer) -> Set<Int> {
+  var known = Set<Int>()
+  for i, finding in @findings {
+    if finding.author == engineer or i < @read_by(engineer) { known.add(i) }
+  }
+
+  known
+}
+
+// Returns the time to read other people's findings, apart from the `known` ones.
+fn ModelCase.catch_up(self, engineer: Engineer, known: Set<Int>) -> Duration {
+  var lengths = List<Int>()
+  for i, finding in @findings {
+    if finding.author != engineer and not known.has(i) { lengths.push(finding.length) }
+  }
+
+  reading_time(lengths)
+}
 
 fn ModelCase.receiver(self) -> Engineer? { @search?.offer?.to }
 
@@ -142,8 +164,11 @@ fn Model.review(edit self, numbers: [Int], actual: [Engineer?]) {
       else Search { cost: HandoverCost { since: at(@now), from: case.owner.name } }
     search.withdraw(candidates, @duty, @now)
     case.search = search
-    furthest = candidates.map((engineer, _) => case.read_by(engineer)).max() else 0
-    moving.push((case.severity is :normal, -reading_time(case.lengths[..furthest]), number))
+    known = candidates.map((engineer, _) => {
+      reading_time(case.known_to(engineer).map(i => case.findings[i].length))
+    })
+
+    moving.push((case.severity is :normal, -(known.max() else 0s), number))
   }
 
   for (_, _, number) in moving.sorted() {
@@ -156,7 +181,7 @@ fn Model.check_offer(edit self, number: Int, actual: Engineer?) {
   candidates = @candidates(case) else panic("the case is moving")
   var search = case.search.take() else panic("the case is moving")
   ranks = Map.of(candidates.keys().filter(engineer => not search.asked.has(engineer)), engineer => {
-    catch_up = reading_time(case.lengths[case.read_by(engineer)..])
+    catch_up = case.catch_up(engineer, case.known_to(engineer))
     start = candidates[engineer]
     (engineer, (@load(engineer, case.severity), catch_up, start, -@duty.time_left(engineer, start)))
   })
@@ -168,7 +193,7 @@ fn Model.check_offer(edit self, number: Int, actual: Engineer?) {
     offer.run_timer(@duty, @now)
     search.offer = offer
     search.asked.add(receiver)
-    _ = search.first_read.get_or_insert(receiver, case.read_by(receiver))
+    _ = search.known_when_asked.get_or_insert(receiver, case.known_to(receiver))
   }
 
   @cases[number] = ModelCase { ..case, search }
@@ -208,13 +233,13 @@ fn World.add_shift(edit self, engineer: Engineer, starts: Int, ends: Int) {
 fn World.log(edit self, number: Int, author: Engineer, length: Length) {
   _ = history.log(edit @state, "{number}", author.name, "x".repeat(length), at(@model.now))
   edit case = @model.cases[number]
-  if case.read_by(author) == case.lengths.size { case.read_counts[Int(author)] += 1 }
-  case.lengths.push(length)
+  if case.read_by(author) == case.findings.size { case.read_counts[Int(author)] += 1 }
+  case.findings.push(Finding { author, length })
 }
 
 fn World.acknowledge(edit self, number: Int, reader: Engineer, choice: Int) {
   edit case = @model.cases[number]
-  through = choice % (case.lengths.size + 1)
+  through = choice % (case.findings.size + 1)
   if through > 0 {
     history.acknowledge(edit @state, "{number}", reader.name, through)
   }
@@ -242,11 +267,12 @@ fn World.change(edit self, number: Int, change: Edit) {
     :accept => {
       case.owner = case.receiver() else return
       stored.accept(case.owner.name)
+      known = case.search?.known_when_asked.get(case.owner) else panic("they were asked")
+      catch_up = case.catch_up(case.owner, known)
       edit search = case.search else panic("it has a receiver")
-      known = search.first_read[case.owner]
       search.cost.to = case.owner.name
-      search.cost.is_return = known > 0
-      search.cost.catch_up = reading_time(case.lengths[known..])
+      search.cost.is_return = not known.is_empty()
+      search.cost.catch_up = catch_up
       case.end_search()
     }
   }

@@ -26,11 +26,12 @@ data Briefing is Json {
 
 // Returns none unless the case is being offered to someone.
 fn briefing(state: State, id: Str) -> Briefing? {
-  // It has only entries that the receiver hasn't acknowledged, and it has all of those.
+  // It has only entries that the receiver has neither written nor acknowledged, and all of those.
   claim if result is some(shown) {
     every entry in shown.entries {
       entry.number > acknowledged(state, id, shown.to)
         and state.entries.row((id, entry.number)) is some(stored)
+        and stored.author != shown.to
         and stored.text == entry.text
         and stored.author == entry.author
         and stored.logged_at == entry.logged_at
@@ -40,7 +41,8 @@ fn briefing(state: State, id: Str) -> Briefing? {
   claim if result is some(shown) {
     every number: Int {
       if number > acknowledged(state, id, shown.to)
-          and state.entries.row((id, number)) is not none {
+          and state.entries.row((id, number)) is some(stored)
+          and stored.author != shown.to {
         any entry in shown.entries { entry.number == number }
       }
     }
