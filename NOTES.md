@@ -8,7 +8,7 @@
 ## Rules that must always hold
 1. A case that I've claimed is mine alone, until the person it's offered to accepts it.
 2. An urgent case whose owner is off duty is always flagged.
-3. A handover shows me every entry that I haven't acknowledged, and no others.
+3. A handover shows me exactly the entries that I have neither written nor acknowledged.
 4. Among equally free engineers, a case goes to the one with the least catching up to do.
 5. An urgent case is never left to sleep.
 6. A finding is never lost or altered, and nobody acknowledges one for me.
@@ -31,7 +31,9 @@
 - A handover is called off when the case is resolved, its owner is back, or it can now sleep.
 - An overdue case can't sleep until its `due` is moved or cleared.
 - Unclaimed cases are never offered. A case can't be released, reopened or deleted. Resolved cases are listed latest first, and take no more findings.
-- Reading entries doesn't acknowledge them. Logging one acknowledges it only if its author had acknowledged all the earlier ones.
+- Reading entries doesn't acknowledge them. Writing a finding acknowledges that finding for its author, and no other entry. It counts as read wherever offers go by what someone knows.
+- The number shown as `acknowledged` moves when someone acknowledges through a later entry, or logs the very next one. It doesn't skip ahead over their own later findings.
+- If a receiver was first asked by a release that didn't count their own findings, those make the handover `returned` only if one was written by the time that it began.
 - A handover counts in the report of the period in which it began. One that should have begun during an outage counts from when the server is back.
 - Someone who leaves still owns their cases until others accept them.
 - An invitation's code works once, for 7 days, and only while whoever sent it is a manager or an admin who hasn't left. Inviting a name again before they've joined replaces their code.

@@ -5,7 +5,7 @@ An HTTP service that passes urgent support cases between regional shifts. Engine
 ## How a case moves
 1. **Half an hour before its owner's shift ends,** the service decides whether a case can sleep. A normal case can if its owner is back within 72 hours, and before it's `due`. An urgent one never can.
 2. **The others are offered** to those on duty when the owner leaves, or else to the first to come on. Anyone starting within 15 minutes of them counts too.
-3. **The freest engineer is asked first,** going by the open cases they own or are offered that are at least as severe. Among equals, the least catching up wins. That's estimated at 30 seconds for each unacknowledged entry, plus a minute for each 1,000 characters.
+3. **The freest engineer is asked first,** going by the open cases they own or are offered that are at least as severe. Among equals, the least catching up wins. That's estimated at 30 seconds for each entry that they've neither written nor acknowledged, plus a minute for each 1,000 characters.
 4. **The owner keeps the case until the receiver accepts.** If they decline, or don't answer within 15 minutes on duty, the next is asked. When everyone has been asked, it starts again.
 
 A case is flagged `owner_off_duty` or `unclaimed` if it's urgent and unattended, and `no_receiver` if it has to move and isn't on offer to anyone.
@@ -67,8 +67,8 @@ Bodies are JSON, times are RFC 3339 and no later than the year 9999 in UTC, and 
 | `GET /cases/:id/entries` | everyone | The history, `after` an entry's number |
 | `POST /cases/:id/entries` | everyone | Logs a finding: `text` |
 | `POST /cases/:id/acknowledge` | everyone | The caller has read `through` this entry's number |
-| `GET /cases/:id/readers` | everyone | How far each person has read |
-| `GET /cases/:id/handover` | everyone | The current offer, with the entries that its receiver hasn't acknowledged |
+| `GET /cases/:id/readers` | everyone | Everyone who has written or acknowledged an entry, and what they have left to read |
+| `GET /cases/:id/handover` | everyone | The current offer, with the entries that its receiver has neither written nor acknowledged |
 | `POST /cases/:id/accept` | receiver, on duty | Takes the case |
 | `POST /cases/:id/decline` | receiver | Passes the offer on |
 | `GET /reports/coverage` | managers | When nobody is on duty between `from` and `to`, optionally in one `region` |
@@ -76,7 +76,7 @@ Bodies are JSON, times are RFC 3339 and no later than the year 9999 in UTC, and 
 
 Nothing is pushed, so engineers poll `/cases?offered_to=ID` and managers `/cases?flagged=true`. Cases, shifts and entries come 50 at a time, or up to 200 with `limit`. For more cases or shifts, pass a reply's `next` as `cursor`.
 
-Time lost has two parts: `catch_up_seconds` is what receivers had left to read when first asked, plus what was logged before they accepted, and `unattended_seconds` is how long cases waited with their owner off duty. `returned` counts the handovers accepted by someone who had already read part of the case.
+Time lost has two parts: `catch_up_seconds` is what receivers had left to read when first asked, plus what others logged before they accepted, and `unattended_seconds` is how long cases waited with their owner off duty. `returned` counts the handovers accepted by someone who had written or acknowledged any entry when first asked.
 
 ## Limits
 The limits are 2,000 people, 2,000 open cases, 2,000 entries of 10,000 bytes in a case, 1,000 upcoming shifts of up to 24 hours for each engineer, and 366 days in a report. A rota with nearly a million shifts in the next four days is too much: editing a case that has to move then gets 422. A handover report on more than a million different cases may get 507, and need a shorter period.
@@ -92,12 +92,12 @@ The proofs take the library's store and sign-in on trust, and say nothing of a c
 |-|-|
 | No route or job can take a claimed case from its owner, except in a request by the person it's offered to, who becomes the owner. Nobody claims or accepts a case while off duty. | That only the accept route moves a case, and that the routes let a valid claim or acceptance through. |
 | An open urgent case is shown with `owner_off_duty` exactly when its owner has no stored shift at that moment, and with `unclaimed` exactly when it has no owner. The `flagged` filter alone drops no flagged case. | That a list's pages reach every case, the other filters, and `no_receiver`. |
-| A handover has every stored entry past its receiver's bookmark and no others, once each and in order, with their text, author and time. Its catching up is the history's running total of reading time, less the total at that bookmark. Every route or job that logs an entry adds just that entry's reading time to the total. | The estimate of one entry's reading time, and the pages of the history. |
+| A handover has every stored entry past its receiver's bookmark that someone else wrote, and no others, once each and in order, with their text, author and time. Its catching up is the history's running total of reading time, less the total at that bookmark and what the receiver's own later findings added. Every route or job that logs an entry adds just that entry's reading time to the total. | The estimate of one entry's reading time, the readers list, and the pages of the history. |
 | The search for receivers sees exactly the duty stored for the next 96 hours. For a given absence, those coming on are exactly those who could start during it and stay over 30 minutes, within 15 minutes of the first who could. Of those not yet asked, an offer goes to one with the lowest load, and among those the least catching up. | That a sweep joins those steps up for each case that has to move. Also counting loads, breaking ties, the order of several cases, deadlines, and withdrawing and repeating offers. |
 | An open, claimed case is shown as active exactly if its owner's stored shifts cover the next 30 minutes. It's never shown as sleeping if it's urgent, or unless its owner has a shift before it's due and within 72½ hours. A normal case is only chosen to move if its owner is away over 72 hours, or it's due by their return. | That sweeps run every 30 seconds, and begin and call off handovers to match. |
 | No route or job can alter or remove a finding, log one in another's name, or move a bookmark backward or for someone else. Acknowledging moves a bookmark up to the entry named and no further. Logging moves it only over the new entry, and only if its author was caught up. | That nothing else moves the caller's own bookmark, and that confirmed findings and acceptances survive crashes, power cuts and races. |
 | The coverage report's gaps are exactly the moments of the period that no stored shift covers, in the region if one is given. No route or job takes time that was worked off the rota. | The sum in `uncovered_seconds`, and refusing shifts that overlap. |
-| The cost recorded for an accepted handover names its receiver. It counts as `returned` exactly if the bookmark noted for them was past the start, and its catching up is from that bookmark. One that's called off has neither. No route or job changes a recorded cost. | Noting that bookmark when they're first asked, the unattended time, and the report's periods and sums. |
+| The cost recorded for an accepted handover names its receiver. It counts as `returned` exactly if they were noted as knowing the case, and its catching up is from the bookmark noted for them, without their own findings. One that's called off has neither. No route or job changes a recorded cost. | Noting those two things when they're first asked, the unattended time, and the report's periods and sums. |
 | No route or job records an invitation in another's name. | That each invitation's sender is recorded, and that its code only works while they're a manager. |
 
 The rules in src/state.stet, which are those above about every route or job, are also checked on every write. That a handover can't end without its cost being recorded is checked on every write too, but isn't proved.

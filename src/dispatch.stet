@@ -2,7 +2,7 @@
 // works from the state as it now is, so after any outage one sweep catches up.
 import ./case { Case, Severity }
 import ./handover { Handover }
-import ./history { acknowledged, time_after }
+import ./history { acknowledged, time_left }
 import ./lost_time
 import ./policy { Bench, Candidate, ComingOn, Plan }
 import ./rota
@@ -50,7 +50,7 @@ pub fn review(edit state: State, ids: [Text], now: Moment) {
   if not moving.is_empty() { hand_over(edit state, moving, now) }
 }
 
-// A case that needs an offer. `known` is the most that anyone available has already read of it.
+// A case that needs an offer. `known` is the most that anyone available has written or read of it.
 data Waiting { id: Text, severity: Severity, absence: Span, known: Duration }
 
 // `moving` has each case's id and its owner's absence.
@@ -94,20 +94,20 @@ fn stored_case(state: State, id: Str) -> Case {
 }
 
 fn most_read(state: State, id: Str, available: ComingOn) -> Duration {
-  var furthest = 0
-  for row in state.bookmarks.all().under(id) {
-    if available.has(row.key().1) { furthest = max(furthest, row.value()) }
+  var most = 0s
+  for person, known in history.knowledge(state, id).known {
+    if known.time > most and available.has(person) { most = known.time }
   }
 
-  history.time_to_read(state, id, furthest)
+  most
 }
 
 // Whether `chosen` is freer than `other`, or is as free and has no more catching up to do.
 spec fn is_as_good(state: State, id: Str, severity: Severity, chosen: Str, other: Str) -> Bool {
   (chosen_load, other_load) = (load(state, chosen, severity), load(state, other, severity))
   if chosen_load != other_load { return chosen_load < other_load }
-  time_after(state, id, acknowledged(state, id, chosen))
-    <= time_after(state, id, acknowledged(state, id, other))
+  time_left(state, id, chosen, acknowledged(state, id, chosen))
+    <= time_left(state, id, other, acknowledged(state, id, other))
 }
 
 fn make_offer(edit state: State, id: Str, available: ComingOn, now: Moment) {
@@ -126,11 +126,12 @@ fn make_offer(edit state: State, id: Str, available: ComingOn, now: Moment) {
   case = stored_case(state, id)
   severity = case.severity
   var handover = case.handover else panic("a case that waits for an offer has a handover")
+  knowledge = history.knowledge(state, id)
   unasked = available.all_but(handover.asked)
   candidates = unasked.map(((engineer, stint)) => Candidate {
     engineer,
     load: load(state, engineer, severity),
-    catch_up: history.catch_up(state, id, history.bookmark(state, id, engineer)),
+    catch_up: knowledge.catch_up(engineer),
     stint,
   })
 
@@ -138,12 +139,13 @@ fn make_offer(edit state: State, id: Str, available: ComingOn, now: Moment) {
     available.has(candidate.engineer)
       and not handover.asked.has(candidate.engineer)
       and candidate.load == load(state, candidate.engineer, severity)
-      and candidate.catch_up == time_after(state, id, acknowledged(state, id, candidate.engineer))
+      and candidate.catch_up
+        == time_left(state, id, candidate.engineer, acknowledged(state, id, candidate.engineer))
   }
 
   chosen = policy.best(candidates) else panic("a case only waits if someone is left to ask")
   bookmark = history.bookmark(state, id, chosen.engineer)
-  handover.offer_to(chosen.engineer, bookmark, available, now)
+  handover.offer_to(chosen.engineer, bookmark, knowledge.known.has(chosen.engineer), available, now)
   state.cases.put(id, Case { ..case, handover })
 }
 

@@ -65,6 +65,7 @@ test "everyone coming on is asked, the freest and then the best informed first" 
     expect not asked.has(receiver)
     expect history.unread(state, "c", name).map(((key, entry)) => (key.1, Int(entry.text.size)))
       == models[Int(receiver)].unread
+    expect history.knowledge(state, "c").unread_count(name) == models[Int(receiver)].unread.size
     asked.push(receiver)
     expect state.cases.update("c", case => case.decline(name, now))
     sweep(edit state, now)
@@ -107,4 +108,26 @@ test "a handover that begins as one period meets the next counts in the later on
       expect count == expected
     }
   }
+}
+
+test "a handover that an earlier release began is a return if its receiver wrote before that" {
+  (wrote_at, is_return) = each((at(16h), true), (at(16h + 45m), false))
+  var state = State {}
+  _ = history.log(edit state, "c", "ann", "x".repeat(500), at(10h))
+  _ = history.log(edit state, "c", "bo", "x".repeat(500), wrote_at)
+  handover = Handover {
+    ..Handover(at(16h + 30m)),
+    receiver: "bo",
+    read_when_asked: Map.of_pairs([("bo", 0)]),
+  }
+
+  var case = Case { ..new_case("ann", :urgent), handover }
+  state.cases.put("c", case)
+  add_shift(edit state, "bo", 17h, 25h)
+  for now in [at(17h + 15m), at(17h + 16m)] { sweep(edit state, now) }  // They're asked again.
+
+  case.accept("bo")
+  save(edit state, "c", case, at(17h + 20m))
+  cost = state.handovers.get(("c", 1)) else panic("its cost is recorded")
+  expect cost.is_return == is_return and cost.catch_up == 1m
 }

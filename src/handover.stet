@@ -13,6 +13,9 @@ pub data Handover {
   // Each receiver's bookmark when they were first asked, so that what they read before accepting
   // still counts as catching up.
   read_when_asked: Map<Text, Int> = Map(),
+
+  // Whether they had written or acknowledged any entry by then. An earlier release didn't note it.
+  knew_when_asked: Map<Text, Bool> = Map(),
 }
 
 pub fn Handover.new(now: Moment) -> Handover { Handover { since: now, answer_by: now } }
@@ -60,6 +63,7 @@ pub fn Handover.offer_to(
   edit self,
   engineer: Str,
   bookmark: Int,
+  knows_case: Bool,
   available: ComingOn,
   now: Moment,
 ) {
@@ -67,7 +71,10 @@ pub fn Handover.offer_to(
   @answer_by = now + time_to_answer
   @fit_deadline_to(available.schedule_of(engineer), now)
   @asked.add(engineer)
-  if not @read_when_asked.has(engineer) { @read_when_asked[engineer] = bookmark }
+  if not @read_when_asked.has(engineer) {
+    @read_when_asked[engineer] = bookmark
+    @knew_when_asked[engineer] = knows_case
+  }
 }
 
 pub fn Handover.decline(edit self, now: Moment) {

@@ -28,8 +28,12 @@ pub fn record(edit state: State, id: Str, before: Case, after: Case, now: Moment
       and if after.owner is some(receiver) and before.owner != receiver {
         cost.to == receiver
           and ended.read_when_asked.get(receiver) is some(known)
-          and cost.is_return == (known > 0)
-          and cost.catch_up == history.time_after(old state, id, known)
+          and cost.catch_up == history.time_left(old state, id, receiver, known)
+          and match ended.knew_when_asked.get(receiver) {
+            some(knew) => cost.is_return == knew
+            none => cost.is_return
+              == (known > 0 or history.has_written_by(old state, id, receiver, ended.since))
+          }
       } else {
         cost.to is none and not cost.is_return and cost.catch_up == 0s
       }
@@ -45,8 +49,11 @@ pub fn record(edit state: State, id: Str, before: Case, after: Case, now: Moment
     read_count = before.handover?.read_when_asked.get(receiver)
       else panic("only someone who was asked can accept")
     cost.to = receiver
-    cost.is_return = read_count > 0
-    cost.catch_up = history.catch_up(state, id, read_count)
+    cost.catch_up = history.catch_up(state, id, receiver, read_count)
+
+    // If an earlier release asked them, the time isn't known, so go by when the handover began.
+    cost.is_return = before.handover?.knew_when_asked.get(receiver)
+      else (read_count > 0 or history.has_written_by(state, id, receiver, cost.since))
   }
 
   state.handovers.insert((id, state.handovers.count_under(id) + 1), cost)

@@ -53,7 +53,7 @@ pub data HandoverCost {
   since: Moment,
   from: Text,
   to: Text? = none,         // who accepted it
-  is_return: Bool = false,  // They had already read some of the case.
+  is_return: Bool = false,  // They had already written or read some of the case.
   catch_up: Duration = 0s,
   unattended: Duration = 0s,
 }

@@ -4,7 +4,7 @@ import json { Json }
 import time { Seconds }
 import server/http { Created, Reply, Request, Response, SignedIn }
 import server/verbs { Verbs }
-import ../history
+import ../history { Knowledge }
 import ../state { Entry, EntryText, State, database }
 import ./inputs { PageSize }
 
@@ -39,21 +39,21 @@ fn list(caller: SignedIn<Text>, request: Request, id: Str, wanted: Wanted) -> En
 data Reader is Json { person: Text, acknowledged: Int, unread: Int, catch_up_seconds: Seconds }
 data Readers is Json { readers: List<Reader> }
 
-fn reader(state: State, id: Str, person: Str) -> Reader {
-  acknowledged = history.bookmark(state, id, person)
+fn reader(state: State, id: Str, person: Str, knowledge: Knowledge) -> Reader {
   Reader {
     person,
-    acknowledged,
-    unread: history.size(state, id) - acknowledged,
-    catch_up_seconds: history.catch_up(state, id, acknowledged),
+    acknowledged: history.bookmark(state, id, person),
+    unread: knowledge.unread_count(person),
+    catch_up_seconds: knowledge.catch_up(person),
   }
 }
 
 fn list_readers(_: SignedIn<Text>, request: Request, id: Str) -> Readers {
   database.read(request, state => {
     _ = error.found(state.cases.get(id))
-    readers = state.bookmarks.all().under(id).map(row => reader(state, id, row.key().1))
-    Readers { readers: readers.sorted_by(each => each.unread) }
+    knowledge = history.knowledge(state, id)
+    readers = knowledge.known.map((person, _) => reader(state, id, person, knowledge))
+    Readers { readers: readers.sorted_by(each => (each.unread, each.person[..])) }
   })
 }
 
@@ -79,6 +79,6 @@ fn acknowledge(
   database.write(request, caller, (state, tx) => {
     _ = error.found(state.cases.get(id))
     history.acknowledge(edit state, id, tx.user_id, sent.through)
-    http.json_of(200, reader(state, id, tx.user_id))
+    http.json_of(200, reader(state, id, tx.user_id, history.knowledge(state, id)))
   })
 }

@@ -54,7 +54,8 @@ fn briefing(state: State, id: Str) -> Briefing? {
   }
 
   claim if result is some(shown) {
-    shown.catch_up_seconds == history.time_after(state, id, acknowledged(state, id, shown.to))
+    shown.catch_up_seconds
+      == history.time_left(state, id, shown.to, acknowledged(state, id, shown.to))
   }
 
   claim result?.to == state.cases.row(id)?.handover?.receiver
@@ -66,7 +67,7 @@ fn briefing(state: State, id: Str) -> Briefing? {
     from: case.owner,
     to: receiver,
     answer_by: handover.answer_by,
-    catch_up_seconds: history.catch_up(state, id, history.bookmark(state, id, receiver)),
+    catch_up_seconds: history.catch_up(state, id, receiver, history.bookmark(state, id, receiver)),
     entries: history.unread(state, id, receiver).map(((key, entry)) => entries.view(key.1, entry)),
   }
 }

@@ -42,7 +42,7 @@ test "a handover says who found what, and its catching up shrinks as the receive
     admin = log_in("admin")
     (ann, bo, cy) =
       (hire_for(admin, "ann", 9h, 17h), hire_for(admin, "bo", 17h, 25h), hire(admin, "cy"))
-    (id, authors) = (own_case(ann, "urgent"), [ann, cy, bo])
+    (id, authors) = (own_case(ann, "urgent"), [ann, cy, ann])
     for author in authors { log_finding(author.client, id, "x".repeat(500)) }
     sweep_at(16h + 30m)
 
