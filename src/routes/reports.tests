@@ -2,8 +2,8 @@ import tasks
 import server/scenarios
 import ../state { ShiftRow }
 import ./scene {
-  add_shift, at, hire, hire_for, log_finding, log_in, own_case, read_through, set_clock, sweep_at,
-  with_server,
+  add_shift, at, hire, hire_for, is_about, log_finding, log_in, own_case, read_through, set_clock,
+  sweep_at, with_server,
 }
 
 with scenarios
@@ -129,6 +129,34 @@ test "time lost is the catching up since the offer, and the wait for an owner on
     expect morning.int_at("costliest.0.total.unattended_seconds") == 16 * 3600
     expect admin.get("/reports/handovers?from={at(24h)}&to={at(48h)}").int_at("total.handovers")
       == 0
+  })
+}
+
+test "a backdated shift doesn't erase a gap, or the hours that a case went unattended" {
+  with_server(() => {
+    set_clock(8h)
+    admin = log_in("admin")
+    ann = hire(admin, "ann")
+    expect add_shift(admin, ann, 9h, 17h).status() == 201
+    set_clock(9h)
+    _ = own_case(ann, "urgent")
+    sweep_at(16h + 30m)
+
+    set_clock(23h)
+    added = add_shift(admin, ann, 17h, 24h)
+    expect added.status() == 201 and is_about(added, "starts", 23h)
+    expect admin.get("/shifts").json_at("shifts.0") == added.body
+
+    period = "from={at(9h)}&to={at(24h)}"
+    coverage = admin.get("/reports/coverage?{period}")
+    expect coverage.int_at("gaps.size") == 1 and coverage.text_at("gaps.0.starts") == "{at(17h)}"
+    expect coverage.text_at("gaps.0.ends") == added.text_at("starts")
+    expect whole_seconds(coverage, "uncovered_seconds") == 21_600
+    for time in [23h, 23h + 1m] {  // The handover is under way, and then called off.
+      sweep_at(time + 1s)
+      lost = admin.get("/reports/handovers?{period}")
+      expect whole_seconds(lost, "total.unattended_seconds") == 21_600
+    }
   })
 }
 

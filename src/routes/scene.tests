@@ -40,6 +40,11 @@ pub fn at(offset: Duration) -> Moment {
   time.Date { year: 2027, month: 3, day: 1 }.start_of_day() + offset
 }
 
+// Whether the reply has this time, give or take the moment that requests take.
+pub fn is_about(reply: Reply, path: Str, offset: Duration) -> Bool {
+  time.parse(reply.text_at(path)) is some(shown) and 0s <= shown - at(offset) < 1s
+}
+
 pub fn add_shift(
   manager: TestClient,
   person: Person,

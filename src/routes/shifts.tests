@@ -1,5 +1,5 @@
 import server/scenarios { move_clock }
-import ./scene { add_shift, at, hire, log_in, set_clock, with_server }
+import ./scene { add_shift, at, hire, is_about, log_in, set_clock, with_server }
 
 with scenarios
 
@@ -37,6 +37,34 @@ test "canceling a shift keeps the part that was worked" {
     expect left.int_at("shifts.size") == 1
     expect left.text_at("shifts.0.ends").starts_with("2027-03-01T09:00")
     expect admin.delete("/shifts/{today}").text_at("error") == "shift_over"
+  })
+}
+
+test "a backdated shift starts when it's added, and only overlaps from then on" {
+  with_server(() => {
+    set_clock(8h)
+    admin = log_in("admin")
+    (ann, bo) = (hire(admin, "ann"), hire(admin, "bo"))
+    first = add_shift(admin, ann, 9h, 17h).text_at("id")
+    set_clock(12h)
+    expect admin.delete("/shifts/{first}").status() == 204
+
+    set_clock(13h)
+    added = add_shift(admin, ann, 9h, 18h)
+    expect added.status() == 201 and is_about(added, "starts", 13h)
+    expect added.text_at("ends") == "{at(18h)}"
+    coverage = admin.get("/reports/coverage?from={at(9h)}&to={at(18h)}")
+    expect coverage.int_at("gaps.size") == 1
+    expect is_about(coverage, "gaps.0.starts", 12h) and is_about(coverage, "gaps.0.ends", 13h)
+
+    for (person, starts, ends, status, code) in [
+      (ann, 8h, 14h, 409, "overlap"),
+      (ann, 8h, 12h + 30m, 400, "shift_over"),
+      (bo, 13h - 24h, 14h, 400, "bad_shift"),
+    ] {
+      refused = add_shift(admin, person, starts, ends)
+      expect refused.status() == status and refused.text_at("error") == code
+    }
   })
 }
 
