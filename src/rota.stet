@@ -2,7 +2,7 @@
 import error
 import ./case { Label }
 import ./span { Span, covers }
-import ./state { ShiftKey, ShiftRow, State, longest_shift }
+import ./state { ShiftKey, ShiftRow, State, begins_alike, longest_shift }
 
 const max_upcoming_shifts = 1_000  // for each engineer
 
@@ -158,11 +158,8 @@ pub fn add(edit state: State, shift: Shift, now: Moment) {
 
 spec fn keeps_past(before: State, after: State, now: Moment) -> Bool {
   every key: ShiftKey {
-    if before.shifts.row(key) is some(shift) and key.1 < now {
-      after.shifts.row(key) is some(kept)
-        and kept.region == shift.region
-        and kept.length >= min(shift.length, now - key.1)
-    }
+    spec (was, kept) = (before.shifts.row(key), after.shifts.row(key))
+    if key.1 < now and was != kept { begins_alike(was, kept, now - key.1) }
   }
 }
 

@@ -103,12 +103,10 @@ pub State is saved_state.Stored {
     proved require kept_duty
 
     past_stays = shifts.all_changes(before.shifts, ((_, starts), was, now) => {
-      shift = was else return true
-      worked = min(shift.length, tx.now - starts)
-      worked <= 0s or (now is some(kept) and kept.length >= worked and kept.region == shift.region)
+      starts >= tx.now or begins_alike(was, now, tx.now - starts)
     })
 
-    kept_past = tx.keeps_rule("time that was worked stays on the rota", past_stays)
+    kept_past = tx.keeps_rule("the rota never changes for a moment that has passed", past_stays)
     proved require kept_past
 
     only_appends = entries.all_changes(before.entries, ((id, number), was, now) => {
@@ -164,4 +162,12 @@ fn is_fair_to_owner(before: Case?, after: Case?, user: Str) -> Bool {
   was = before else return now.owner is none
   now.owner == was.owner
     or (now.owner == user and (was.owner is none or was.handover?.receiver == user))
+}
+
+// Whether a shift is there before and after a change, and is the same for its first `elapsed`.
+pub fn begins_alike(before: ShiftRow?, after: ShiftRow?, elapsed: Duration) -> Bool {
+  before is some(was)
+    and after is some(now)
+    and now.region == was.region
+    and min(now.length, elapsed) == min(was.length, elapsed)
 }

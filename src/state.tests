@@ -69,6 +69,18 @@ test "only the part of a shift that's still to come can be taken off the rota" {
   expect not is_allowed("ann", state => state.shifts.remove(key))
 }
 
+test "only time that's still to come can be put on the rota" {
+  shift = ShiftRow { id: "di", region: "emea", length: 9h }
+  expect is_allowed("ann", state => state.shifts.put(("di", start), shift))
+  expect not is_allowed("ann", state => state.shifts.put(("di", start - each(1us, 10h)), shift))
+
+  // This adds an hour to a shift that ends seven hours after the start.
+  for (now, is_in_time) in [(start + 7h, true), (start + 7h + 1ms, false)] {
+    expect is_allowed("ann", state => state.shifts.put(("bo", start - 1h), shift), now)
+      == is_in_time
+  }
+}
+
 test "a history only grows at its end, in the author's own name" {
   expect is_allowed("bo", state => put_finding(edit state, 3, "bo"))
   expect not is_allowed("bo", state => put_finding(edit state, 3, "ann"))

@@ -160,6 +160,43 @@ test "a backdated shift doesn't erase a gap, or the hours that a case went unatt
   })
 }
 
+type Engineer = ann | bo
+type Region = emea | amer
+type Hours = Int where -6 <= it <= 6
+type Step = adds(Engineer, Region, from: Hours, to: Hours) | cancels(u8) | leaves(Engineer)
+
+test "whatever managers do, the coverage of the past stays the same" (steps: List<Step>) {
+  with_server(() => {
+    admin = log_in("admin")
+    people = Engineer.all.map(engineer => hire(admin, engineer.name))
+    var now = 10h, shifts = List<Text>(), seen = Map<Text, Text>()
+    opening: List<Step> = [:adds(:ann, :emea, from: 0, to: 4)]
+    for step in opening + steps.first_items(12) {
+      set_clock(now + 1m)
+      for filter in ["", "&region=emea"] {
+        report = "/reports/coverage?from={at(0h)}&to={at(now)}{filter}"
+        _ = seen.get_or_insert(report, admin.get(report).body)
+      }
+
+      match step {
+        :adds(engineer, region, from, to) => {
+          added =
+            add_shift(admin, people[Int(engineer)], now + 1h * from, now + 1h * to, region.name)
+          expect added.status() is 201 | 400 | 409
+          if added.status() == 201 { shifts.push(added.text_at("id")) }
+        }
+        :cancels(choice) =>
+          expect admin.delete("/shifts/{shifts[choice % shifts.size]}").status() is 204 | 404 | 409
+        :leaves(engineer) =>
+          expect admin.delete("/people/{people[Int(engineer)].id}").status() == 204
+      }
+
+      for report, body in seen { expect admin.get(report).body == body }
+      now += 1h
+    }
+  })
+}
+
 test "a case is only returned if its receiver knew it before they were asked" {
   with_server(() => {
     admin = log_in("admin")
