@@ -1,7 +1,6 @@
 # Notes
 
 ## Open questions
-- **May a manager add a shift that has already begun?** Here, yes, until it's over. It counts from its start, so it can take up to 24 hours of a past gap out of the coverage report. Canceling it doesn't bring the gap back, so a mistake can't be undone.
 - **May a receiver accept just before a break?** Here, yes. Someone who's off from 16:35 to 17:00 may accept at 16:30 from an owner who stays until 17:00. The case then has to move again, or is unattended and flagged for that break.
 - **How is an admin who leaves shut out?** Here, they can't be, since nobody is above them.
 
@@ -13,10 +12,12 @@
 5. An urgent case is never left to sleep.
 6. A finding is never lost or altered, and nobody acknowledges one for me.
 7. The coverage report shows every moment when nobody is on duty, and no others.
+8. What the coverage report says of a moment that has passed never changes.
 
 ## Other rules
 - A shift includes its start but not its end. Back-to-back shifts count as unbroken duty.
 - One engineer's shifts can't overlap. A shift that's over can't be added or canceled.
+- A shift whose start has passed starts at the moment when it's added. `bad_shift` and `shift_over` go by the times sent, and `overlap` by the shift as it would be stored.
 - A region is only a label, for the coverage report, and is compared exactly. Offers go by time and cross regions.
 - Two engineers are equally free if they own or are being offered the same number of open cases that are at least as severe as the one on offer. A freer engineer wins even over one who knows the case.
 - An urgent case never sleeps. A normal one sleeps if its owner is back within 72 hours, and before the case is due.

@@ -55,7 +55,7 @@ Bodies are JSON, times are RFC 3339 and no later than the year 9999 in UTC, and 
 | `PUT /people/:id/role` | managers | Gives someone below the caller a `role` up to the caller's: `engineer`, `manager` or `admin` |
 | `DELETE /people/:id` | managers | Shuts out someone below the caller, and cancels their shifts |
 | `GET /shifts` | everyone | Shifts that end after `from` (by default, now), optionally for one `engineer` |
-| `POST /shifts` | managers | `engineer`, `region`, `starts`, `ends` |
+| `POST /shifts` | managers | `engineer`, `region`, `starts`, `ends`. If `starts` has passed, it starts now |
 | `DELETE /shifts/:id` | managers | Cancels what's left of a shift |
 | `GET /cases` | everyone | Open cases, urgent and oldest first. Filters: `owner`, `offered_to`, `flagged=true`, `resolved=true` |
 | `POST /cases` | everyone | `title`, `customer`, `severity` (`urgent` or `normal`), and optionally `due` |
@@ -96,7 +96,7 @@ The proofs take the library's store and sign-in on trust, and say nothing of a c
 | The search for receivers sees exactly the duty stored for the next 96 hours. For a given absence, those coming on are exactly those who could start during it and stay over 30 minutes, within 15 minutes of the first who could. Of those not yet asked, an offer goes to one with the lowest load, and among those the least catching up. | That a sweep joins those steps up for each case that has to move. Also counting loads, breaking ties, the order of several cases, deadlines, and withdrawing and repeating offers. |
 | An open, claimed case is shown as active exactly if its owner's stored shifts cover the next 30 minutes. It's never shown as sleeping if it's urgent, or unless its owner has a shift before it's due and within 72½ hours. A normal case is only chosen to move if its owner is away over 72 hours, or it's due by their return. | That sweeps run every 30 seconds, and begin and call off handovers to match. |
 | No route or job can alter or remove a finding, log one in another's name, or move a bookmark backward or for someone else. Acknowledging moves a bookmark up to the entry named and no further. Logging moves it only over the new entry, and only if its author was caught up. | That nothing else moves the caller's own bookmark, and that confirmed findings and acceptances survive crashes, power cuts and races. |
-| The coverage report's gaps are exactly the moments of the period that no stored shift covers, in the region if one is given. No route or job takes time that was worked off the rota. | The sum in `uncovered_seconds`, and refusing shifts that overlap. |
+| The coverage report's gaps are exactly the moments of the period that no stored shift covers, in the region if one is given. No route or job changes who was on duty, or in which region, at a moment that has passed by the server's clock. | The sum in `uncovered_seconds`, the start that a backdated shift gets, and refusing shifts that overlap. |
 | The cost recorded for an accepted handover names its receiver. It counts as `returned` exactly if they were noted as knowing the case, and its catching up is from the bookmark noted for them, without their own findings. One that's called off has neither. No route or job changes a recorded cost. | Noting those two things when they're first asked, the unattended time, and the report's periods and sums. |
 | No route or job records an invitation in another's name. | That each invitation's sender is recorded, and that its code only works while they're a manager. |
 

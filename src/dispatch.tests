@@ -13,7 +13,7 @@ fn at(offset: Duration) -> Moment { Moment.epoch() + offset }
 
 fn add_shift(edit state: State, engineer: Str, starts: Duration, ends: Duration) {
   span = Span { starts: at(starts), ends: at(ends) }
-  rota.add(edit state, rota.Shift { id: engineer, engineer, region: "emea", span }, at(0h))
+  _ = rota.add(edit state, rota.Shift { id: engineer, engineer, region: "emea", span }, at(0h))
 }
 
 fn new_case(owner: Str, severity: Severity) -> Case {

@@ -200,12 +200,13 @@ fn Model.check_offer(edit self, number: Int, actual: Engineer?) {
 }
 
 type Ticks = Int where 0 <= it <= 15
+type Delay = Int where -4 <= it <= 15
 type Length = Int where 1 <= it <= 2_000
 type CaseNumber = Int where 0 <= it <= 3
 
 type Step =
   | waits(Ticks)
-  | gets_shift(Engineer, delay: Ticks, length: Ticks)
+  | gets_shift(Engineer, delay: Delay, length: Ticks)
   | loses_shifts(Engineer)
   | logs(CaseNumber, Engineer, Length)
   | reads(CaseNumber, Engineer, u8)
@@ -220,13 +221,14 @@ fn World.add_shift(edit self, engineer: Engineer, starts: Int, ends: Int) {
   span = Span { starts: at(starts), ends: at(ends) }
   shift = Shift { id: "{engineer} {starts}", engineer: engineer.name, region: "emea", span }
   edit duty = @model.duty
-  if duty.next_on(engineer, starts) is some(time) and time < ends {
+  from = max(starts, @model.now)
+  if ends <= from or (duty.next_on(engineer, from) is some(time) and time < ends) {
     expect rota.add(edit @state, shift, at(@model.now)) fails
     return
   }
 
-  rota.add(edit @state, shift, at(@model.now))
-  for time in starts..ends { duty.ticks.add((engineer, time)) }
+  expect rota.add(edit @state, shift, at(@model.now)).span.starts == at(from)
+  for time in from..ends { duty.ticks.add((engineer, time)) }
   duty.last_end = max(duty.last_end, ends)
 }
 
@@ -328,7 +330,7 @@ data FirstShifts { time_left: Ticks, break_length: Ticks, next_length: Ticks }
 data FirstCase { owner: Engineer, severity: Severity, lengths: [Length; 2], reading: [u8; 4] }
 
 fn run(shifts: [FirstShifts], cases: [FirstCase], steps: [Step]) {
-  var world = World {}
+  var world = World { model: Model { now: -24h / tick } }  // These shifts were added a day ago.
   for engineer in Engineer.all {
     first = shifts[Int(engineer)]
     (leaves, back) = (first.time_left + 1, first.time_left + 1 + first.break_length)
@@ -338,6 +340,7 @@ fn run(shifts: [FirstShifts], cases: [FirstCase], steps: [Step]) {
     }
   }
 
+  world.model.now = 0
   for number, first in cases {
     FirstCase { owner, severity, .. } = first
     case = Case {
@@ -373,7 +376,7 @@ fn draw_step(edit rng: Rng) -> Step {
   (number, engineer) = (rng.below(4), Engineer.all[rng.below(4)])
   match rng.below(10) {
     0..=2 => :waits(rng.below(4))
-    3..=4 => :gets_shift(engineer, rng.below(16), rng.below(16))
+    3..=4 => :gets_shift(engineer, rng.below(20) - 4, rng.below(16))
     5 => :loses_shifts(engineer)
     6 => :logs(number, engineer, 1 + rng.below(2_000))
     7 => :reads(number, engineer, u8(rng.below(256)))

@@ -142,9 +142,12 @@ pub fn check_on_duty(state: State, engineer: Str, now: Moment) {
   }
 }
 
-pub fn add(edit state: State, shift: Shift, now: Moment) {
-  Shift { id, engineer, region, span } = shift
-  error.check(span.ends > now, "That shift is already over.", code: "shift_over")
+// Returns the shift as it's stored. If its start has passed, it starts now, since reports look back
+// at the rota.
+pub fn add(edit state: State, shift: Shift, now: Moment) -> Shift {
+  Shift { id, engineer, region, span: sent } = shift
+  error.check(sent.ends > now, "That shift is already over.", code: "shift_over")
+  span = Span { starts: max(sent.starts, now), ends: sent.ends }
   if not duty_during(state, engineer, span).is_empty() {
     fail error.conflict("They already have a shift at that time.", code: "overlap")
   }
@@ -154,6 +157,7 @@ pub fn add(edit state: State, shift: Shift, now: Moment) {
   }
 
   state.shifts.insert((engineer, span.starts), ShiftRow { id, region, length: span.length() })
+  Shift { ..shift, span }
 }
 
 spec fn keeps_past(before: State, after: State, now: Moment) -> Bool {

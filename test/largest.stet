@@ -14,6 +14,7 @@ const new_case = `{"title":"Slow","customer":"Acme","severity":"urgent"}`
 
 data Session is Json { id: Text, token: Text }
 data Row is Json { id: Text }
+data Shift is Json { id: Text, starts: Moment }
 data Entry is Json { number: Int }
 data Briefing is Json { entries: List<Entry> }
 data Tally is Json { handovers: Int }
@@ -42,9 +43,9 @@ fn repeat(count: Int, send: concurrent fn() fails error.Error) {
   _ = tasks.map_index(clients, first => for _ in first..count by clients { send() })
 }
 
-fn add_shift(api: web.Client, engineer: Str, starts: Moment) -> Row {
+fn add_shift(api: web.Client, engineer: Str, starts: Moment) -> Shift {
   shift = json.object().put("engineer", engineer).put("region", "emea")
-  api.post_json<Row>("/shifts", shift.put("starts", starts).put("ends", starts + 8h).finish())
+  api.post_json<Shift>("/shifts", shift.put("starts", starts).put("ends", starts + 8h).finish())
 }
 
 fn own_case(api: web.Client) -> Row {
@@ -65,8 +66,8 @@ fn main() {
   admin = api.post_json<Session>("/login", `{"name":"admin","password":"a long password"}`)
   api.auth = web.bearer_from_secret(copy admin.token, url)
 
-  now = Clock.now()
-  shift = add_shift(api, admin.id, now - 1h)
+  shift = add_shift(api, admin.id, Clock.now() - 1h)
+  now = shift.starts
   _ = api.post_json<Row>("/cases/{own_case(api).id}/resolve", `{}`)  // Only open cases are limited.
   longest = own_case(api)
   repeat(limit - 1, () => { _ = own_case(api) })

@@ -26,6 +26,7 @@ test "managers see when nobody is on duty, anywhere or in one region" {
 
 test "a shift of a whole day counts until its last moment" {
   with_server(() => {
+    set_clock(8h)
     admin = log_in("admin")
     expect add_shift(admin, hire(admin, "ann"), 9h, 33h).status() == 201
     report = admin.get("/reports/coverage?from={at(33h - 1ms)}&to={at(34h)}")
@@ -35,6 +36,7 @@ test "a shift of a whole day counts until its last moment" {
 
 test "a report adds up its gaps, over as much as 366 days" {
   with_server(() => {
+    set_clock(8h)
     admin = log_in("admin")
     _ = hire_for(admin, "ann", 9h, 17h)
     (report, year) = ("/reports/coverage?from={at(0h)}", 24h * 366)

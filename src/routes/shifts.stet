@@ -58,8 +58,7 @@ fn add(manager: Staff<Text>, request: Request, new: NewShift) -> Response {
     }
 
     shift = Shift { id: tx.new_id(), engineer, region, span: Span { starts, ends } }
-    rota.add(edit state, shift, tx.now)
-    Created(view(shift)).respond()
+    Created(view(rota.add(edit state, shift, tx.now))).respond()
   })
 }
 

@@ -26,10 +26,12 @@ test "a manager adds shifts of up to a day, which don't overlap" {
 
 test "canceling a shift keeps the part that was worked" {
   with_server(() => {
+    set_clock(7h)
     admin = log_in("admin")
     ann = hire(admin, "ann")
     today = add_shift(admin, ann, 8h, 17h).text_at("id")
     tomorrow = add_shift(admin, ann, 32h, 41h).text_at("id")
+    set_clock(9h)
     expect ann.client.delete("/shifts/{today}").status() == 403
     for id in [today, tomorrow] { expect admin.delete("/shifts/{id}").status() == 204 }
 
@@ -89,6 +91,7 @@ test "someone who leaves loses their session and their shifts" {
 
 test "in the last minute of a whole day's shift, it's still listed, and ends if its engineer leaves" {
   with_server(() => {
+    set_clock(8h)
     admin = log_in("admin")
     ann = hire(admin, "ann")
     expect add_shift(admin, ann, 9h, 33h).status() == 201
