@@ -1,8 +1,8 @@
 import tasks
 import server/scenarios { kill, start, wait }
 import ./scene {
-  add_shift, at, hire, hire_for, log_finding, log_in, own_case, read_through, set_clock, sweep_at,
-  with_server,
+  add_shift, at, hire, hire_for, is_about, log_finding, log_in, own_case, read_through, set_clock,
+  sweep_at, with_server,
 }
 
 with scenarios
@@ -126,6 +126,50 @@ test "the time to answer is spent on duty, however the receiver's shifts meet th
     offer = "/cases/{own_case(ann, "urgent")}/handover"
     sweep_at(16h + 30m)
     expect admin.get(offer).text_at("answer_by") == "{at(answer_by)}"
+  })
+}
+
+test "a receiver can't accept just before a break that the owner would have covered" {
+  with_server(() => {
+    admin = log_in("admin")
+    ann = hire_for(admin, "ann", 9h, 17h)
+    (bo, cy) = (hire_for(admin, "bo", 17h, 25h), hire_for(admin, "cy", 12h, 16h + 50m))
+    expect add_shift(admin, bo, 12h, 16h + 50m).status() == 201
+    case = "/cases/{own_case(ann, "urgent")}"
+    sweep_at(16h + 30m)
+    offer = admin.get("{case}/handover")
+    expect offer.text_at("to") == bo.id and offer.text_at("answer_by") == "{at(17h + 15m)}"
+
+    for (time, person, code) in [
+      (16h + 31m, bo, "leaves_first"),
+      (16h + 32m, cy, "not_offered"),
+      (16h + 55m, bo, "off_duty"),
+    ] {
+      sweep_at(time)
+      refused = person.client.post("{case}/accept", "")
+      expect refused.status() == 409 and refused.text_at("error") == code
+      waiting = admin.get(case)
+      expect waiting.text_at("owner") == ann.id and waiting.json_at("flags") == "[]"
+      expect admin.get("{case}/handover").body == offer.body
+    }
+
+    set_clock(17h)
+    expect bo.client.post("{case}/accept", "").text_at("owner") == bo.id
+  })
+}
+
+test "a receiver may accept early if their duty ends with the owner's, and may always decline" {
+  (break_at, answer, answer_by) =
+    each((17h, "accept", 16h + 45m), (16h + 50m, "decline", 17h + 25m))
+  with_server(() => {
+    admin = log_in("admin")
+    (ann, bo) = (hire_for(admin, "ann", 9h, 17h), hire_for(admin, "bo", 17h + 10m, 25h))
+    expect add_shift(admin, bo, 12h, break_at).status() == 201
+    case = "/cases/{own_case(ann, "urgent")}"
+    sweep_at(16h + 30m)
+    expect is_about(admin.get("{case}/handover"), "answer_by", answer_by)
+    set_clock(16h + 31m)
+    expect bo.client.post("{case}/{answer}", "").status() == 200
   })
 }
 
