@@ -28,6 +28,10 @@ fn Duty.time_left(self, engineer: Engineer, time: Int) -> Int {
   left
 }
 
+fn Duty.leaves_first(self, receiver: Engineer, owner: Engineer, time: Int) -> Bool {
+  @time_left(receiver, time) < @time_left(owner, time)
+}
+
 fn Duty.next_on(self, engineer: Engineer, from: Int) -> Int? {
   for time in from..@last_end {
     if @has(engineer, time) { return time }
@@ -131,14 +135,21 @@ fn Model.load(self, engineer: Engineer, severity: Severity) -> Int {
   )
 }
 
-fn Offer.run_timer(edit self, duty: Duty, now: Int) {
+fn Offer.run_timer(edit self, owner: Engineer, duty: Duty, now: Int) {
   from = @timed_from else now
   leaves = now + duty.time_left(@to, now)
-  @timed_from = if leaves > from + quarter_hour { from } else { none }
+  is_running = leaves > from + quarter_hour and not duty.leaves_first(@to, owner, now)
+  @timed_from = if is_running { from } else { none }
 }
 
-fn Search.withdraw(edit self, candidates: Map<Engineer, Int>, duty: Duty, now: Int) {
-  if edit @offer is some(offer) { offer.run_timer(duty, now) }
+fn Search.withdraw(
+  edit self,
+  owner: Engineer,
+  candidates: Map<Engineer, Int>,
+  duty: Duty,
+  now: Int,
+) {
+  if edit @offer is some(offer) { offer.run_timer(owner, duty, now) }
   if @offer is some(offer) {
     has_lapsed = offer.timed_from is some(from) and now >= from + quarter_hour
     if not candidates.has(offer.to) { _ = @asked.swap_remove(offer.to) }
@@ -162,7 +173,7 @@ fn Model.review(edit self, numbers: [Int], actual: [Engineer?]) {
 
     var search = case.search
       else Search { cost: HandoverCost { since: at(@now), from: case.owner.name } }
-    search.withdraw(candidates, @duty, @now)
+    search.withdraw(case.owner, candidates, @duty, @now)
     case.search = search
     known = candidates.map((engineer, _) => {
       reading_time(case.known_to(engineer).map(i => case.findings[i].length))
@@ -190,7 +201,7 @@ fn Model.check_offer(edit self, number: Int, actual: Engineer?) {
   if actual is some(receiver) {
     expect ranks.get(receiver) == ranks.values().min()
     var offer = Offer { to: receiver }
-    offer.run_timer(@duty, @now)
+    offer.run_timer(case.owner, @duty, @now)
     search.offer = offer
     search.asked.add(receiver)
     _ = search.known_when_asked.get_or_insert(receiver, case.known_to(receiver))
@@ -267,7 +278,11 @@ fn World.change(edit self, number: Int, change: Edit) {
       (search.offer, search.next_round) = (none, @model.now + quarter_hour)
     }
     :accept => {
-      case.owner = case.receiver() else return
+      receiver = case.receiver() else return
+      leaves_first = @model.duty.leaves_first(receiver, case.owner, @model.now)
+      expect rota.leaves_first(@state, receiver.name, case.owner.name, now) == leaves_first
+      if leaves_first { return }
+      case.owner = receiver
       stored.accept(case.owner.name)
       known = case.search?.known_when_asked.get(case.owner) else panic("they were asked")
       catch_up = case.catch_up(case.owner, known)

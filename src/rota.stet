@@ -1,7 +1,7 @@
 // Who is on duty when. Duty is always worked out from the shifts and the clock, and never stored.
 import error
 import ./case { Label }
-import ./span { Span, covers }
+import ./span { Span, covers, gaps }
 import ./state { ShiftKey, ShiftRow, State, begins_alike, longest_shift }
 
 const max_upcoming_shifts = 1_000  // for each engineer
@@ -140,6 +140,31 @@ pub fn check_on_duty(state: State, engineer: Str, now: Moment) {
   if not is_on_duty(state, engineer, now) {
     fail error.conflict("You aren't on duty.", code: "off_duty")
   }
+}
+
+// Returns the first moment from now on at which the engineer is off duty.
+fn duty_ends(state: State, engineer: Str, now: Moment) -> Moment {
+  claim now <= result <= now + forever
+  claim result == now + forever or not has_shift_at(state, engineer, result)
+  claim every time: Moment {
+    if now <= time < result { has_shift_at(state, engineer, time) }
+  }
+
+  future = Span { starts: now, ends: now + forever }
+  gaps(duty_during(state, engineer, future), future).first()?.starts else future.ends
+}
+
+// Whether the receiver is off duty at some moment before the owner's unbroken duty ends.
+pub fn leaves_first(state: State, receiver: Str, owner: Str, now: Moment) -> Bool {
+  claim result == any away: Moment {
+    now <= away < now + forever
+      and not has_shift_at(state, receiver, away)
+      and every time: Moment {
+        if now <= time <= away { has_shift_at(state, owner, time) }
+      }
+  }
+
+  duty_ends(state, receiver, now) < duty_ends(state, owner, now)
 }
 
 // Returns the shift as it's stored. If its start has passed, it starts now, since reports look back

@@ -102,6 +102,15 @@ pub State is saved_state.Stored {
     kept_duty = tx.keeps_rule("only someone on duty takes a case", taken_on_duty)
     proved require kept_duty
 
+    stays_attended = cases.all_changes(before.cases, (_, was, now) => {
+      owner = was?.owner else return true
+      now?.owner == owner or not rota.leaves_first(before, tx.user_id, owner, tx.now)
+    })
+
+    kept_attended =
+      tx.keeps_rule("nobody takes a case from an owner who'd outlast them", stays_attended)
+    proved require kept_attended
+
     past_stays = shifts.all_changes(before.shifts, ((_, starts), was, now) => {
       starts >= tx.now or begins_alike(was, now, tx.now - starts)
     })

@@ -17,8 +17,13 @@ fn put_finding(edit state: State, number: Int, author: Str, counted: Duration = 
 
 // Returns whether the rules let `user` make this edit. Ann owns case "c", and has acknowledged
 // both of its entries. She got it from Cy, and it's being offered to Bo. All three have been on
-// duty for an hour.
-fn is_allowed(user: Str, make_edit: fn(edit State), now: Moment = start) -> Bool {
+// duty for an hour, and those in `staying_on` have a second shift straight after that one.
+fn is_allowed(
+  user: Str,
+  make_edit: fn(edit State),
+  now: Moment = start,
+  staying_on: [Str] = [],
+) -> Bool {
   var before = State {}
   case = Case { title: "Slow", customer: "Acme", severity: :urgent, opened_at: start, owner: "ann" }
   handover = Handover { ..Handover(start), receiver: "bo" }
@@ -30,16 +35,24 @@ fn is_allowed(user: Str, make_edit: fn(edit State), now: Moment = start) -> Bool
     before.shifts.put((engineer, start - 1h), ShiftRow { id: engineer, region: "emea", length: 8h })
   }
 
+  for engineer in staying_on {
+    before.shifts.put((engineer, start + 7h), ShiftRow {
+      id: "{engineer} 2",
+      region: "emea",
+      length: 1m,
+    })
+  }
+
   var after = copy before, tx = saved_state.fake_tx(user, now)
   make_edit(edit after)
   saved_state.run_rules(before, after, edit tx)
   tx.broken_rule is none
 }
 
-fn may_set_owner(user: Str, owner: Text?, now: Moment = start) -> Bool {
+fn may_set_owner(user: Str, owner: Text?, now: Moment = start, staying_on: [Str] = []) -> Bool {
   is_allowed(user, state => {
     _ = state.cases.update("c", case => { case.owner = owner })
-  }, now)
+  }, now, staying_on)
 }
 
 test "a claimed case can't be taken, given away, dropped or deleted" {
@@ -53,6 +66,12 @@ test "a case's receiver can take it" { expect may_set_owner("bo", "bo") }
 
 test "nobody takes a case while they're off duty" {
   expect not may_set_owner("bo", "bo", each(start - 2h, start + 7h))
+}
+
+test "nobody takes a case from an owner who would stay on duty for longer" {
+  expect not may_set_owner("bo", "bo", staying_on: ["ann"])
+  expect may_set_owner("bo", "bo", staying_on: ["bo"])
+  expect may_set_owner("bo", "bo", staying_on: ["ann", "bo"])
 }
 
 test "only the part of a shift that's still to come can be taken off the rota" {
