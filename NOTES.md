@@ -1,7 +1,6 @@
 # Notes
 
 ## Open questions
-- **May a receiver accept just before a break?** Here, yes. Someone who's off from 16:35 to 17:00 may accept at 16:30 from an owner who stays until 17:00. The case then has to move again, or is unattended and flagged for that break.
 - **How is an admin who leaves shut out?** Here, they can't be, since nobody is above them.
 
 ## Rules that must always hold
@@ -27,7 +26,8 @@
 - When several cases move at once, urgent ones are offered first, then those that someone coming on knows best, and then the oldest. At most 100 are offered every 30 seconds.
 - Offers follow the clock and the rota within 30 seconds, and an edit of the case at once. An offer can be accepted until it's withdrawn, even just past its deadline.
 - A receiver may accept before reading, and accepting acknowledges nothing.
-- A receiver's 15 minutes to answer are unbroken time on duty. If they go off duty by then, the time starts again when they're back.
+- While the owner is on duty, a receiver whose unbroken duty ends before the owner's can't accept yet. They get 409 `leaves_first`, after any other refusal. The offer stands, and they may still decline it.
+- A receiver's 15 minutes to answer are unbroken time on duty during which they could accept. If they go off duty by then, the time starts again when they're back. `answer_by` doesn't allow for the owner's return, which calls the offer off or gives it a new deadline.
 - If the last engineer left to ask declines, the next round waits 15 minutes. If their offer lapses or is withdrawn, it starts at once.
 - A handover is called off when the case is resolved, its owner is back, or it can now sleep.
 - An overdue case can't sleep until its `due` is moved or cleared.

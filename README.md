@@ -6,7 +6,7 @@ An HTTP service that passes urgent support cases between regional shifts. Engine
 1. **Half an hour before its owner's shift ends,** the service decides whether a case can sleep. A normal case can if its owner is back within 72 hours, and before it's `due`. An urgent one never can.
 2. **The others are offered** to those on duty when the owner leaves, or else to the first to come on. Anyone starting within 15 minutes of them counts too.
 3. **The freest engineer is asked first,** going by the open cases they own or are offered that are at least as severe. Among equals, the least catching up wins. That's estimated at 30 seconds for each entry that they've neither written nor acknowledged, plus a minute for each 1,000 characters.
-4. **The owner keeps the case until the receiver accepts.** If they decline, or don't answer within 15 minutes on duty, the next is asked. When everyone has been asked, it starts again.
+4. **The owner keeps the case until the receiver accepts.** They have to be on duty for that, and stay at least as long as the owner would have. If they decline, or don't answer within 15 minutes in which they could accept, the next is asked. When everyone has been asked, it starts again.
 
 A case is flagged `owner_off_duty` or `unclaimed` if it's urgent and unattended, and `no_receiver` if it has to move and isn't on offer to anyone.
 
@@ -69,7 +69,7 @@ Bodies are JSON, times are RFC 3339 and no later than the year 9999 in UTC, and 
 | `POST /cases/:id/acknowledge` | everyone | The caller has read `through` this entry's number |
 | `GET /cases/:id/readers` | everyone | Everyone who has written or acknowledged an entry, and what they have left to read |
 | `GET /cases/:id/handover` | everyone | The current offer, with the entries that its receiver has neither written nor acknowledged |
-| `POST /cases/:id/accept` | receiver, on duty | Takes the case |
+| `POST /cases/:id/accept` | receiver, on duty | Takes the case. It gets 409 `leaves_first` while their unbroken duty would end before the owner's |
 | `POST /cases/:id/decline` | receiver | Passes the offer on |
 | `GET /reports/coverage` | managers | When nobody is on duty between `from` and `to`, optionally in one `region` |
 | `GET /reports/handovers` | managers | Time lost to handovers begun between `from` and `to`, in total and for the 100 costliest cases |
@@ -90,7 +90,7 @@ The proofs take the library's store and sign-in on trust, and say nothing of a c
 
 | Proved | Only tested |
 |-|-|
-| No route or job can take a claimed case from its owner, except in a request by the person it's offered to, who becomes the owner. Nobody claims or accepts a case while off duty. | That only the accept route moves a case, and that the routes let a valid claim or acceptance through. |
+| No route or job can take a claimed case from its owner, except in a request by the person it's offered to, who becomes the owner. Nobody claims or accepts a case while off duty, or takes one from an owner whose unbroken duty, by the shifts then stored, ends after theirs. | That only the accept route moves a case, and that the routes let a valid claim or acceptance through. |
 | An open urgent case is shown with `owner_off_duty` exactly when its owner has no stored shift at that moment, and with `unclaimed` exactly when it has no owner. The `flagged` filter alone drops no flagged case. | That a list's pages reach every case, the other filters, and `no_receiver`. |
 | A handover has every stored entry past its receiver's bookmark that someone else wrote, and no others, once each and in order, with their text, author and time. Its catching up is the history's running total of reading time, less the total at that bookmark and what the receiver's own later findings added. Every route or job that logs an entry adds just that entry's reading time to the total. | The estimate of one entry's reading time, the readers list, and the pages of the history. |
 | The search for receivers sees exactly the duty stored for the next 96 hours. For a given absence, those coming on are exactly those who could start during it and stay over 30 minutes, within 15 minutes of the first who could. Of those not yet asked, an offer goes to one with the lowest load, and among those the least catching up. | That a sweep joins those steps up for each case that has to move. Also counting loads, breaking ties, the order of several cases, deadlines, and withdrawing and repeating offers. |

@@ -20,7 +20,7 @@ pub data Handover {
 
 pub fn Handover.new(now: Moment) -> Handover { Handover { since: now, answer_by: now } }
 
-// The time to answer only runs on duty, in the first stint that's long enough for it. If it's
+// The time to answer only runs in the first of these stints that's long enough for it. If it's
 // already running in that stint, it isn't started again.
 fn Handover.fit_deadline_to(edit self, stints: [Span], now: Moment) {
   for stint in stints {
@@ -40,7 +40,7 @@ pub fn Handover.withdraw_stale_offer(edit self, available: ComingOn, now: Moment
   receiver = @receiver else return
   if available.has(receiver) {
     // Their shifts may have changed since the offer was made.
-    @fit_deadline_to(available.schedule_of(receiver), now)
+    @fit_deadline_to(available.stints_to_accept_in(receiver), now)
   } else {
     _ = @asked.swap_remove(receiver)
     @answer_by = now
@@ -69,7 +69,7 @@ pub fn Handover.offer_to(
 ) {
   @receiver = engineer
   @answer_by = now + time_to_answer
-  @fit_deadline_to(available.schedule_of(engineer), now)
+  @fit_deadline_to(available.stints_to_accept_in(engineer), now)
   @asked.add(engineer)
   if not @read_when_asked.has(engineer) {
     @read_when_asked[engineer] = bookmark

@@ -165,9 +165,11 @@ fn ComingOn.stint_of(self, engineer: Str) -> Span? {
   if stint.starts <= @latest_start { stint } else { none }
 }
 
-// Returns all of the engineer's stints from now on, including any before the absence.
-pub fn ComingOn.schedule_of(self, engineer: Str) -> List<Span> {
-  @bench.stints.get(engineer) else []
+// Returns the stints in which the engineer could accept, which are those that last until the owner
+// leaves. One may begin before that.
+pub fn ComingOn.stints_to_accept_in(self, engineer: Str) -> List<Span> {
+  stints = @bench.stints.get(engineer) else return []
+  stints.filter(stint => stint.ends >= @absence.starts)
 }
 
 pub fn ComingOn.has(self, engineer: Str) -> Bool { @stint_of(engineer) is not none }

@@ -157,14 +157,21 @@ fn duty_ends(state: State, engineer: Str, now: Moment) -> Moment {
 // Whether the receiver is off duty at some moment before the owner's unbroken duty ends.
 pub fn leaves_first(state: State, receiver: Str, owner: Str, now: Moment) -> Bool {
   claim result == any away: Moment {
-    now <= away < now + forever
-      and not has_shift_at(state, receiver, away)
-      and every time: Moment {
-        if now <= time <= away { has_shift_at(state, owner, time) }
-      }
+    now <= away < now + forever and not has_shift_at(state, receiver, away) and every time: Moment {
+      if now <= time <= away { has_shift_at(state, owner, time) }
+    }
   }
 
   duty_ends(state, receiver, now) < duty_ends(state, owner, now)
+}
+
+pub fn check_stays_as_long(state: State, receiver: Str, owner: Str, now: Moment) {
+  if leaves_first(state, receiver, owner, now) {
+    fail error.conflict(
+      "You go off duty before its owner does, so you can't accept it yet.",
+      code: "leaves_first",
+    )
+  }
 }
 
 // Returns the shift as it's stored. If its start has passed, it starts now, since reports look back

@@ -81,7 +81,9 @@ fn show(_: SignedIn<Text>, request: Request, id: Str) -> Response {
 fn accept(caller: SignedIn<Text>, request: Request, id: Str) -> Response {
   cases.change(caller, request, id, (state, tx, case) => {
     rota.check_on_duty(state, tx.user_id, tx.now)
-    case.accept(tx.user_id)
+    owner = case.owner
+    case.accept(tx.user_id)  // Its refusal comes before the next one.
+    if owner is some(giver) { rota.check_stays_as_long(state, tx.user_id, giver, tx.now) }
   })
 }
 

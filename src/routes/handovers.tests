@@ -173,6 +173,46 @@ test "a receiver may accept early if their duty ends with the owner's, and may a
   })
 }
 
+test "an offer for a break that's shorter than the time to answer stands until the owner is back" {
+  with_server(() => {
+    admin = log_in("admin")
+    (ann, bo) = (hire_for(admin, "ann", 9h, 17h), hire(admin, "bo"))
+    expect add_shift(admin, ann, 17h + 10m, 25h).status() == 201
+    expect add_shift(admin, bo, 17h, 20h).status() == 201
+    case = "/cases/{own_case(ann, "urgent")}"
+    for time in [16h + 30m, 17h + 9m] {
+      sweep_at(time)
+      expect admin.get(case).text_at("offered_to") == bo.id
+    }
+
+    sweep_at(17h + 10m)
+    expect admin.get(case).json_at("offered_to") == "null"
+  })
+}
+
+test "accepting goes by the rota as it is, however far ahead the owner's duty ends" {
+  (last_day, status) = each((5, 409), (6, 200))
+  with_server(() => {
+    admin = log_in("admin")
+    (ann, bo) = (hire(admin, "ann"), hire(admin, "bo"))
+    for person in [ann, bo] { expect add_shift(admin, person, 9h, 17h).status() == 201 }
+    for day in 0..=last_day {
+      expect add_shift(admin, bo, 17h + 24h * day, 41h + 24h * day).status() == 201
+    }
+
+    case = "/cases/{own_case(ann, "urgent")}"
+    sweep_at(16h + 30m)
+
+    // The offer stands until the next sweep.
+    for day in 0..=6 {
+      expect add_shift(admin, ann, 17h + 24h * day, 41h + 24h * day).status() == 201
+    }
+
+    expect admin.get(case).text_at("offered_to") == bo.id
+    expect bo.client.post("{case}/accept", "").status() == status
+  })
+}
+
 test "an offer waits for a receiver whose shift is put off" {
   with_server(() => {
     admin = log_in("admin")
