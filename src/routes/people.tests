@@ -1,6 +1,7 @@
 import json
-import server/scenarios { anonymous, kill, start }
-import ./scene { hire, with_server }
+import tasks
+import server/scenarios { TestClient, anonymous, kill, start }
+import ./scene { Person, add_shift, hire, with_server }
 
 with scenarios
 
@@ -95,6 +96,80 @@ test "only a manager invites people or changes a role" {
     expect admin.put("/people/{ann.id}/role", `{"role":"manager"}`).status() == 204
     bo = hire(ann.client, "bo")
     expect ann.client.put("/people/{bo.id}/role", `{"role":"admin"}`).status() == 403
+  })
+}
+
+fn give_role(caller: TestClient, id: Str, role: Role) -> scenarios.Reply {
+  caller.put("/people/{id}/role", json.object().put("role", role.name).finish())
+}
+
+fn hire_as(admin: TestClient, name: Str, role: Role) -> Person {
+  person = hire(admin, name)
+  expect give_role(admin, person.id, role).status() == 204
+  person
+}
+
+fn first_admin() -> Person {
+  Person { id: scene.try_log_in("admin").text_at("id"), client: scene.log_in("admin") }
+}
+
+test "an admin shuts out another admin, but not themselves" {
+  with_server(() => {
+    ann = first_admin()
+    bo = hire_as(ann.client, "bo", :admin)
+    (cy, di) = (hire_as(ann.client, "cy", :manager), hire_as(ann.client, "di", :manager))
+    for refused in [
+      ann.client.delete("/people/{ann.id}"),
+      give_role(ann.client, ann.id, :manager),
+      cy.client.delete("/people/{di.id}"),
+      cy.client.delete("/people/{bo.id}"),
+    ] {
+      expect refused.status() == 403 and refused.text_at("error") == "outranked"
+    }
+
+    expect add_shift(ann.client, bo, 33h, 41h).status() == 201
+    code = bo.client.post("/people", `{"name":"ed"}`).text_at("code")
+    expect ann.client.delete("/people/{bo.id}").status() == 204
+    expect bo.client.get("/cases").status() == 401
+    expect scene.try_log_in("bo").text_at("error") == "shut_out"
+    expect ann.client.get("/shifts").int_at("shifts.size") == 0
+    joined = scene.join("ed", code)
+    expect joined.status() == 403 and joined.text_at("error") == "bad_code"
+  })
+}
+
+test "of two admins who remove each other at once, exactly one succeeds, and is still an admin" {
+  is_dismissal = [each(true, false), each(false, true)]
+  with_server(() => {
+    ann = first_admin()
+    admins = [ann, hire_as(ann.client, "bo", :admin)]
+    statuses = simulate(only: [], () => tasks.map_index(2, i => {
+      (caller, other) = (admins[i].client, admins[1 - i].id)
+      reply = if is_dismissal[i] {
+        caller.delete("/people/{other}")
+      } else {
+        give_role(caller, other, :engineer)
+      }
+
+      reply.status()
+    }))
+
+    expect statuses.sorted() is [204, 401 | 403]
+    winner = if statuses[0] == 204 { "admin" } else { "bo" }
+    expect scene.try_log_in(winner).text_at("role") == "admin"
+  })
+}
+
+test "a new name at startup adds an admin, who can shut out the first one for good" {
+  with_server(() => {
+    lost = first_admin()
+    kill()
+    start(["ADMIN_NAME=bo", "ADMIN_PASSWORD=bo passphrase"])
+    expect scene.log_in("bo").delete("/people/{lost.id}").status() == 204
+
+    kill()
+    start(["ADMIN_NAME=admin", "ADMIN_PASSWORD=admin passphrase"])
+    expect scene.try_log_in("admin").text_at("error") == "shut_out"
   })
 }
 
