@@ -9,13 +9,14 @@ pub type Role = engineer | manager | admin
 
 // Whoever sent a code may have kept it, so it only works while they could still invite someone.
 pub fn check_invited(state: State, tx: Tx, invitee: Str) {
-  if not (state.inviters.get(invitee) is some(id) and is_manager(tx, id)) {
+  if not (state.inviters.get(invitee) is some(id) and has_role(tx, id, :manager)) {
     fail error.forbidden("That code no longer works. Ask a manager for another.", code: "bad_code")
   }
 }
 
-fn is_manager(tx: Tx, id: Str) -> Bool {
-  tx.members.get(id) is some(member) and not member.disabled and member.role >= Int(Role.manager)
+// Whether they haven't left, and have at least this role.
+pub fn has_role(tx: Tx, id: Str, role: Role) -> Bool {
+  tx.members.get(id) is some(member) and not member.disabled and member.role >= Int(role)
 }
 
 // Once a case is claimed, only its owner or a manager may edit or resolve it.

@@ -1,6 +1,7 @@
 // The stored data, and the rules that every change to it has to pass.
 import server/saved_state { Tx }
 import server/store
+import ./access { Role }
 import ./case { Case, Label }
 import ./history
 import ./rota
@@ -162,6 +163,10 @@ pub State is saved_state.Stored {
     invites_as_self = inviters.all_changes(before.inviters, (_, _, now) => now == tx.user_id)
     kept_inviters = tx.keeps_rule("an invitation is in its sender's name", invites_as_self)
     proved require kept_inviters
+
+    // Only an admin can dismiss or lower an admin, so this means that there's always one left.
+    admin_stays = tx.role < Int(Role.admin) or access.has_role(tx, tx.user_id, :admin)
+    tx.guard_rule("an admin who makes a change is still an admin after it", admin_stays)
   }
 }
 

@@ -136,3 +136,10 @@ test "nobody records an invitation in another's name" {
   expect is_allowed("ann", state => state.inviters.put("di", "ann"))
   expect not is_allowed("ann", state => state.inviters.put("di", "bo"))
 }
+
+test "an admin can't make a change after which they aren't one" {
+  role = each(Role.all)
+  var tx = saved_state.fake_tx("ann", start, Int(role))  // It has no members.
+  saved_state.run_rules(State {}, State {}, edit tx)
+  expect (tx.broken_rule is none) == (role is not :admin)
+}

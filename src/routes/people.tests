@@ -138,6 +138,63 @@ test "an admin shuts out another admin, but not themselves" {
   })
 }
 
+type Seat = Int where 0 <= it <= 3
+
+// Someone gives `target` a role, or with none dismisses them.
+data Decision { by: Seat, target: Seat, role: Role? }
+
+// Has the team make these decisions, and checks every answer and what's left.
+fn check_decisions(decisions: [Decision]) {
+  with_server(() => {
+    var team: List<Person> = [first_admin()]
+    var roles: List<Role> = [:admin, :admin, :manager, :engineer], left = Set<Int>()
+    for seat in 1..=3 {
+      team.push(hire_as(team[0].client, "person{seat}", roles[seat]))
+    }
+
+    for Decision { by, target, role } in decisions {
+      (caller, id) = (team[by].client, team[target].id)
+      reply = if role is some(new) {
+        give_role(caller, id, new)
+      } else {
+        caller.delete("/people/{id}")
+      }
+
+      is_allowed = match (roles[by], roles[target]) {
+        (:admin, :admin) => by != target and role != :admin
+        (:admin, _) => true
+        (:manager, :engineer) => role != :admin
+        else => false
+      }
+
+      expect reply.status() == if left.has(by) { 401 } else if is_allowed { 204 } else { 403 }
+      if reply.status() == 204 {
+        if role is some(new) { roles[target] = new } else { left.add(target) }
+      }
+
+      admin = [0, 1, 2, 3].first_where(seat => roles[seat] is :admin and not left.has(seat))
+        else panic("no admin is left")
+      people = team[admin].client.get("/people")
+      for seat, person in team {
+        expect people.text_at("people.{seat}.id") == person.id
+        expect people.text_at("people.{seat}.role") == roles[seat].name
+        expect people.json_at("people.{seat}.has_left") == "{left.has(seat)}"
+      }
+    }
+  })
+}
+
+test "each role dismisses and changes exactly those that it may" {
+  role: Role? = each(none, Role.engineer, Role.manager, Role.admin)
+  check_decisions([Decision { by: each(1..=3), target: each(0..=3), role }])
+}
+
+test "whatever people decide about each other, there's an admin who hasn't left" (
+  decisions: List<Decision>,
+) {
+  check_decisions(decisions)
+}
+
 test "of two admins who remove each other at once, exactly one succeeds, and is still an admin" {
   is_dismissal = [each(true, false), each(false, true)]
   with_server(() => {
