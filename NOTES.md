@@ -1,7 +1,7 @@
 # Notes
 
 ## Open questions
-- **How is an admin who leaves shut out?** Here, they can't be, since nobody is above them.
+None.
 
 ## Rules that must always hold
 1. A case that I've claimed is mine alone, until the person it's offered to accepts it.
@@ -12,6 +12,7 @@
 6. A finding is never lost or altered, and nobody acknowledges one for me.
 7. The coverage report shows every moment when nobody is on duty, and no others.
 8. What the coverage report says of a moment that has passed never changes.
+9. There is always an admin who hasn't left.
 
 ## Other rules
 - A shift includes its start but not its end. Back-to-back shifts count as unbroken duty.
@@ -37,6 +38,7 @@
 - If a receiver was first asked by a release that didn't count their own findings, those make the handover `returned` only if one was written by the time that it began.
 - A handover counts in the report of the period in which it began. One that should have begun during an outage counts from when the server is back.
 - Someone who leaves still owns their cases until others accept them.
+- An admin may dismiss another admin, or lower their role. Nobody may do either to themselves, and a manager can't to a manager or an admin. Those get 403 `outranked`, as does making an admin of someone who already is one.
 - An invitation's code works once, for 7 days, and only while whoever sent it is a manager or an admin who hasn't left. Inviting a name again before they've joined replaces their code.
 - Whoever sends an invitation is trusted with its code.
 - Nothing is archived, and those who have left count toward the 2,000 people.

@@ -40,6 +40,9 @@ api $bo /cases/$id/accept '{}'
 api $admin "/reports/handovers?from=$(at -1day)&to=$(at 1day)"
 ```
 
+### If the admins are lost
+Restart the server on the same data, with an `ADMIN_NAME` that nobody has had and a new `ADMIN_PASSWORD`. That adds another admin, even past the limit of 2,000 people, who can then dismiss the others. A name that's already been used adds nobody, so this can't reset a password or bring back an admin who was dismissed.
+
 ## The API
 Bodies are JSON, times are RFC 3339 and no later than the year 9999 in UTC, and people are named by id. Send the login's `token` as a bearer token, and an `idempotency-key` header to make a write safe to retry. An error looks like `{"error":"off_duty","message":"You aren't on duty."}`.
 
@@ -52,8 +55,8 @@ Bodies are JSON, times are RFC 3339 and no later than the year 9999 in UTC, and 
 | `PUT /password` | everyone | `old_password`, `password` |
 | `GET /people` | everyone | Ids, names and roles |
 | `POST /people` | managers | Invites `name`, and returns a `code` to give them |
-| `PUT /people/:id/role` | managers | Gives someone below the caller a `role` up to the caller's: `engineer`, `manager` or `admin` |
-| `DELETE /people/:id` | managers | Shuts out someone below the caller, and cancels their shifts |
+| `PUT /people/:id/role` | managers | Gives someone below the caller a `role` up to the caller's: `engineer`, `manager` or `admin`. An admin may also lower another admin |
+| `DELETE /people/:id` | managers | Shuts out someone below the caller, and cancels their shifts. An admin may also shut out another admin |
 | `GET /shifts` | everyone | Shifts that end after `from` (by default, now), optionally for one `engineer` |
 | `POST /shifts` | managers | `engineer`, `region`, `starts`, `ends`. If `starts` has passed, it starts now |
 | `DELETE /shifts/:id` | managers | Cancels what's left of a shift |
@@ -100,6 +103,6 @@ The proofs take the library's store and sign-in on trust, and say nothing of a c
 | The cost recorded for an accepted handover names its receiver. It counts as `returned` exactly if they were noted as knowing the case, and its catching up is from the bookmark noted for them, without their own findings. One that's called off has neither. No route or job changes a recorded cost. | Noting those two things when they're first asked, the unattended time, and the report's periods and sums. |
 | No route or job records an invitation in another's name. | That each invitation's sender is recorded, and that its code only works while they're a manager. |
 
-The rules in src/state.stet, which are those above about every route or job, are also checked on every write. That a handover can't end without its cost being recorded is checked on every write too, but isn't proved.
+The rules in src/state.stet, which are those above about every route or job, are also checked on every write. That a handover can't end without its cost being recorded is checked on every write too, but isn't proved. So is that an admin who makes a change is still an admin after it. That nobody else can dismiss or lower an admin, and so that one is always left, is only tested.
 
 src/model.tests moves four cases between four engineers on generated, changing rotas, and compares each offer and each handover's cost with a plain model. Who may call each route is only tested. Everyone who is signed in may read every case, and the library keeps the passwords and codes. test/largest.stet runs the built server with the most people, open cases and entries that it allows.

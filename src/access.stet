@@ -19,6 +19,12 @@ pub fn has_role(tx: Tx, id: Str, role: Role) -> Bool {
   tx.members.get(id) is some(member) and not member.disabled and member.role >= Int(role)
 }
 
+pub fn is_fellow_admin(tx: Tx, id: Str) -> Bool {
+  id != tx.user_id
+    and has_role(tx, tx.user_id, :admin)
+    and tx.members.get(id)?.role == Int(Role.admin)
+}
+
 // Once a case is claimed, only its owner or a manager may edit or resolve it.
 pub fn check_in_charge(tx: Tx, case: Case) {
   if case.owner is some(owner) and owner != tx.user_id and tx.role < Int(Role.manager) {

@@ -5,7 +5,7 @@ import server/auth
 import server/http { Anyone, Created, NoLimit, Reply, Request, Response, SignedIn, Staff }
 import server/members
 import server/password_reset
-import server/saved_state { Draft }
+import server/saved_state { Draft, Tx }
 import server/verbs { Verbs }
 import ../access { Role }
 import ../rota
@@ -72,11 +72,22 @@ fn join(_: Anyone<NoLimit>, request: Request, joining: Joining) -> Response {
   )
 }
 
+// Staff may dismiss or lower those below them, and an admin may do so to any other admin.
+fn permission_over(manager: Staff<Text>, tx: Tx, id: Str) -> members.Permission {
+  if access.is_fellow_admin(tx, id) { members.allowed_by_app() } else { members.as_staff(manager) }
+}
+
 data NewRole is Json { role: Role }
 
 fn set_role(manager: Staff<Text>, request: Request, id: Str, new: NewRole) -> Response {
   database.write(request, manager, (_, tx) => {
-    members.set_role(edit tx, id, Int(new.role), members.as_staff(manager), database)
+    permission = if new.role is :admin {
+      members.as_staff(manager)
+    } else {
+      permission_over(manager, tx, id)
+    }
+
+    members.set_role(edit tx, id, Int(new.role), permission, database)
     http.empty(204)
   })
 }
@@ -84,7 +95,8 @@ fn set_role(manager: Staff<Text>, request: Request, id: Str, new: NewRole) -> Re
 // The account is disabled and not removed, so that their findings still have a name.
 fn dismiss(manager: Staff<Text>, request: Request, id: Str) -> Response {
   database.write(request, manager, (state, tx) => {
-    members.disable(edit tx, id, members.as_staff(manager), database)
+    permission = permission_over(manager, tx, id)
+    members.disable(edit tx, id, permission, database)
     rota.cancel_all(edit state, id, tx.now)
     http.empty(204)
   })
