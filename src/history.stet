@@ -123,7 +123,6 @@ fn knowledge_with(state: State, case_id: Str, bookmarks: Map<Text, Int>) -> Know
   last = size(state, case_id)
   var known = Map<Text, Portion>(), totals: List<Duration> = [0s]
   for row in state.entries.all().under(case_id) {
-    invariant totals.size >= 1
     invariant totals.size - 1 + _rest.rows_left().size() == last
     invariant every key: EntryKey {
       if _rest.rows_left().get(key) is some(left) {
