@@ -230,9 +230,9 @@ data World { state: State = State {}, model: Model = Model {} }
 
 fn World.add_shift(edit self, engineer: Engineer, starts: Int, ends: Int) {
   span = Span { starts: at(starts), ends: at(ends) }
-  shift = Shift { id: "{engineer} {starts}", engineer: engineer.name, region: "emea", span }
-  edit duty = @model.duty
   from = max(starts, @model.now)
+  shift = Shift { id: "{engineer} {from}", engineer: engineer.name, region: "emea", span }
+  edit duty = @model.duty
   if ends <= from or (duty.next_on(engineer, from) is some(time) and time < ends) {
     expect rota.add(edit @state, shift, at(@model.now)) fails
     return
