@@ -84,6 +84,7 @@ Time lost has two parts: `catch_up_seconds` is what receivers had left to read w
 ## Limits
 The limits are 2,000 people, 2,000 open cases, 2,000 entries of 10,000 bytes in a case, 1,000 upcoming shifts of up to 24 hours for each engineer, and 366 days in a report. A rota with nearly a million shifts in the next four days is too much: editing a case that has to move then gets 422. A handover report on more than a million different cases may get 507, and need a shorter period.
 
+- **The past goes by the server's clock.** If that's set back, the rota can be changed again for the time that repeats.
 - **Nothing is archived.** Findings, shifts and handovers stay in memory until it's full, and those who have left count toward the 2,000 people.
 - **An outage isn't counted as time lost** for a handover that should have begun during it. That counts from when the server is back, so a case that sat unattended for six hours may be reported as a few seconds.
 - **Whoever sends an invitation is trusted with its code.** While they're a manager or an admin, they can use it themselves. That account has any role that it was given, and outlasts their own. So give someone a role only once they've said that they're in.
@@ -100,7 +101,7 @@ The proofs take the library's store and sign-in on trust, and say nothing of a c
 | An open, claimed case is shown as active exactly if its owner's stored shifts cover the next 30 minutes. It's never shown as sleeping if it's urgent, or unless its owner has a shift before it's due and within 72½ hours. A normal case is only chosen to move if its owner is away over 72 hours, or it's due by their return. | That sweeps run every 30 seconds, and begin and call off handovers to match. |
 | No route or job can alter or remove a finding, log one in another's name, or move a bookmark backward or for someone else. Acknowledging moves a bookmark up to the entry named and no further. Logging moves it only over the new entry, and only if its author was caught up. | That nothing else moves the caller's own bookmark, and that confirmed findings and acceptances survive crashes, power cuts and races. |
 | The coverage report's gaps are exactly the moments of the period that no stored shift covers, in the region if one is given. No route or job changes who was on duty, or in which region, at a moment that has passed by the server's clock. | The sum in `uncovered_seconds`, the start that a backdated shift gets, and refusing shifts that overlap. |
-| The cost recorded for an accepted handover names its receiver. It counts as `returned` exactly if they were noted as knowing the case, and its catching up is from the bookmark noted for them, without their own findings. One that's called off has neither. No route or job changes a recorded cost. | Noting those two things when they're first asked, the unattended time, and the report's periods and sums. |
+| The cost recorded for an accepted handover names its receiver. It counts as `returned` exactly if they were noted as knowing the case (NOTES.md has the rule for an offer from before that was noted), and its catching up is from the bookmark noted for them, without their own findings. One that's called off has neither. No route or job changes a recorded cost. | Noting those two things when they're first asked, the unattended time, and the report's periods and sums. |
 | No route or job records an invitation in another's name. | That each invitation's sender is recorded, and that its code only works while they're a manager. |
 
 The rules in src/state.stet, which are those above about every route or job, are also checked on every write. That a handover can't end without its cost being recorded is checked on every write too, but isn't proved. So is that an admin who makes a change is still an admin after it. That nobody else can dismiss or lower an admin, and so that one is always left, is only tested.
