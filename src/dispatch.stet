@@ -2,7 +2,7 @@
 // works from the state as it now is, so after any outage one sweep catches up.
 import ./case { Case, Severity }
 import ./handover { Handover }
-import ./history { acknowledged, time_left }
+import ./history { Knowledge, acknowledged, time_left }
 import ./lost_time
 import ./policy { Bench, Candidate, ComingOn, Plan }
 import ./rota
@@ -55,7 +55,7 @@ data Waiting { id: Text, severity: Severity, absence: Span, known: Duration }
 
 // `moving` has each case's id and its owner's absence.
 fn hand_over(edit state: State, moving: [(Text, Span)], now: Moment) {
-  bench = Bench(rota.duties_during(state, policy.lookahead(now)), now)
+  bench = bench_at(state, now)
   var waiting = List<Waiting>()
   for (id, absence) in moving {
     case = stored_case(state, id)
@@ -93,6 +93,10 @@ fn stored_case(state: State, id: Str) -> Case {
   state.cases.get(id) else panic("cases are never deleted")
 }
 
+fn bench_at(state: State, now: Moment) -> Bench {
+  Bench(rota.duties_during(state, policy.lookahead(now)), now)
+}
+
 fn most_read(state: State, id: Str, available: ComingOn) -> Duration {
   var most = 0s
   for person, known in history.knowledge(state, id).known {
@@ -127,13 +131,7 @@ fn make_offer(edit state: State, id: Str, available: ComingOn, now: Moment) {
   severity = case.severity
   var handover = case.handover else panic("a case that waits for an offer has a handover")
   knowledge = history.knowledge(state, id)
-  unasked = available.all_but(handover.asked)
-  candidates = unasked.map(((engineer, stint)) => Candidate {
-    engineer,
-    load: load(state, engineer, severity),
-    catch_up: knowledge.catch_up(engineer),
-    stint,
-  })
+  candidates = assess(state, available.all_but(handover.asked), severity, knowledge)
 
   prove every candidate in candidates {
     available.has(candidate.engineer)
@@ -147,6 +145,35 @@ fn make_offer(edit state: State, id: Str, available: ComingOn, now: Moment) {
   bookmark = history.bookmark(state, id, chosen.engineer)
   handover.offer_to(chosen.engineer, bookmark, knowledge.known.has(chosen.engineer), available, now)
   state.cases.put(id, Case { ..case, handover })
+}
+
+// Returns those who could take an open case, in the order in which a new round would ask them.
+pub fn ranked_candidates(state: State, id: Str, case: Case, now: Moment) -> List<Candidate> {
+  bench = bench_at(state, now)
+  available = bench.candidates(case.owner, plan_for(state, case, now), now)
+  var candidates =
+    assess(state, available.all_but(Set()), case.severity, history.knowledge(state, id))
+  for edit candidate in candidates {
+    // A new round would first withdraw this case's offer.
+    if case.receiver() == candidate.engineer { candidate.load -= 1 }
+  }
+
+  candidates.sort_by(it => it.rank())
+  candidates
+}
+
+fn assess(
+  state: State,
+  stints: [(Text, Span)],
+  severity: Severity,
+  knowledge: Knowledge,
+) -> List<Candidate> {
+  stints.map(((engineer, stint)) => Candidate {
+    engineer,
+    load: load(state, engineer, severity),
+    catch_up: knowledge.catch_up(engineer),
+    stint,
+  })
 }
 
 // Counts the cases that an engineer owns or is being offered, apart from those that they'd put

@@ -15,6 +15,7 @@ import ./dispatch
 import ./routes/cases
 import ./routes/entries
 import ./routes/handovers
+import ./routes/passes
 import ./routes/people
 import ./routes/reports
 import ./routes/shifts
@@ -27,6 +28,7 @@ fn add_routes(edit router: http.Router<Text>) {
   reports.add_routes(edit router)
   entries.add_routes(edit router)
   handovers.add_routes(edit router)
+  passes.add_routes(edit router)
   router.background(() => {
     jobs.every(
       database,

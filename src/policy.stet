@@ -119,8 +119,8 @@ fn first_stint(stints: [Span], absence: Span) -> Span? {
 }
 
 // The engineers who could take over as an absence starts, or else soonest after that. They have to
-// start before it ends, which leaves out the owner.
-pub type ComingOn { bench: read Bench, absence: Span, latest_start: Moment }
+// start before it ends, which leaves out the owner. `giver` is an owner who isn't really absent.
+pub type ComingOn { bench: read Bench, absence: Span, latest_start: Moment, giver: Text? = none }
 
 // Whether this time is in the absence, and nobody could take over more than 15 minutes sooner.
 spec fn Bench.is_soon(self, absence: Span, time: Moment) -> Bool {
@@ -155,12 +155,33 @@ pub fn Bench.coming_on(self, absence: Span) -> ComingOn {
   ComingOn { bench: self, absence, latest_start: soonest + stagger }
 }
 
-// Returns none if the engineer isn't one of them.
-fn ComingOn.stint_of(self, engineer: Str) -> Span? {
-  claim (result is not none) == any time: Moment {
-    @bench.can_start(engineer, time) and @absence.has(time) and time <= @latest_start
+// Everyone but the owner who could take over now. It's as if the owner were away for just an
+// instant.
+fn Bench.at_once(self, owner: Text?, now: Moment) -> ComingOn {
+  claim every engineer: Text {
+    result.has(engineer) == (owner != engineer and @can_start(engineer, now))
   }
 
+  instant = Span { starts: now, ends: now + 1us }
+  ComingOn { bench: self, absence: instant, latest_start: now, giver: owner }
+}
+
+// Those who could take an open case. One that's unclaimed has no plan.
+pub fn Bench.candidates(self, owner: Text?, case_plan: Plan?, now: Moment) -> ComingOn {
+  match case_plan {
+    none | some(:stays) => @at_once(owner, now)
+    some(:sleeps(absence)) | some(:moves(absence)) => @coming_on(absence)
+  }
+}
+
+// Returns none if the engineer isn't one of them.
+fn ComingOn.stint_of(self, engineer: Str) -> Span? {
+  claim (result is not none)
+    == (@giver != engineer and any time: Moment {
+      @bench.can_start(engineer, time) and @absence.has(time) and time <= @latest_start
+    })
+
+  if @giver == engineer { return none }
   stint = try first_stint(try @bench.stints.get(engineer), @absence)
   if stint.starts <= @latest_start { stint } else { none }
 }
@@ -194,7 +215,11 @@ pub fn ComingOn.all_but(self, asked: Set<Text>) -> List<(Text, Span)> {
 // `load` counts the cases that would compete with this one for their time.
 pub data Candidate { engineer: Text, load: Int, catch_up: Duration, stint: Span }
 
-// A tie goes to whoever starts first, and then to whoever stays longest.
+// The lowest is asked first. A tie goes to whoever starts first, and then to whoever stays longest.
+pub fn Candidate.rank(self) -> (Int, Duration, Moment, Duration) {
+  (@load, @catch_up, @stint.starts, -@stint.length())
+}
+
 pub fn best(candidates: [Candidate]) -> Candidate? {
   claim (result is none) == candidates.is_empty()
   claim if result is some(chosen) {
@@ -203,5 +228,5 @@ pub fn best(candidates: [Candidate]) -> Candidate? {
     }
   }
 
-  candidates.min_by(it => (it.load, it.catch_up, it.stint.starts, -it.stint.length()))
+  candidates.min_by(it => it.rank())
 }
