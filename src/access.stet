@@ -25,9 +25,19 @@ pub fn is_fellow_admin(tx: Tx, id: Str) -> Bool {
     and tx.members.get(id)?.role == Int(Role.admin)
 }
 
-// Once a case is claimed, only its owner or a manager may edit or resolve it.
+pub fn is_manager(tx: Tx) -> Bool { tx.role >= Int(Role.manager) }
+
+// Once a case is claimed, only its owner or a manager may edit, pass or resolve it.
 pub fn check_in_charge(tx: Tx, case: Case) {
-  if case.owner is some(owner) and owner != tx.user_id and tx.role < Int(Role.manager) {
+  if case.owner is some(owner) and owner != tx.user_id and not is_manager(tx) {
     fail error.forbidden("Only the case's owner or a manager may do that.", code: "not_owner")
+  }
+}
+
+// Whether the caller may make, replace or cancel a request to pass the case on.
+pub fn check_may_pass(tx: Tx, case: Case) {
+  check_in_charge(tx, case)
+  if case.is_requested() and case.request?.is_by_manager == true and not is_manager(tx) {
+    fail error.forbidden("Only a manager may change a manager's request.", code: "outranked")
   }
 }

@@ -9,6 +9,15 @@ pub type Label = Text
   where it.size <= 200 and not unicode.trim(it).is_empty(),
     "must have 1 to 200 bytes, and not be blank"
 
+pub type Outcome = accepted | failed | canceled
+
+// Someone's request that a case be passed on. It stands until it has an outcome.
+pub data PassRequest {
+  by: Text,
+  is_by_manager: Bool,  // They were a manager or an admin at the time.
+  outcome: Outcome? = none,
+}
+
 pub data Case {
   title: Label,
   customer: Label,
@@ -18,6 +27,7 @@ pub data Case {
   owner: Text? = none,
   handover: Handover? = none,
   resolved_at: Moment? = none,
+  request: PassRequest? = none,  // the latest
 }
 
 pub fn Case.is_open(self) -> Bool { @resolved_at is none }
@@ -25,6 +35,8 @@ pub fn Case.is_open(self) -> Bool { @resolved_at is none }
 pub fn Case.is_urgent(self) -> Bool { @is_open() and @severity is :urgent }
 
 pub fn Case.receiver(self) -> Text? { @handover?.receiver }
+
+pub fn Case.is_requested(self) -> Bool { @request is some(request) and request.outcome is none }
 
 pub fn Case.check_open(self) {
   if not @is_open() {
@@ -41,6 +53,8 @@ pub fn Case.claim_for(edit self, engineer: Str) {
   }
 
   @owner = engineer
+  @handover = none
+  @end_request(:canceled)
 }
 
 fn Case.check_offered_to(self, engineer: Str) {
@@ -56,6 +70,7 @@ pub fn Case.accept(edit self, engineer: Str) {
   @check_offered_to(engineer)
   @owner = engineer
   @handover = none
+  @end_request(:accepted)
 }
 
 pub fn Case.decline(edit self, engineer: Str, now: Moment) {
@@ -63,4 +78,30 @@ pub fn Case.decline(edit self, engineer: Str, now: Moment) {
   if edit @handover is some(handover) { handover.decline(now) }
 }
 
-pub fn Case.resolve(edit self, now: Moment) { @resolved_at = now }
+pub fn Case.resolve(edit self, now: Moment) {
+  @resolved_at = now
+  @end_request(:canceled)
+}
+
+// Begins a handover or joins the one under way. The next review makes the offer.
+pub fn Case.make_request(edit self, take request: PassRequest, now: Moment) {
+  var handover = @handover else Handover(now)
+  handover.start_over(now)
+  @handover = handover
+  @request = request
+}
+
+// The next review calls the handover off, unless the case has to move anyway.
+pub fn Case.cancel_request(edit self, now: Moment) {
+  if not @is_requested() {
+    fail error.conflict("That case has no request to cancel.", code: "no_request")
+  }
+
+  @end_request(:canceled)
+  if edit @handover is some(handover) { handover.start_over(now) }
+}
+
+// A request that has already ended keeps its outcome.
+fn Case.end_request(edit self, outcome: Outcome) {
+  if edit @request is some(request) and request.outcome is none { request.outcome = outcome }
+}

@@ -37,11 +37,12 @@ pub fn sweep(edit state: State, now: Moment) {
 
 // Brings these cases' handovers up to date.
 pub fn review(edit state: State, ids: [Text], now: Moment) {
-  var moving = List<(Text, Span)>()
+  var moving = List<(Text, Plan?)>()
   for id in ids {
     case = stored_case(state, id)
-    if plan_for(state, case, now) is some(:moves(absence)) {
-      moving.push((id, absence))
+    plan = plan_for(state, case, now)
+    if plan is some(:moves(_)) or case.is_requested() {
+      moving.push((id, plan))
     } else if case.handover is not none {
       save(edit state, id, Case { ..case, handover: none }, now)
     }
@@ -51,15 +52,15 @@ pub fn review(edit state: State, ids: [Text], now: Moment) {
 }
 
 // A case that needs an offer. `known` is the most that anyone available has written or read of it.
-data Waiting { id: Text, severity: Severity, absence: Span, known: Duration }
+data Waiting { id: Text, severity: Severity, owner: Text?, plan: Plan?, known: Duration }
 
-// `moving` has each case's id and its owner's absence.
-fn hand_over(edit state: State, moving: [(Text, Span)], now: Moment) {
+// `moving` has each case's id, and what would become of it without a request.
+fn hand_over(edit state: State, moving: [(Text, Plan?)], now: Moment) {
   bench = bench_at(state, now)
   var waiting = List<Waiting>()
-  for (id, absence) in moving {
+  for (id, plan) in moving {
     case = stored_case(state, id)
-    available = bench.coming_on(absence)
+    available = bench.candidates(case.owner, plan, now)
     var handover = case.handover else Handover(now)
     handover.withdraw_stale_offer(available, now)
     handover.begin_round_if_due(available, now)
@@ -67,7 +68,8 @@ fn hand_over(edit state: State, moving: [(Text, Span)], now: Moment) {
       waiting.push(Waiting {
         id,
         severity: case.severity,
-        absence,
+        owner: case.owner,
+        plan,
         known: most_read(state, id, available),
       })
     }
@@ -79,7 +81,7 @@ fn hand_over(edit state: State, moving: [(Text, Span)], now: Moment) {
   // that's new to everyone could use up the only engineer who knows another.
   waiting.sort_by(it => (Int(it.severity), -it.known))
   for next in waiting.first_items(max_offers_per_sweep) {
-    make_offer(edit state, next.id, bench.coming_on(next.absence), now)
+    make_offer(edit state, next.id, bench.candidates(next.owner, next.plan, now), now)
   }
 }
 

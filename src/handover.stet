@@ -55,6 +55,13 @@ pub fn Handover.begin_round_if_due(edit self, available: ComingOn, now: Moment) 
   if now >= @answer_by and not available.has_anyone_but(@asked) { @asked.clear() }
 }
 
+// Withdraws any offer, and begins a new round at once.
+pub fn Handover.start_over(edit self, now: Moment) {
+  @receiver = none
+  @answer_by = now
+  @asked.clear()
+}
+
 pub fn Handover.can_make_offer(self, available: ComingOn) -> Bool {
   @receiver is none and available.has_anyone_but(@asked)
 }

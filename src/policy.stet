@@ -2,7 +2,7 @@
 import ./case { Case }
 import ./span { Span, are_apart, covers, gaps }
 
-const lead_time = 30m      // how long before a shift ends its cases are offered
+pub const lead_time = 30m  // how long before a shift ends its cases are offered
 const longest_sleep = 72h  // enough for a weekend
 const stagger = 15m        // Shifts that start this close together count as coming on together.
 

@@ -1,6 +1,7 @@
 // Who is on duty when. Duty is always worked out from the shifts and the clock, and never stored.
 import error
-import ./case { Label }
+import ./case { Case, Label }
+import ./policy
 import ./span { Span, covers, gaps }
 import ./state { ShiftKey, ShiftRow, State, begins_alike, longest_shift }
 
@@ -165,8 +166,26 @@ pub fn leaves_first(state: State, receiver: Str, owner: Str, now: Moment) -> Boo
   duty_ends(state, receiver, now) < duty_ends(state, owner, now)
 }
 
-pub fn check_stays_as_long(state: State, receiver: Str, owner: Str, now: Moment) {
-  if leaves_first(state, receiver, owner, now) {
+// Whether the receiver would leave too soon to take the case from its owner. While a request
+// stands, over half an hour is long enough.
+pub fn leaves_too_soon(state: State, receiver: Str, case: Case, now: Moment) -> Bool {
+  claim result
+    == (case.owner is some(owner)
+      and leaves_first(state, receiver, owner, now)
+      and not (case.request is some(request) and request.outcome is none and every time: Moment {
+        if now <= time <= now + 30m { has_shift_at(state, receiver, time) }
+      }))
+
+  owner = case.owner else return false
+  if case.is_requested() and duty_ends(state, receiver, now) > now + policy.lead_time {
+    return false
+  }
+
+  leaves_first(state, receiver, owner, now)
+}
+
+pub fn check_stays_long_enough(state: State, receiver: Str, case: Case, now: Moment) {
+  if leaves_too_soon(state, receiver, case, now) {
     fail error.conflict(
       "You go off duty before its owner does, so you can't accept it yet.",
       code: "leaves_first",

@@ -104,12 +104,11 @@ pub State is saved_state.Stored {
     proved require kept_duty
 
     stays_attended = cases.all_changes(before.cases, (_, was, now) => {
-      owner = was?.owner else return true
-      now?.owner == owner or not rota.leaves_first(before, tx.user_id, owner, tx.now)
+      offered = was else return true
+      now?.owner == offered.owner or not rota.leaves_too_soon(before, tx.user_id, offered, tx.now)
     })
 
-    kept_attended =
-      tx.keeps_rule("nobody takes a case from an owner who'd outlast them", stays_attended)
+    kept_attended = tx.keeps_rule("nobody takes a case that they'd leave too soon", stays_attended)
     proved require kept_attended
 
     past_stays = shifts.all_changes(before.shifts, ((_, starts), was, now) => {
@@ -154,6 +153,7 @@ pub State is saved_state.Stored {
 
     ends_are_recorded = cases.all_changes(before.cases, (id, was, now) => {
       was?.handover is none
+        or was?.owner is none  // An unclaimed case's offers aren't reported.
         or now?.handover?.since == was?.handover?.since
         or handovers.count_under(id) > before.handovers.count_under(id)
     })

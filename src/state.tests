@@ -1,5 +1,6 @@
 // These tests break each rule in `State.rules` on purpose. The routes never do, so nothing else
 // would notice if a rule were weakened.
+import ./case { Outcome, PassRequest }
 import ./handover { Handover }
 
 const start = Moment.epoch()
@@ -23,11 +24,12 @@ fn is_allowed(
   make_edit: fn(edit State),
   now: Moment = start,
   staying_on: [Str] = [],
+  request: PassRequest? = none,
 ) -> Bool {
   var before = State {}
   case = Case { title: "Slow", customer: "Acme", severity: :urgent, opened_at: start, owner: "ann" }
   handover = Handover { ..Handover(start), receiver: "bo" }
-  before.cases.put("c", Case { ..case, handover })
+  before.cases.put("c", Case { ..case, handover, request })
   for number in 1..=2 { put_finding(edit before, number, "ann") }
   before.bookmarks.put(("c", "ann"), 2)
   before.handovers.put(("c", 1), HandoverCost { since: start, from: "cy", to: "ann" })
@@ -72,6 +74,26 @@ test "nobody takes a case from an owner who would stay on duty for longer" {
   expect not may_set_owner("bo", "bo", staying_on: ["ann"])
   expect may_set_owner("bo", "bo", staying_on: ["bo"])
   expect may_set_owner("bo", "bo", staying_on: ["ann", "bo"])
+}
+
+test "while a request stands, over half an hour on duty is long enough to take a case" {
+  (outcome, time_left) = (each(none, some(Outcome.canceled)), each(30m, 30m + 1us))
+  request = PassRequest { by: "ann", is_by_manager: false, outcome }
+  is_taken = is_allowed(
+    "bo",
+    state => {
+      _ = state.cases.update("c", case => {
+        case.accept("bo") catch _ { panic("it's on offer") }
+      })
+
+      state.handovers.put(("c", 2), HandoverCost { since: start, from: "ann", to: "bo" })
+    },
+    start + 7h - time_left,
+    ["ann"],
+    request,
+  )
+
+  expect is_taken == (outcome is none and time_left > 30m)
 }
 
 test "only the part of a shift that's still to come can be taken off the rota" {

@@ -5,7 +5,7 @@ import server/http { Created, Reply, Request, Response, SignedIn }
 import server/saved_state { Tx }
 import server/verbs { Verbs }
 import ../access
-import ../case { Case, Label, Severity }
+import ../case { Case, Label, Outcome, Severity }
 import ../dispatch
 import ../flags { Flag }
 import ../rota
@@ -27,10 +27,19 @@ pub fn add_routes(edit router: http.Router<Text>) {
 type Status = unclaimed | active | sleeping | handing_over | resolved
 
 fn status_of(state: State, case: Case, now: Moment) -> Status {
+  spec is_requested = case.request is some(request) and request.outcome is none
+  claim (result is :unclaimed) == (case.resolved_at is none and case.owner is none)
+  claim if is_requested and case.resolved_at is none and case.owner is not none {
+    result is :handing_over
+  }
+
   claim (result is :active)
-    == (case.resolved_at is none and case.owner is some(owner) and every time: Moment {
-      if now <= time <= now + 30m { rota.has_shift_at(state, owner, time) }
-    })
+    == (case.resolved_at is none
+      and not is_requested
+      and case.owner is some(owner)
+      and every time: Moment {
+        if now <= time <= now + 30m { rota.has_shift_at(state, owner, time) }
+      })
 
   claim if result is :sleeping {
     case.severity is not :urgent and case.owner is some(owner) and any back: Moment {
@@ -42,11 +51,15 @@ fn status_of(state: State, case: Case, now: Moment) -> Status {
 
   match dispatch.plan_for(state, case, now) {
     none => if case.is_open() { :unclaimed } else { :resolved }
+    some(_) if case.is_requested() => :handing_over
     some(:stays) => :active
     some(:sleeps(_)) => :sleeping
     some(:moves(_)) => :handing_over
   }
 }
+
+data RequestView { by: Text, outcome: Outcome? }
+RequestView is Json { writes_null = true }
 
 data CaseView {
   id: Text,
@@ -58,6 +71,7 @@ data CaseView {
   status: Status,
   owner: Text?,
   offered_to: Text?,
+  request: RequestView?,
   resolved_at: Moment?,
   flags: List<Flag>,
 }
@@ -79,6 +93,7 @@ fn view(state: State, id: Str, case: Case, now: Moment) -> CaseView {
     status: status_of(state, case, now),
     owner,
     offered_to: case.receiver(),
+    request: case.request.map(it => RequestView { by: it.by, outcome: it.outcome }),
     resolved_at,
     flags: flags.of(state, case, now),
   }

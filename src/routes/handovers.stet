@@ -16,13 +16,15 @@ pub fn add_routes(edit router: http.Router<Text>) {
   router.write("POST /cases/:id/decline", decline)
 }
 
-data Briefing is Json {
+data Briefing {
   from: Text?,
   to: Text,
   answer_by: Moment,
   catch_up_seconds: Seconds,
   entries: List<EntryView>,
 }
+
+Briefing is Json { writes_null = true }
 
 // Returns none unless the case is being offered to someone.
 fn briefing(state: State, id: Str) -> Briefing? {
@@ -81,9 +83,9 @@ fn show(_: SignedIn<Text>, request: Request, id: Str) -> Response {
 fn accept(caller: SignedIn<Text>, request: Request, id: Str) -> Response {
   cases.change(caller, request, id, (state, tx, case) => {
     rota.check_on_duty(state, tx.user_id, tx.now)
-    owner = case.owner
+    offered = copy case
     case.accept(tx.user_id)  // Its refusal comes before the next one.
-    if owner is some(giver) { rota.check_stays_as_long(state, tx.user_id, giver, tx.now) }
+    rota.check_stays_long_enough(state, tx.user_id, offered, tx.now)
   })
 }
 

@@ -2,13 +2,18 @@
 import error
 import json { Json }
 import time { Seconds }
-import server/http { Request, SignedIn }
+import server/http { Request, Response, SignedIn }
 import server/verbs { Verbs }
+import ../access
+import ../case { PassRequest }
 import ../dispatch
 import ../state { database }
+import ./cases
 
 pub fn add_routes(edit router: http.Router<Text>) {
   router.read("GET /cases/:id/candidates", list_candidates)
+  router.write("POST /cases/:id/pass", make_request)
+  router.write("DELETE /cases/:id/pass", cancel_request)
 }
 
 data CandidateView is Json { person: Text, load: Int, catch_up_seconds: Seconds }
@@ -27,5 +32,19 @@ fn list_candidates(_: SignedIn<Text>, request: Request, id: Str) -> Candidates {
         catch_up_seconds: it.catch_up,
       }),
     }
+  })
+}
+
+fn make_request(caller: SignedIn<Text>, request: Request, id: Str) -> Response {
+  cases.change(caller, request, id, (_, tx, case) => {
+    access.check_may_pass(tx, case)
+    case.make_request(PassRequest { by: tx.user_id, is_by_manager: access.is_manager(tx) }, tx.now)
+  })
+}
+
+fn cancel_request(caller: SignedIn<Text>, request: Request, id: Str) -> Response {
+  cases.change(caller, request, id, (_, tx, case) => {
+    access.check_may_pass(tx, case)
+    case.cancel_request(tx.now)
   })
 }
