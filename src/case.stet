@@ -15,6 +15,7 @@ pub type Outcome = accepted | failed | canceled
 pub data PassRequest {
   by: Text,
   is_by_manager: Bool,  // They were a manager or an admin at the time.
+  to: Text? = none,     // With nobody named, the candidates are asked by rank.
   outcome: Outcome? = none,
 }
 
@@ -37,6 +38,11 @@ pub fn Case.is_urgent(self) -> Bool { @is_open() and @severity is :urgent }
 pub fn Case.receiver(self) -> Text? { @handover?.receiver }
 
 pub fn Case.is_requested(self) -> Bool { @request is some(request) and request.outcome is none }
+
+// Returns the person whom a standing request names.
+pub fn Case.named(self) -> Text? {
+  if @is_requested() { @request?.to } else { none }
+}
 
 pub fn Case.check_open(self) {
   if not @is_open() {
@@ -102,6 +108,6 @@ pub fn Case.cancel_request(edit self, now: Moment) {
 }
 
 // A request that has already ended keeps its outcome.
-fn Case.end_request(edit self, outcome: Outcome) {
+pub fn Case.end_request(edit self, outcome: Outcome) {
   if edit @request is some(request) and request.outcome is none { request.outcome = outcome }
 }

@@ -59,10 +59,20 @@ fn hand_over(edit state: State, moving: [(Text, Plan?)], now: Moment) {
   bench = bench_at(state, now)
   var waiting = List<Waiting>()
   for (id, plan) in moving {
-    case = stored_case(state, id)
+    stored = stored_case(state, id)
+    var case = copy stored, handover = stored.handover else Handover(now)
     available = bench.candidates(case.owner, plan, now)
-    var handover = case.handover else Handover(now)
     handover.withdraw_stale_offer(available, now)
+
+    // This comes before a new round, which would forget that they've been asked.
+    if case.named() is some(person) and handover.has_given_up_on(person, available) {
+      case.end_request(:failed)
+      if plan is not some(:moves(_)) {
+        save(edit state, id, Case { ..case, handover: none }, now)
+        continue
+      }
+    }
+
     handover.begin_round_if_due(available, now)
     if handover.can_make_offer(available) {
       waiting.push(Waiting {
@@ -74,7 +84,8 @@ fn hand_over(edit state: State, moving: [(Text, Plan?)], now: Moment) {
       })
     }
 
-    if case.handover != handover { state.cases.put(id, Case { ..case, handover }) }
+    case.handover = handover
+    if case != stored { state.cases.put(id, case) }
   }
 
   // Each offer makes its receiver less free. So the cases that somebody knows go first, or one
@@ -117,15 +128,20 @@ spec fn is_as_good(state: State, id: Str, severity: Severity, chosen: Str, other
 }
 
 fn make_offer(edit state: State, id: Str, available: ComingOn, now: Moment) {
-  // The stored offer goes to the best of those who are coming on and haven't been asked.
+  // The stored offer goes to whoever is named, or else to the best of those who are available and
+  // haven't been asked.
   claim (old state).cases.row(id) is some(was)
     and was.handover is some(search)
     and state.cases.row(id)?.handover?.receiver is some(receiver)
     and available.has(receiver)
     and not search.asked.has(receiver)
-    and every other: Text {
-      if available.has(other) and not search.asked.has(other) {
-        is_as_good(old state, id, was.severity, receiver, other)
+    and if was.request is some(request) and request.outcome is none and request.to is some(named) {
+      receiver == named
+    } else {
+      every other: Text {
+        if available.has(other) and not search.asked.has(other) {
+          is_as_good(old state, id, was.severity, receiver, other)
+        }
       }
     }
 
@@ -133,7 +149,9 @@ fn make_offer(edit state: State, id: Str, available: ComingOn, now: Moment) {
   severity = case.severity
   var handover = case.handover else panic("a case that waits for an offer has a handover")
   knowledge = history.knowledge(state, id)
-  candidates = assess(state, available.all_but(handover.asked), severity, knowledge)
+  var unasked = available.all_but(handover.asked)
+  if case.named() is some(person) { unasked.retain(((engineer, _)) => engineer == person) }
+  candidates = assess(state, unasked, severity, knowledge)
 
   prove every candidate in candidates {
     available.has(candidate.engineer)
@@ -147,6 +165,10 @@ fn make_offer(edit state: State, id: Str, available: ComingOn, now: Moment) {
   bookmark = history.bookmark(state, id, chosen.engineer)
   handover.offer_to(chosen.engineer, bookmark, knowledge.known.has(chosen.engineer), available, now)
   state.cases.put(id, Case { ..case, handover })
+}
+
+pub fn is_candidate(state: State, case: Case, person: Str, now: Moment) -> Bool {
+  bench_at(state, now).candidates(case.owner, plan_for(state, case, now), now).has(person)
 }
 
 // Returns those who could take an open case, in the order in which a new round would ask them.

@@ -62,6 +62,11 @@ pub fn Handover.start_over(edit self, now: Moment) {
   @asked.clear()
 }
 
+// Whether the engineer has declined, run out of time or stopped being available.
+pub fn Handover.has_given_up_on(self, engineer: Str, available: ComingOn) -> Bool {
+  not available.has(engineer) or (@asked.has(engineer) and @receiver != engineer)
+}
+
 pub fn Handover.can_make_offer(self, available: ComingOn) -> Bool {
   @receiver is none and available.has_anyone_but(@asked)
 }

@@ -1,4 +1,5 @@
 // These tests find every route by themselves, including any that's added later.
+import json
 import server/access_test { Customer }
 import server/request_search
 import server/scenarios
@@ -29,7 +30,9 @@ fn set_up_team(name: Str) -> Customer {
   }
 
   expect engineer.client.post("/cases/{ids[2]}/escalate", "").status() == 200
-  _ = open_case(engineer.client, "normal")
+  pass = "/cases/{open_case(engineer.client, "normal")}/pass"
+  expect engineer.client.post(pass, json.object().put("to", engineer.id).finish()).status() == 200
+  expect engineer.client.delete(pass).status() == 200
   for report in ["coverage", "handovers"] {
     expect manager.client.get("/reports/{report}?from={at(0h)}&to={at(48h)}").status() == 200
   }

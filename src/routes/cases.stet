@@ -58,7 +58,7 @@ fn status_of(state: State, case: Case, now: Moment) -> Status {
   }
 }
 
-data RequestView { by: Text, outcome: Outcome? }
+data RequestView { by: Text, to: Text?, outcome: Outcome? }
 RequestView is Json { writes_null = true }
 
 data CaseView {
@@ -93,7 +93,7 @@ fn view(state: State, id: Str, case: Case, now: Moment) -> CaseView {
     status: status_of(state, case, now),
     owner,
     offered_to: case.receiver(),
-    request: case.request.map(it => RequestView { by: it.by, outcome: it.outcome }),
+    request: case.request.map(it => RequestView { by: it.by, to: it.to, outcome: it.outcome }),
     resolved_at,
     flags: flags.of(state, case, now),
   }

@@ -5,9 +5,9 @@ import time { Seconds }
 import server/http { Request, Response, SignedIn }
 import server/verbs { Verbs }
 import ../access
-import ../case { PassRequest }
+import ../case { Case, PassRequest }
 import ../dispatch
-import ../state { database }
+import ../state { State, database }
 import ./cases
 
 pub fn add_routes(edit router: http.Router<Text>) {
@@ -35,10 +35,35 @@ fn list_candidates(_: SignedIn<Text>, request: Request, id: Str) -> Candidates {
   })
 }
 
-fn make_request(caller: SignedIn<Text>, request: Request, id: Str) -> Response {
-  cases.change(caller, request, id, (_, tx, case) => {
+// `to` may be any JSON, since whatever isn't a candidate's id gets the same refusal.
+data Target is Json { to: json.RawJson? }
+
+// Returns none if the request names nobody.
+fn Target.candidate(self, state: State, case: Case, now: Moment) -> Text? {
+  to = try @to
+  if to.text() == "null" { return none }
+  if json.try_decode<Text>(to.text()) is some(person)
+      and dispatch.is_candidate(state, case, person, now) {
+    return person
+  }
+
+  fail error.conflict("That isn't one of the case's candidates.", code: "not_candidate")
+}
+
+fn make_request(
+  caller: SignedIn<Text>,
+  request: Request,
+  id: Str,
+  body: http.Body,
+  target: http.Later<Target>,
+) -> Response {
+  cases.change(caller, request, id, (state, tx, case) => {
     access.check_may_pass(tx, case)
-    case.make_request(PassRequest { by: tx.user_id, is_by_manager: access.is_manager(tx) }, tx.now)
+    to = if body.bytes.is_empty() { none } else { target.read().candidate(state, case, tx.now) }
+    case.make_request(
+      PassRequest { by: tx.user_id, is_by_manager: access.is_manager(tx), to },
+      tx.now,
+    )
   })
 }
 

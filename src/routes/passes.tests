@@ -1,4 +1,5 @@
-import server/scenarios { Reply, TestClient, kill, start }
+import tasks
+import server/scenarios { Reply, TestClient, kill, start, wait }
 import ./scene {
   Person, add_shift, hire, hire_for, is_about, log_finding, log_in, open_case, own_case,
   read_through, set_clock, sweep_at, with_server,
@@ -84,6 +85,10 @@ test "an unclaimed case's candidates are the freest first, and never those who c
 
 fn pass(caller: Person, case: Str) -> Reply { caller.client.post("{case}/pass", "") }
 
+fn pass_to(caller: Person, case: Str, to: Person) -> Reply {
+  caller.client.post("{case}/pass", json.object().put("to", to.id).finish())
+}
+
 fn cancel_pass(caller: Person, case: Str) -> Reply { caller.client.delete("{case}/pass") }
 
 fn accept(receiver: Person, case: Str) -> Reply { receiver.client.post("{case}/accept", "") }
@@ -112,7 +117,7 @@ test "a request goes to the best candidate, who may accept though the owner stay
     expect_candidates(ann, case, [(bo, 0, 60), (cy, 0, 120)])
     passed = pass(ann, case)
     expect_case(passed, "handing_over", ann, bo)
-    expect passed.text_at("request.by") == ann.id
+    expect passed.text_at("request.by") == ann.id and passed.json_at("request.to") == "null"
     offer = bo.client.get("{case}/handover")
     expect is_about(offer, "answer_by", 10h + 15m)
     expect offer.int_at("entries.size") == 1 and offer.int_at("entries.0.number") == 2
@@ -210,5 +215,171 @@ test "an unclaimed case is offered on request, and one that's claimed late moves
     expect_case(decline(cy, case), "unclaimed", none, ann, flags: ["unclaimed"])
     expect_case(decline(ann, case), "unclaimed", none, none, flags: ["unclaimed", "no_receiver"])
     expect_case(bo.client.post("{case}/claim", ""), "handing_over", bo, cy, "canceled")
+  })
+}
+
+test "only the person who is named is asked, and the request fails if they don't answer" {
+  with_team("urgent", (Team { ann, bo, cy, di, mo, .. }, case) => {
+    passed = pass_to(mo, case, cy)
+    expect_case(passed, "handing_over", ann, cy)
+    expect passed.text_at("request.by") == mo.id and passed.text_at("request.to") == cy.id
+    offer = cy.client.get("{case}/handover")
+
+    for (person, code) in [(ann, "outranked"), (bo, "not_owner")] {
+      for reply in [cancel_pass(person, case), pass(person, case), pass_to(person, case, di)] {
+        expect is_refused(reply, 403, code)
+      }
+    }
+
+    for person in [di, ann, Person { ..mo, id: "nobody" }] {
+      expect is_refused(pass_to(mo, case, person), 409, "not_candidate")
+    }
+
+    sweep_at(10h + 14m)
+    expect mo.client.get(case).body == passed.body
+    expect cy.client.get("{case}/handover").body == offer.body
+    for _ in 0..12 {
+      wait(10s)
+      expect mo.client.get("/cases?offered_to={bo.id}").int_at("cases.size") == 0
+    }
+
+    expect_case(mo.client.get(case), "active", ann, none, "failed")
+    expect_case(pass(ann, case), "handing_over", ann, bo)
+  })
+}
+
+test "`to` may be left out or null, and anything else has to be a candidate's id" {
+  with_team("urgent", (Team { ann, bo, cy, .. }, case) => {
+    for body in ["", `{}`, `{ "to": null }`] {
+      expect_case(pass_to(ann, case, cy), "handing_over", ann, cy)
+      expect_case(ann.client.post("{case}/pass", body), "handing_over", ann, bo)
+    }
+
+    before = ann.client.get(case).body
+    for to in [`""`, `"cy"`, `"null"`, "7", "false", `{}`, json.encode([cy.id])] {
+      expect is_refused(ann.client.post("{case}/pass", `{"to":` + to + `}`), 409, "not_candidate")
+    }
+
+    for body in [`{`, `[]`, json.object().put("too", cy.id).finish()] {
+      expect ann.client.post("{case}/pass", body).status() == 400
+    }
+
+    expect ann.client.get(case).body == before
+  })
+}
+
+test "when a request fails, a case that has to move goes on to the others who are coming on" {
+  with_team("urgent", (Team { ann, cy, di, mo, .. }, case) => {
+    sweep_at(16h + 30m)
+    expect ann.client.get(case).text_at("offered_to") == di.id
+    set_clock(16h + 35m)
+    expect_candidates(ann, case, [(di, 0, 120), (cy, 0, 120)])
+    expect_case(pass_to(ann, case, cy), "handing_over", ann, cy)
+    expect is_about(cy.client.get("{case}/handover"), "answer_by", 16h + 50m)
+
+    sweep_at(16h + 40m)
+    expect_case(decline(cy, case), "handing_over", ann, di, "failed")
+    expect is_about(di.client.get("{case}/handover"), "answer_by", 17h + 15m)
+    set_clock(17h)
+    expect_case(accept(di, case), "active", di, none, "failed")
+  })
+}
+
+test "a named person who declines or runs out of time counts as asked, though they rank first" {
+  with_team("urgent", (Team { ann, cy, di, .. }, case) => {
+    sweep_at(16h + 30m)
+    expect_case(pass_to(ann, case, di), "handing_over", ann, di)
+    sweep_at(17h + 14m)
+    if each(true, false) { expect decline(di, case).status() == 200 }
+    sweep_at(17h + 15m)
+    expect_case(ann.client.get(case), "handing_over", ann, cy, "failed", ["owner_off_duty"])
+  })
+}
+
+test "a normal case goes back to sleep when its request fails or is canceled" {
+  with_team("normal", (Team { ann, di, .. }, case) => {
+    sweep_at(18h)
+    expect_case(pass_to(ann, case, di), "handing_over", ann, di)
+    expect_case(decline(di, case), "sleeping", ann, none, "failed")
+    expect_case(pass_to(ann, case, di), "handing_over", ann, di)
+    expect_case(cancel_pass(ann, case), "sleeping", ann, none, "canceled")
+  })
+}
+
+test "an unclaimed case goes to the person who is named, unless another claims it first" {
+  with_team("urgent", (Team { ann, bo, cy, mo, .. }, _) => {
+    second = "/cases/{open_case(mo.client, "urgent")}"
+    expect_candidates(mo, second, [(cy, 0, 0), (bo, 0, 0), (ann, 1, 0)])
+    expect_case(pass_to(mo, second, bo), "unclaimed", none, bo, flags: ["unclaimed"])
+    expect bo.client.get("{second}/handover").json_at("from") == "null"
+    expect_case(accept(bo, second), "active", bo, none, "accepted")
+
+    third = "/cases/{open_case(mo.client, "urgent")}"
+    expect_case(pass_to(mo, third, bo), "unclaimed", none, bo, flags: ["unclaimed"])
+    expect_candidates(mo, second, [(cy, 0, 0), (ann, 1, 0)])
+    expect_candidates(mo, third, [(cy, 0, 0), (ann, 1, 0), (bo, 1, 0)])
+    expect_case(cy.client.post("{third}/claim", ""), "active", cy, none, "canceled")
+    expect is_refused(accept(bo, third), 409, "not_offered")
+
+    fourth = "/cases/{open_case(mo.client, "urgent")}"
+    expect pass_to(mo, fourth, bo).status() == 200
+    expect_case(decline(bo, fourth), "unclaimed", none, none, "failed", ["unclaimed"])
+  })
+}
+
+test "a request fails when its person stops being a candidate, and resolving cancels one" {
+  with_team("urgent", (Team { ann, bo, cy, di, mo, .. }, case) => {
+    sweep_at(15h + 20m)
+    expect_case(pass_to(ann, case, bo), "handing_over", ann, bo)
+    sweep_at(15h + 31m)
+    expect_case(ann.client.get(case), "active", ann, none, "failed")
+    expect is_refused(pass_to(ann, case, bo), 409, "not_candidate")
+
+    expect_case(pass_to(ann, case, cy), "handing_over", ann, cy)
+    sweep_at(15h + 35m)
+    expect_case(ann.client.post("{case}/resolve", ""), "resolved", ann, none, "canceled")
+    for person in [ann, bo] {
+      listed = person.client.get("{case}/candidates")
+      for reply in [pass_to(person, case, di), cancel_pass(person, case), listed] {
+        expect is_refused(reply, 409, "resolved")
+      }
+    }
+  })
+}
+
+// Ann cancels her request as Bo accepts it. Either may be sent first.
+fn race(team: Team, case: Str, first: Int) -> List<Reply> {
+  replies = tasks.map_index(2, i => if i == first {
+    cancel_pass(team.ann, case)
+  } else {
+    accept(team.bo, case)
+  })
+
+  if first == 0 { replies } else { replies.reversed() }
+}
+
+test "if a request is canceled just as it's accepted, exactly one of those succeeds" {
+  first = each(0, 1)
+  with_team("urgent", (team, case) => {
+    expect pass_to(team.ann, case, team.bo).status() == 200
+    replies = race(team, case, first)
+    expect replies.count(reply => reply.status() == 200) == 1
+    if replies[0].status() == 200 {
+      expect_case(team.mo.client.get(case), "active", team.ann, none, "canceled")
+    } else {
+      expect_case(team.mo.client.get(case), "active", team.bo, none, "accepted")
+    }
+  })
+}
+
+test "whatever fails in that race, the owner matches the outcome and any reply" {
+  with_team("urgent", (team, case) => {
+    expect pass_to(team.ann, case, team.bo).status() == 200
+    replies = simulate(() => race(team, case, 0))
+    shown = team.mo.client.get(case)
+    outcome = shown.json_at("request.outcome")
+    expect shown.text_at("owner") == if outcome == `"accepted"` { team.bo.id } else { team.ann.id }
+    if replies[0].end is :status(200) { expect outcome == `"canceled"` }
+    if replies[1].end is :status(200) { expect outcome == `"accepted"` }
   })
 }
