@@ -93,6 +93,7 @@ pub fn Case.resolve(edit self, now: Moment) {
 pub fn Case.make_request(edit self, take request: PassRequest, now: Moment) {
   var handover = @handover else Handover(now)
   handover.start_over(now)
+  handover.was_requested = true
   @handover = handover
   @request = request
 }

@@ -16,6 +16,8 @@ pub data Handover {
 
   // Whether they had written or acknowledged any entry by then. An earlier release didn't note it.
   knew_when_asked: Map<Text, Bool> = Map(),
+
+  was_requested: Bool = false,  // It has had a request, which may have ended.
 }
 
 pub fn Handover.new(now: Moment) -> Handover { Handover { since: now, answer_by: now } }

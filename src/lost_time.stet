@@ -6,10 +6,10 @@ import ./rota
 import ./span { Span }
 import ./state { HandoverCost, State }
 
-// Returns what the case's handover has cost so far, or none if it has none.
+// Returns what the case's handover has cost so far, or none if it has none or is unclaimed.
 fn cost_so_far(state: State, case: Case, now: Moment) -> HandoverCost? {
   (since, owner) = (try case.handover?.since, try case.owner)
-  var cost = HandoverCost { since, from: owner }
+  var cost = HandoverCost { since, from: owner, was_requested: try case.handover?.was_requested }
   if since < now {
     window = Span { starts: since, ends: now }
     cost.unattended = span.total_length(span.gaps(rota.duty_during(state, owner, window), window))
@@ -25,6 +25,7 @@ pub fn record(edit state: State, id: Str, before: Case, after: Case, now: Moment
   claim if before.handover is some(ended) and before.owner is not none and after.handover is none {
     state.handovers.row((id, number)) is some(cost)
       and cost.since == ended.since
+      and cost.was_requested == ended.was_requested
       and if after.owner is some(receiver) and before.owner != receiver {
         cost.to == receiver
           and ended.read_when_asked.get(receiver) is some(known)
@@ -38,6 +39,9 @@ pub fn record(edit state: State, id: Str, before: Case, after: Case, now: Moment
         cost.to is none and not cost.is_return and cost.catch_up == 0s
       }
   }
+
+  // An unclaimed case's offers are left out.
+  claim if before.owner is none { identical(state.handovers, (old state).handovers) }
 
   claim every key: (Text, Int) {
     if (old state).handovers.row(key) is some(earlier) { state.handovers.row(key) == earlier }

@@ -57,6 +57,7 @@ pub data HandoverCost {
   is_return: Bool = false,  // They had already written or read some of the case.
   catch_up: Duration = 0s,
   unattended: Duration = 0s,
+  was_requested: Bool = false,
 }
 
 pub data HandoverIndexes { since: store.Index<Moment> }

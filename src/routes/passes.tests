@@ -1,8 +1,8 @@
 import tasks
 import server/scenarios { Reply, TestClient, kill, start, wait }
 import ./scene {
-  Person, add_shift, hire, hire_for, is_about, log_finding, log_in, open_case, own_case,
-  read_through, set_clock, sweep_at, with_server,
+  Person, add_shift, at, hire, hire_for, is_about, log_finding, log_in, open_case, own_case,
+  read_through, set_clock, sweep_at, whole_seconds, with_server,
 }
 
 with scenarios
@@ -111,6 +111,28 @@ fn expect_case(
   expect reply.json_at("flags") == json.encode(flags)
 }
 
+// Checks the report, in which only one case may have had handovers.
+fn expect_report(
+  manager: Person,
+  handovers: Int,
+  requested: Int,
+  accepted: Int = 0,
+  returned: Int = 0,
+  catch_up_seconds: Int = 0,
+  unattended_seconds: Int = 0,
+) {
+  report = manager.client.get("/reports/handovers?from={at(0h)}&to={at(48h)}")
+  expect report.int_at("total.handovers") == handovers
+  expect report.int_at("total.requested") == requested
+  expect report.int_at("total.accepted") == accepted and report.int_at("total.returned") == returned
+  expect report.int_at("total.catch_up_seconds") == catch_up_seconds
+  expect whole_seconds(report, "total.unattended_seconds") == unattended_seconds
+  expect report.int_at("costliest.size") == min(handovers, 1)
+  if handovers > 0 {
+    expect report.json_at("costliest.0.total") == report.json_at("total")
+  }
+}
+
 test "a request goes to the best candidate, who may accept though the owner stays longer" {
   with_team("urgent", (Team { ann, bo, cy, mo, .. }, case) => {
     expect ann.client.get(case).json_at("request") == "null"
@@ -122,9 +144,11 @@ test "a request goes to the best candidate, who may accept though the owner stay
     expect is_about(offer, "answer_by", 10h + 15m)
     expect offer.int_at("entries.size") == 1 and offer.int_at("entries.0.number") == 2
     expect_candidates(ann, case, [(bo, 0, 60), (cy, 0, 120)])
+    expect_report(mo, handovers: 1, requested: 1)
 
     sweep_at(10h + 5m)
     expect_case(accept(bo, case), "active", bo, none, "accepted")
+    expect_report(mo, handovers: 1, requested: 1, accepted: 1, returned: 1, catch_up_seconds: 60)
   })
 }
 
@@ -147,24 +171,35 @@ test "a request goes on in rounds, through a restart, until it's canceled" {
     expect_case(cancel_pass(ann, case), "active", ann, none, "canceled")
     expect is_refused(accept(bo, case), 409, "not_offered")
     expect is_refused(cancel_pass(ann, case), 409, "no_request")
+    expect_report(mo, handovers: 1, requested: 1)
   })
 }
 
 test "a request wakes a sleeping case, and outlasts its owner's return" {
   with_team("normal", (Team { ann, bo, mo, .. }, case) => {
-    sweep_at(26h)
+    sweep_at(25h + 59m)
     expect mo.client.get(case).text_at("status") == "sleeping"
     expect_candidates(mo, case, [])
+    set_clock(26h - 500ms)
     expect_case(pass(mo, case), "handing_over", ann, none, flags: ["no_receiver"])
 
     sweep_at(33h + 1m)
     expect_case(mo.client.get(case), "handing_over", ann, bo)
     expect_case(accept(bo, case), "active", bo, none, "accepted")
+    expect_report(
+      mo,
+      handovers: 1,
+      requested: 1,
+      accepted: 1,
+      returned: 1,
+      catch_up_seconds: 60,
+      unattended_seconds: 25_200,
+    )
   })
 }
 
 test "making or canceling a request starts a new round, even if the case has to move anyway" {
-  with_team("urgent", (Team { ann, cy, di, .. }, case) => {
+  with_team("urgent", (Team { ann, cy, di, mo, .. }, case) => {
     sweep_at(16h + 30m)
     expect decline(di, case).text_at("offered_to") == cy.id
     for _ in 0..2 {
@@ -173,6 +208,7 @@ test "making or canceling a request starts a new round, even if the case has to 
     }
 
     expect_case(cancel_pass(ann, case), "handing_over", ann, di, "canceled")
+    expect_report(mo, handovers: 1, requested: 1)
   })
 }
 
@@ -212,9 +248,11 @@ test "an unclaimed case is offered on request, and one that's claimed late moves
     case = "/cases/{open_case(mo.client, "urgent")}"
     expect_case(pass(mo, case), "unclaimed", none, cy, flags: ["unclaimed"])
     expect mo.client.get("{case}/handover").json_at("from") == "null"
+    expect_report(mo, handovers: 0, requested: 0)
     expect_case(decline(cy, case), "unclaimed", none, ann, flags: ["unclaimed"])
     expect_case(decline(ann, case), "unclaimed", none, none, flags: ["unclaimed", "no_receiver"])
     expect_case(bo.client.post("{case}/claim", ""), "handing_over", bo, cy, "canceled")
+    expect_report(mo, handovers: 1, requested: 0)
   })
 }
 
@@ -282,6 +320,7 @@ test "when a request fails, a case that has to move goes on to the others who ar
     expect is_about(di.client.get("{case}/handover"), "answer_by", 17h + 15m)
     set_clock(17h)
     expect_case(accept(di, case), "active", di, none, "failed")
+    expect_report(mo, handovers: 1, requested: 1, accepted: 1, catch_up_seconds: 120)
   })
 }
 
@@ -320,10 +359,12 @@ test "an unclaimed case goes to the person who is named, unless another claims i
     expect_candidates(mo, third, [(cy, 0, 0), (ann, 1, 0), (bo, 1, 0)])
     expect_case(cy.client.post("{third}/claim", ""), "active", cy, none, "canceled")
     expect is_refused(accept(bo, third), 409, "not_offered")
+    expect_report(mo, handovers: 0, requested: 0)
 
     fourth = "/cases/{open_case(mo.client, "urgent")}"
     expect pass_to(mo, fourth, bo).status() == 200
     expect_case(decline(bo, fourth), "unclaimed", none, none, "failed", ["unclaimed"])
+    expect_report(mo, handovers: 0, requested: 0)
   })
 }
 
@@ -344,6 +385,8 @@ test "a request fails when its person stops being a candidate, and resolving can
         expect is_refused(reply, 409, "resolved")
       }
     }
+
+    expect_report(mo, handovers: 2, requested: 2)
   })
 }
 

@@ -73,6 +73,7 @@ fn coverage(_: Staff<Text>, request: Request, wanted: CoverageWanted) -> Coverag
 
 data Tally is Json {
   handovers: Int = 0,
+  requested: Int = 0,
   accepted: Int = 0,
   returned: Int = 0,
   catch_up_seconds: Seconds = 0s,
@@ -81,6 +82,7 @@ data Tally is Json {
 
 fn Tally.add(edit self, cost: HandoverCost) {
   @handovers += 1
+  if cost.was_requested { @requested += 1 }
   if cost.to is not none { @accepted += 1 }
   if cost.is_return { @returned += 1 }
   @catch_up_seconds += cost.catch_up

@@ -3,7 +3,7 @@ import server/scenarios
 import ../state { ShiftRow }
 import ./scene {
   add_shift, at, hire, hire_for, is_about, log_finding, log_in, own_case, read_through, set_clock,
-  sweep_at, with_server,
+  sweep_at, whole_seconds, with_server,
 }
 
 with scenarios
@@ -96,11 +96,6 @@ test "a handover report's memory doesn't grow with the number of times that case
   )
   expect lost.total.accepted == row_count
   expect lost.costliest.map(it => copy it.case) == List.filled_by(100, i => "{199 - i}")
-}
-
-// Requests take a few simulated milliseconds, so this drops the fraction.
-fn whole_seconds(reply: scenarios.Reply, path: Str) -> Int? {
-  reply.json_at(path).cut('.').0.to_int()
 }
 
 test "time lost is the catching up since the offer, and the wait for an owner on duty" {
@@ -217,7 +212,7 @@ test "a case is only returned if its receiver knew it before they were asked" {
 
     report = admin.get("/reports/handovers?from={at(0h)}&to={at(24h)}")
     expect report.json_at("total")
-      == `{"handovers":3,"accepted":3,"returned":1,"catch_up_seconds":180,"unattended_seconds":0}`
+      == `{"handovers":3,"requested":0,"accepted":3,"returned":1,"catch_up_seconds":180,"unattended_seconds":0}`
     for i, id in [unread, read_late, known] { expect report.text_at("costliest.{i}.case") == id }
     expect report.int_at("costliest.2.total.returned") == 1
   })

@@ -45,6 +45,9 @@ pub fn is_about(reply: Reply, path: Str, offset: Duration) -> Bool {
   time.parse(reply.text_at(path)) is some(shown) and 0s <= shown - at(offset) < 1s
 }
 
+// Requests take a few simulated milliseconds, so this drops the fraction.
+pub fn whole_seconds(reply: Reply, path: Str) -> Int? { reply.json_at(path).cut('.').0.to_int() }
+
 pub fn add_shift(
   manager: TestClient,
   person: Person,
