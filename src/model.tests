@@ -1,7 +1,7 @@
 // Runs several cases over a generated rota, and compares every offer and the time lost with a plain
 // model of README.md and NOTES.md. The model counts time in ticks, and calls none of the real code.
 import random { Rng }
-import ./case { Case, Severity }
+import ./case { Case, Outcome, PassRequest, Severity }
 import ./dispatch
 import ./history
 import ./lost_time
@@ -32,6 +32,13 @@ fn Duty.leaves_first(self, receiver: Engineer, owner: Engineer, time: Int) -> Bo
   @time_left(receiver, time) < @time_left(owner, time)
 }
 
+// Returns everyone but the owner who has over half an hour left, each with when they could start.
+fn Duty.staying_on(self, owner: Engineer?, time: Int) -> Map<Engineer, Int> {
+  staying =
+    Engineer.all.filter(engineer => owner != engineer and @time_left(engineer, time) > half_hour)
+  Map.of(staying, engineer => (engineer, time))
+}
+
 fn Duty.next_on(self, engineer: Engineer, from: Int) -> Int? {
   for time in from..@last_end {
     if @has(engineer, time) { return time }
@@ -58,22 +65,29 @@ fn Duty.coming_on(self, from: Int, until: Int) -> Map<Engineer, Int> {
 data Offer { to: Engineer, timed_from: Int? = none }
 
 data Search {
-  cost: HandoverCost,
+  cost: HandoverCost?,  // An unclaimed case has none.
   offer: Offer? = none,
   asked: Set<Engineer> = Set(),
   next_round: Int = 0,
   known_when_asked: Map<Engineer, Set<Int>> = Map(),
 }
 
+fn Search.note(edit self, change: fn(edit HandoverCost)) {
+  if edit @cost is some(cost) { change(edit cost) }
+}
+
 data Finding { author: Engineer, length: Int }
 
+data Wish { to: Engineer?, outcome: Outcome? = none }
+
 data ModelCase {
-  owner: Engineer,
+  owner: Engineer?,
   severity: Severity,
   is_open: Bool = true,
   findings: List<Finding> = [],
   read_counts: [Int; 4] = [0; 4],
   search: Search? = none,
+  wish: Wish? = none,
   costs: List<HandoverCost> = [],
 }
 
@@ -104,52 +118,89 @@ fn ModelCase.catch_up(self, engineer: Engineer, known: Set<Int>) -> Duration {
 fn ModelCase.receiver(self) -> Engineer? { @search?.offer?.to }
 
 fn ModelCase.end_search(edit self) {
-  if @search.take() is some(search) { @costs.push(search.cost) }
+  if @search.take()?.cost is some(cost) { @costs.push(cost) }
+}
+
+fn ModelCase.search_from(self, now: Int) -> Search {
+  @search
+    else Search { cost: @owner.map(owner => HandoverCost { since: at(now), from: owner.name }) }
+}
+
+fn ModelCase.wish_stands(self) -> Bool { @wish is some(wish) and wish.outcome is none }
+
+fn ModelCase.wished_for(self) -> Engineer? {
+  if @wish_stands() { @wish?.to } else { none }
+}
+
+fn ModelCase.end_wish(edit self, outcome: Outcome) {
+  if @wish_stands() { @wish = Wish { to: @wish?.to, outcome } }
+}
+
+fn ModelCase.is_too_early(self, receiver: Engineer, duty: Duty, now: Int) -> Bool {
+  if @wish_stands() and duty.time_left(receiver, now) > half_hour { return false }
+  @owner is some(owner) and duty.leaves_first(receiver, owner, now)
 }
 
 data Model { now: Int = 0, duty: Duty = Duty {}, cases: List<ModelCase> = [] }
 
 fn Model.advance(edit self) {
   for edit case in @cases {
-    if @duty.has(case.owner, @now) { continue }
-    if edit case.search is some(search) { search.cost.unattended += tick }
+    if @duty.has(case.owner else continue, @now) { continue }
+    if edit case.search is some(search) { search.note(cost => cost.unattended += tick) }
   }
 
   @now += 1
 }
 
-// Returns none unless the case has to move.
-fn Model.candidates(self, case: ModelCase) -> Map<Engineer, Int>? {
-  leaves = @now + @duty.time_left(case.owner, @now)
-  back = @duty.next_on(case.owner, leaves)
+fn Model.has_to_move(self, case: ModelCase) -> Bool {
+  owner = case.owner else return false
+  leaves = @now + @duty.time_left(owner, @now)
+  back = @duty.next_on(owner, leaves)
   can_sleep = case.severity is :normal and back is not none  // No absence here is near 72 hours.
-  if not case.is_open or leaves > @now + half_hour or can_sleep { return none }
-  @duty.coming_on(leaves, back else @duty.last_end)
+  case.is_open and leaves <= @now + half_hour and not can_sleep
 }
 
-fn Model.load(self, engineer: Engineer, severity: Severity) -> Int {
-  @cases.count(
+fn Model.candidates(self, case: ModelCase) -> Map<Engineer, Int> {
+  if case.owner is some(owner) and @duty.time_left(owner, @now) <= half_hour {
+    leaves = @now + @duty.time_left(owner, @now)
+    return @duty.coming_on(leaves, @duty.next_on(owner, leaves) else @duty.last_end)
+  }
+
+  @duty.staying_on(case.owner, @now)
+}
+
+// Counts the other cases that compete with this one.
+fn Model.load(self, engineer: Engineer, number: Int) -> Int {
+  (@cases[..number] + @cases[number + 1..]).count(
     case => case.is_open
       and (case.owner == engineer or case.receiver() == engineer)
-      and (case.severity is :urgent or severity is :normal)
+      and (case.severity is :urgent or @cases[number].severity is :normal)
   )
 }
 
-fn Offer.run_timer(edit self, owner: Engineer, duty: Duty, now: Int) {
+fn Model.ranks(self, number: Int) -> Map<Engineer, (Int, Duration, Int, Int)> {
+  case = @cases[number]
+  Map.of_pairs(@candidates(case).map((engineer, start) => {
+    catch_up = case.catch_up(engineer, case.known_to(engineer))
+    (engineer, (@load(engineer, number), catch_up, start, -@duty.time_left(engineer, start)))
+  }))
+}
+
+fn Offer.run_timer(edit self, case: ModelCase, duty: Duty, now: Int) {
   from = @timed_from else now
   leaves = now + duty.time_left(@to, now)
-  is_running = leaves > from + quarter_hour and not duty.leaves_first(@to, owner, now)
+  is_running = leaves > from + quarter_hour and not case.is_too_early(@to, duty, now)
   @timed_from = if is_running { from } else { none }
 }
 
 fn Search.withdraw(
   edit self,
-  owner: Engineer,
+  case: ModelCase,
   candidates: Map<Engineer, Int>,
   duty: Duty,
   now: Int,
 ) {
-  if edit @offer is some(offer) { offer.run_timer(owner, duty, now) }
+  if edit @offer is some(offer) { offer.run_timer(case, duty, now) }
   if @offer is some(offer) {
     has_lapsed = offer.timed_from is some(from) and now >= from + quarter_hour
     if not candidates.has(offer.to) { _ = @asked.swap_remove(offer.to) }
@@ -164,16 +215,19 @@ fn Search.withdraw(
 fn Model.review(edit self, numbers: [Int], actual: [Engineer?]) {
   var moving = List<(Bool, Duration, Int)>()
   for number in numbers {
-    found = @candidates(@cases[number])
+    (candidates, has_to_move) = (@candidates(@cases[number]), @has_to_move(@cases[number]))
     edit case = @cases[number]
-    candidates = found else {
+    var search = case.search_from(@now)
+    search.withdraw(case, candidates, @duty, @now)
+    if case.wished_for() is not none and case.receiver() is not none and search.offer is none {
+      case.end_wish(:failed)
+    }
+
+    if not has_to_move and not case.wish_stands() {
       case.end_search()
       continue
     }
 
-    var search = case.search
-      else Search { cost: HandoverCost { since: at(@now), from: case.owner.name } }
-    search.withdraw(case.owner, candidates, @duty, @now)
     case.search = search
     known = candidates.map((engineer, _) => {
       reading_time(case.known_to(engineer).map(i => case.findings[i].length))
@@ -189,19 +243,16 @@ fn Model.review(edit self, numbers: [Int], actual: [Engineer?]) {
 
 fn Model.check_offer(edit self, number: Int, actual: Engineer?) {
   var case = copy @cases[number]
-  candidates = @candidates(case) else panic("the case is moving")
   var search = case.search.take() else panic("the case is moving")
-  ranks = Map.of(candidates.keys().filter(engineer => not search.asked.has(engineer)), engineer => {
-    catch_up = case.catch_up(engineer, case.known_to(engineer))
-    start = candidates[engineer]
-    (engineer, (@load(engineer, case.severity), catch_up, start, -@duty.time_left(engineer, start)))
-  })
+  var ranks = @ranks(number)
+  ranks.retain((engineer, _) => not search.asked.has(engineer))
+  if case.wished_for() is some(named) { ranks.retain((engineer, _) => engineer == named) }
 
   expect (actual is none) == ranks.is_empty()
   if actual is some(receiver) {
     expect ranks.get(receiver) == ranks.values().min()
     var offer = Offer { to: receiver }
-    offer.run_timer(case.owner, @duty, @now)
+    offer.run_timer(case, @duty, @now)
     search.offer = offer
     search.asked.add(receiver)
     _ = search.known_when_asked.get_or_insert(receiver, case.known_to(receiver))
@@ -213,7 +264,7 @@ fn Model.check_offer(edit self, number: Int, actual: Engineer?) {
 type Ticks = Int where 0 <= it <= 15
 type Delay = Int where -4 <= it <= 15
 type Length = Int where 1 <= it <= 2_000
-type CaseNumber = Int where 0 <= it <= 3
+type CaseNumber = Int where 0 <= it <= 5  // The last two start unclaimed.
 
 type Step =
   | waits(Ticks)
@@ -222,6 +273,9 @@ type Step =
   | logs(CaseNumber, Engineer, Length)
   | reads(CaseNumber, Engineer, u8)
   | edits(CaseNumber, Edit)
+  | requests(CaseNumber, Engineer?)
+  | cancels(CaseNumber)
+  | claims(CaseNumber, Engineer)
 
 type Edit = accept | decline | escalate | downgrade | resolve
 
@@ -260,10 +314,21 @@ fn World.acknowledge(edit self, number: Int, reader: Engineer, choice: Int) {
   case.read_counts[Int(reader)] = max(through, case.read_by(reader))
 }
 
-// Makes the edit and reviews that case, as a route does.
-fn World.change(edit self, number: Int, change: Edit) {
+fn World.stored(self, number: Int) -> Case {
+  @state.cases.get("{number}") else panic("every case was stored")
+}
+
+// Saves an edit and reviews that case, as a route does.
+fn World.save(edit self, number: Int, take edited: Case) {
   (id, now) = ("{number}", at(@model.now))
-  var stored = @state.cases.get(id) else panic("every case was stored")
+  dispatch.save(edit @state, id, edited, now)
+  dispatch.review(edit @state, [id], now)
+  @compare([number])
+}
+
+fn World.change(edit self, number: Int, change: Edit) {
+  now = at(@model.now)
+  var stored = @stored(number)
   edit case = @model.cases[number]
   match change {
     :escalate => (stored.severity, case.severity) = (:urgent, :urgent)
@@ -271,37 +336,99 @@ fn World.change(edit self, number: Int, change: Edit) {
     :resolve => {
       stored.resolve(now)
       case.is_open = false
+      case.end_wish(:canceled)
     }
     :decline => {
       stored.decline(case.receiver()?.name else return, now)
+      if case.wished_for() is not none { case.end_wish(:failed) }
       edit search = case.search else panic("it has a receiver")
       (search.offer, search.next_round) = (none, @model.now + quarter_hour)
     }
     :accept => {
       receiver = case.receiver() else return
-      leaves_first = @model.duty.leaves_first(receiver, case.owner, @model.now)
-      expect rota.leaves_first(@state, receiver.name, case.owner.name, now) == leaves_first
-      if leaves_first { return }
+      is_too_early = case.is_too_early(receiver, @model.duty, @model.now)
+      expect rota.leaves_too_soon(@state, receiver.name, stored, now) == is_too_early
+      if is_too_early { return }
       case.owner = receiver
-      stored.accept(case.owner.name)
-      known = case.search?.known_when_asked.get(case.owner) else panic("they were asked")
-      catch_up = case.catch_up(case.owner, known)
+      case.end_wish(:accepted)
+      stored.accept(receiver.name)
+      known = case.search?.known_when_asked.get(receiver) else panic("they were asked")
+      catch_up = case.catch_up(receiver, known)
       edit search = case.search else panic("it has a receiver")
-      search.cost.to = case.owner.name
-      search.cost.is_return = not known.is_empty()
-      search.cost.catch_up = catch_up
+      search.note(cost => {
+        cost.to = receiver.name
+        cost.is_return = not known.is_empty()
+        cost.catch_up = catch_up
+      })
+
       case.end_search()
     }
   }
 
-  dispatch.save(edit @state, id, stored, now)
-  dispatch.review(edit @state, [id], now)
-  @compare([number])
+  @save(number, stored)
+}
+
+// Checks the case's list of candidates, and returns the first.
+fn World.first_candidate(self, number: Int) -> Engineer? {
+  ranks = @model.ranks(number)
+  listed = dispatch.ranked_candidates(@state, "{number}", @stored(number), at(@model.now))
+  people = listed.map(it => Engineer.from_name(it.engineer) else panic("there are four engineers"))
+  expect people.size == ranks.size and Set.of(people) == Set.of(ranks.keys())
+  expect people.map(person => ranks[person]).is_sorted()
+  expect listed.map(it => (it.load, it.catch_up)) == people.map(it => (ranks[it].0, ranks[it].1))
+  people.first()
+}
+
+fn World.request(edit self, number: Int, to: Engineer?) {
+  if not @model.cases[number].is_open { return }
+  (first, now) = (@first_candidate(number), at(@model.now))
+  var stored = @stored(number)
+  if to is some(named) {
+    is_candidate = @model.candidates(@model.cases[number]).has(named)
+    expect dispatch.is_candidate(@state, stored, named.name, now) == is_candidate
+    if not is_candidate { return }
+  }
+
+  stored.make_request(PassRequest { by: "mo", is_by_manager: true, to: to?.name }, now)
+  edit case = @model.cases[number]
+  var search = Search { ..case.search_from(@model.now), offer: none, asked: Set() }
+  search.note(cost => cost.was_requested = true)
+  (case.search, case.wish) = (search, Wish { to })
+  @save(number, stored)
+  expect @model.cases[number].receiver() == (to else first)
+}
+
+fn World.cancel(edit self, number: Int) {
+  var stored = @stored(number)
+  edit case = @model.cases[number]
+  if not case.wish_stands() {
+    expect stored.cancel_request(at(@model.now)) fails
+    return
+  }
+
+  stored.cancel_request(at(@model.now))
+  case.end_wish(:canceled)
+  case.search = Search { ..case.search_from(@model.now), offer: none, asked: Set() }
+  @save(number, stored)
+}
+
+fn World.claim_case(edit self, number: Int, engineer: Engineer) {
+  var stored = @stored(number)
+  edit case = @model.cases[number]
+  if case.owner is not none or not case.is_open or not @model.duty.has(engineer, @model.now) {
+    return
+  }
+
+  stored.claim_for(engineer.name)
+  case.owner = engineer
+  case.end_wish(:canceled)
+  case.end_search()
+  @save(number, stored)
 }
 
 fn World.sweep(edit self) {
   dispatch.sweep(edit @state, at(@model.now))
-  @compare([0, 1, 2, 3])
+  @compare([0, 1, 2, 3, 4, 5])
 }
 
 // Has the model review the cases that the real code just has.
@@ -314,8 +441,14 @@ fn World.compare(edit self, reviewed: [Int]) {
   var reported = List<(Text, HandoverCost)>()
   lost_time.each_during(@state, so_far, at(@model.now), (id, cost) => reported.push((id, cost)))
   for number, case in @model.cases {
+    stored = @stored(number)
+    expect stored.owner == case.owner?.name
+    expect stored.request.map(it => (it.to, it.outcome))
+      == case.wish.map(it => (it.to.map(to => copy to.name), it.outcome))
+    expect (stored.handover is none) == (case.search is none)
+
     var expected = copy case.costs
-    if case.search is some(search) { expected.push(search.cost) }
+    if case.search?.cost is some(cost) { expected.push(cost) }
     expect reported.filter_map(((id, cost)) => if id == "{number}" { cost } else { none })
       == expected
   }
@@ -337,6 +470,9 @@ fn World.step(edit self, step: Step) {
     :logs(number, author, length) => @log(number, author, length)
     :reads(number, reader, choice) => @acknowledge(number, reader, choice)
     :edits(number, change) => @change(number, change)
+    :requests(number, to) => @request(number, to)
+    :cancels(number) => @cancel(number)
+    :claims(number, engineer) => @claim_case(number, engineer)
   }
 }
 
@@ -374,6 +510,13 @@ fn run(shifts: [FirstShifts], cases: [FirstCase], steps: [Step]) {
     }
   }
 
+  for severity in Severity.all {
+    number = world.model.cases.size
+    case = Case { title: "New", customer: "Acme", severity, opened_at: at(number - 4) }
+    world.state.cases.put("{number}", case)
+    world.model.cases.push(ModelCase { owner: none, severity })
+  }
+
   world.sweep()
   for step in steps { world.step(step) }
   world.step(:waits(15))
@@ -399,10 +542,22 @@ fn draw_step(edit rng: Rng) -> Step {
   }
 }
 
+fn draw_step_or_request(edit rng: Rng) -> Step {
+  (number, engineer) = (rng.below(6), Engineer.all[rng.below(4)])
+  match rng.below(20) {
+    0..=1 => :requests(number, none)
+    2..=5 => :requests(number, engineer)
+    6..=7 => :cancels(number)
+    8 => :claims(number, engineer)
+    9..=10 => :edits(number, :decline)
+    11 => :edits(number, Edit.all[rng.below(Edit.all.size)])
+    else => draw_step(edit rng)
+  }
+}
+
 // Generated inputs lean toward short runs and small numbers, in which cases seldom compete.
-test "they also match in long runs that are drawn evenly" {
-  set_time_limit(2m)
-  var rng = random.new(each(0..300))
+fn run_evenly(seed: Int, draw: fn(edit Rng) -> Step) {
+  var rng = random.new(seed)
   shifts = List.filled_by(4, _ => FirstShifts {
     time_left: rng.below(16),
     break_length: rng.below(16),
@@ -416,5 +571,15 @@ test "they also match in long runs that are drawn evenly" {
     reading: [u8(rng.below(3)), u8(rng.below(3)), u8(rng.below(3)), u8(rng.below(3))],
   })
 
-  run(shifts, cases, List.filled_by(40, _ => draw_step(edit rng)))
+  run(shifts, cases, List.filled_by(40, _ => draw(edit rng)))
+}
+
+test "they also match in long runs that are drawn evenly" {
+  set_time_limit(2m)
+  run_evenly(each(0..300), draw_step)
+}
+
+test "they also match when people ask for cases to be passed on" {
+  set_time_limit(2m)
+  run_evenly(each(0..500), draw_step_or_request)
 }
