@@ -91,6 +91,8 @@ pub fn Case.resolve(edit self, now: Moment) {
 
 // Begins a handover or joins the one under way. The next review makes the offer.
 pub fn Case.make_request(edit self, take request: PassRequest, now: Moment) {
+  claim @owner == old @owner and @receiver() is none
+
   var handover = @handover else Handover(now)
   handover.start_over(now)
   handover.was_requested = true
@@ -100,6 +102,8 @@ pub fn Case.make_request(edit self, take request: PassRequest, now: Moment) {
 
 // The next review calls the handover off, unless the case has to move anyway.
 pub fn Case.cancel_request(edit self, now: Moment) {
+  claim @owner == old @owner
+
   if not @is_requested() {
     fail error.conflict("That case has no request to cancel.", code: "no_request")
   }

@@ -168,6 +168,15 @@ fn Bench.at_once(self, owner: Text?, now: Moment) -> ComingOn {
 
 // Those who could take an open case. One that's unclaimed has no plan.
 pub fn Bench.candidates(self, owner: Text?, case_plan: Plan?, now: Moment) -> ComingOn {
+  claim every engineer: Text {
+    result.has(engineer) == match case_plan {
+      none | some(:stays) => owner != engineer and @can_start(engineer, now)
+      some(:sleeps(absence)) | some(:moves(absence)) => any time: Moment {
+        @can_start(engineer, time) and @is_soon(absence, time)
+      }
+    }
+  }
+
   match case_plan {
     none | some(:stays) => @at_once(owner, now)
     some(:sleeps(absence)) | some(:moves(absence)) => @coming_on(absence)

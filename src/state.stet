@@ -2,7 +2,7 @@
 import server/saved_state { Tx }
 import server/store
 import ./access { Role }
-import ./case { Case, Label }
+import ./case { Case, Label, PassRequest }
 import ./history
 import ./rota
 
@@ -112,6 +112,17 @@ pub State is saved_state.Stored {
     kept_attended = tx.keeps_rule("nobody takes a case that they'd leave too soon", stays_attended)
     proved require kept_attended
 
+    only_named = cases.all_changes(
+      before.cases,
+      (_, was, now) => is_misdirected(was) or not is_misdirected(now),
+    )
+    kept_named = tx.keeps_rule("a request that names someone is offered to nobody else", only_named)
+    proved require kept_named
+
+    only_asks = cases.all_changes(before.cases, (_, was, now) => is_true_to_request(was, now))
+    kept_asking = tx.keeps_rule("a request never changes a case's owner", only_asks)
+    proved require kept_asking
+
     past_stays = shifts.all_changes(before.shifts, ((_, starts), was, now) => {
       starts >= tx.now or begins_alike(was, now, tx.now - starts)
     })
@@ -177,6 +188,28 @@ fn is_fair_to_owner(before: Case?, after: Case?, user: Str) -> Bool {
   was = before else return now.owner is none
   now.owner == was.owner
     or (now.owner == user and (was.owner is none or was.handover?.receiver == user))
+}
+
+// Whether a standing request names one person, and the case is on offer to another.
+fn is_misdirected(case: Case?) -> Bool {
+  case?.request is some(request)
+    and request.outcome is none
+    and request.to is some(named)
+    and case?.handover?.receiver is some(receiver)
+    and receiver != named
+}
+
+// A change that gives a case a new owner makes no request. It ends any that stands, which for a
+// claimed case means that it's been accepted.
+fn is_true_to_request(before: Case?, after: Case?) -> Bool {
+  (was, now) = (before else return true, after else return true)
+  if now.owner == was.owner { return true }
+  if was.request is some(request) and request.outcome is none {
+    now.request == PassRequest { ..request, outcome: :accepted }
+      or (was.owner is none and now.request == PassRequest { ..request, outcome: :canceled })
+  } else {
+    now.request == was.request
+  }
 }
 
 // Whether a shift is there before and after a change, and is the same for its first `elapsed`.

@@ -1,6 +1,6 @@
 // These tests break each rule in `State.rules` on purpose. The routes never do, so nothing else
 // would notice if a rule were weakened.
-import ./case { Outcome, PassRequest }
+import ./case { Outcome }
 import ./handover { Handover }
 
 const start = Moment.epoch()
@@ -94,6 +94,35 @@ test "while a request stands, over half an hour on duty is long enough to take a
   )
 
   expect is_taken == (outcome is none and time_left > 30m)
+}
+
+test "while a request names someone, the case can't be offered to another" {
+  (to, outcome) = (each(none, some("bo"), some("cy")), each(none, some(Outcome.failed)))
+  request = PassRequest { by: "ann", is_by_manager: false, to, outcome }
+  expect (to != "cy" or outcome is not none) == is_allowed("ann", state => {
+    _ = state.cases.update("c", case => { case.request = request })
+  })
+
+  expect (to != "bo" or outcome is not none) == is_allowed(
+    "ann",
+    state => {
+      _ = state.cases.update("c", case => {
+        case.handover = Handover { ..Handover(start), receiver: "cy" }
+      })
+    },
+    request: if to == "cy" { none } else { request },
+  )
+}
+
+test "not even its receiver can take a case by making, canceling or failing a request" {
+  standing = PassRequest { by: "ann", is_by_manager: false }
+  (request, outcome) = (each(none, some(standing)), each(none, some(each(Outcome.all))))
+  expect (request is not none and outcome == :accepted) == is_allowed("bo", state => {
+    _ = state.cases.update("c", case => {
+      case.owner = "bo"
+      case.request = PassRequest { ..standing, outcome }
+    })
+  }, request: request)
 }
 
 test "only the part of a shift that's still to come can be taken off the rota" {
