@@ -17,6 +17,9 @@ data Row is Json { id: Text }
 data Shift is Json { id: Text, starts: Moment }
 data Entry is Json { number: Int }
 data Briefing is Json { entries: List<Entry> }
+data Candidate is Json { person: Text }
+data Candidates is Json { candidates: List<Candidate> }
+data Offered is Json { offered_to: Text }
 data Tally is Json { handovers: Int }
 data CaseTally is Json { total: Tally }
 data TimeLost is Json { total: Tally, costliest: List<CaseTally> }
@@ -60,6 +63,16 @@ fn check_refused(api: web.Client, path: Url, body: json.Whole) {
   }
 }
 
+// Passes a case to its last candidate, and then to whoever is first. Everyone else is on duty.
+fn pass_on(api: web.Client, case: Row) {
+  candidates = api.get_json<Candidates>("/cases/{case.id}/candidates").candidates
+  if candidates.size != limit - 1 { panic("the candidates are wrong") }
+  (first, last) = (candidates[0].person, candidates[limit - 2].person)
+  named = api.post_json<Offered>("/cases/{case.id}/pass", json.object().put("to", last).finish())
+  unnamed = api.post_json<Offered>("/cases/{case.id}/pass", `{}`)
+  if named.offered_to != last or unnamed.offered_to != first { panic("the wrong person was asked") }
+}
+
 fn main() {
   url = settings.url("URL") else panic("URL isn't set")
   var api = web.Client { site: web.site(url), timeout: 1m }, server = start()
@@ -84,6 +97,7 @@ fn main() {
     _ = add_shift(api, api.post_json<Row>("/people", invitation).id, now)
   })
 
+  pass_on(api, longest)
   _ = api.request("/shifts/{shift.id}", web.Request { method: "DELETE" })
   (deadline, next_year) = (Clock.now() + 2m, now + 24h * 366)
   loop {
@@ -105,6 +119,7 @@ fn main() {
 
   if briefing.entries.size != limit { panic("the handover leaves out entries") }
 
+  _ = api.request("/cases/{longest.id}/pass", web.Request { method: "DELETE" })
   coverage = api.get_json<Coverage>("/reports/coverage?from={now}&to={next_year}")
   if coverage.uncovered_seconds != (next_year - now - 8h).seconds() {
     panic("the coverage is wrong")
