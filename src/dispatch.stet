@@ -59,13 +59,14 @@ fn hand_over(edit state: State, moving: [(Text, Plan?)], now: Moment) {
   bench = bench_at(state, now)
   var waiting = List<Waiting>()
   for (id, plan) in moving {
-    stored = stored_case(state, id)
-    var case = copy stored, handover = stored.handover else Handover(now)
+    var case = stored_case(state, id)
     available = bench.candidates(case.owner, plan, now)
+    var handover = case.handover else Handover(now)
     handover.withdraw_stale_offer(available, now)
 
     // This comes before a new round, which would forget that they've been asked.
-    if case.named() is some(person) and handover.has_given_up_on(person, available) {
+    has_failed = case.named() is some(person) and handover.has_given_up_on(person, available)
+    if has_failed {
       case.end_request(:failed)
       if plan is not some(:moves(_)) {
         save(edit state, id, Case { ..case, handover: none }, now)
@@ -84,8 +85,7 @@ fn hand_over(edit state: State, moving: [(Text, Plan?)], now: Moment) {
       })
     }
 
-    case.handover = handover
-    if case != stored { state.cases.put(id, case) }
+    if has_failed or case.handover != handover { state.cases.put(id, Case { ..case, handover }) }
   }
 
   // Each offer makes its receiver less free. So the cases that somebody knows go first, or one
