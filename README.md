@@ -8,7 +8,9 @@ An HTTP service that passes urgent support cases between regional shifts. Engine
 3. **The freest engineer is asked first,** going by the open cases they own or are offered that are at least as severe. Among equals, the least catching up wins. That's estimated at 30 seconds for each entry that they've neither written nor acknowledged, plus a minute for each 1,000 characters.
 4. **The owner keeps the case until the receiver accepts.** They have to be on duty for that, and stay at least as long as the owner would have. If they decline, or don't answer within 15 minutes in which they could accept, the next is asked. When everyone has been asked, it starts again.
 
-A case is flagged `owner_off_duty` or `unclaimed` if it's urgent and unattended, and `no_receiver` if it has to move and isn't on offer to anyone.
+**A case can also be passed on by request,** at any time and even if it's unclaimed. A request either names one of the case's candidates, who alone is asked, or has them all asked in the order above. While it stands, the case doesn't sleep, and a receiver with over 30 minutes of duty left may accept even if the owner stays longer. If it fails or is canceled, the case goes back to following the clock. NOTES.md has the details.
+
+A case is flagged `owner_off_duty` or `unclaimed` if it's urgent and unattended, and `no_receiver` if it has to move, or a request stands, and it isn't on offer to anyone.
 
 ## Running it
 Build it with `stet build`, and start it:
@@ -62,7 +64,7 @@ Bodies are JSON, times are RFC 3339 and no later than the year 9999 in UTC, and 
 | `DELETE /shifts/:id` | managers | Cancels what's left of a shift |
 | `GET /cases` | everyone | Open cases, urgent and oldest first. Filters: `owner`, `offered_to`, `flagged=true`, `resolved=true` |
 | `POST /cases` | everyone | `title`, `customer`, `severity` (`urgent` or `normal`), and optionally `due` |
-| `GET /cases/:id` | everyone | The case with its `flags` and `status`: `unclaimed`, `active`, `sleeping`, `handing_over` or `resolved` |
+| `GET /cases/:id` | everyone | The case with its `flags` and `status`: `unclaimed`, `active`, `sleeping`, `handing_over` or `resolved`. Its latest `request` is null, or has `by`, `to` and `outcome`: null while it stands, then `accepted`, `failed` or `canceled` |
 | `PATCH /cases/:id` | owner, managers | Edits the same four fields. Anyone may while it's unclaimed |
 | `POST /cases/:id/resolve` | owner, managers | Closes it. Anyone may while it's unclaimed |
 | `POST /cases/:id/escalate` | everyone | Makes it urgent |
@@ -71,18 +73,21 @@ Bodies are JSON, times are RFC 3339 and no later than the year 9999 in UTC, and 
 | `POST /cases/:id/entries` | everyone | Logs a finding: `text` |
 | `POST /cases/:id/acknowledge` | everyone | The caller has read `through` this entry's number |
 | `GET /cases/:id/readers` | everyone | Everyone who has written or acknowledged an entry, and what they have left to read |
-| `GET /cases/:id/handover` | everyone | The current offer, with the entries that its receiver has neither written nor acknowledged |
-| `POST /cases/:id/accept` | receiver, on duty | Takes the case. It gets 409 `leaves_first` while their unbroken duty would end before the owner's |
+| `GET /cases/:id/candidates` | everyone | Who could take it, in the order in which they'd be asked, each with `person`, `load` and `catch_up_seconds` |
+| `POST /cases/:id/pass` | owner, managers | Requests a handover, optionally `to` one candidate. Anyone may while it's unclaimed, but only a manager may replace a manager's request |
+| `DELETE /cases/:id/pass` | owner, managers | Cancels the request. Whoever may replace it may do this |
+| `GET /cases/:id/handover` | everyone | The current offer, with the entries that its receiver has neither written nor acknowledged. `from` is null if the case is unclaimed |
+| `POST /cases/:id/accept` | receiver, on duty | Takes the case. It gets 409 `leaves_first` while their unbroken duty would end before the owner's, unless a request stands and they have over 30 minutes left |
 | `POST /cases/:id/decline` | receiver | Passes the offer on |
 | `GET /reports/coverage` | managers | When nobody is on duty between `from` and `to`, optionally in one `region` |
 | `GET /reports/handovers` | managers | Time lost to handovers begun between `from` and `to`, in total and for the 100 costliest cases |
 
 Nothing is pushed, so engineers poll `/cases?offered_to=ID` and managers `/cases?flagged=true`. Cases, shifts and entries come 50 at a time, or up to 200 with `limit`. For more cases or shifts, pass a reply's `next` as `cursor`.
 
-Time lost has two parts: `catch_up_seconds` is what receivers had left to read when first asked, plus what others logged before they accepted, and `unattended_seconds` is how long cases waited with their owner off duty. `returned` counts the handovers accepted by someone who had written or acknowledged any entry when first asked.
+Time lost has two parts: `catch_up_seconds` is what receivers had left to read when first asked, plus what others logged before they accepted, and `unattended_seconds` is how long cases waited with their owner off duty. `returned` counts the handovers accepted by someone who had written or acknowledged any entry when first asked, and `requested` those that had a request. An unclaimed case's offers aren't counted.
 
 ## Limits
-The limits are 2,000 people, 2,000 open cases, 2,000 entries of 10,000 bytes in a case, 1,000 upcoming shifts of up to 24 hours for each engineer, and 366 days in a report. A rota with nearly a million shifts in the next four days is too much: editing a case that has to move then gets 422. A handover report on more than a million different cases may get 507, and need a shorter period.
+The limits are 2,000 people, 2,000 open cases, 2,000 entries of 10,000 bytes in a case, 1,000 upcoming shifts of up to 24 hours for each engineer, and 366 days in a report. A rota with nearly a million shifts in the next four days is too much: editing a case that has to move or has a request then gets 422. A request that names someone reads the rota twice, so it may get that at half the size. A handover report on more than a million different cases may get 507, and need a shorter period.
 
 - **The past goes by the server's clock.** If that's set back, the rota can be changed again for the time that repeats.
 - **Nothing is archived.** Findings, shifts and handovers stay in memory until it's full, and those who have left count toward the 2,000 people.
@@ -94,16 +99,17 @@ The proofs take the library's store and sign-in on trust, and say nothing of a c
 
 | Proved | Only tested |
 |-|-|
-| No route or job can take a claimed case from its owner, except in a request by the person it's offered to, who becomes the owner. Nobody claims or accepts a case while off duty, or takes one from an owner whose unbroken duty, by the shifts then stored, ends after theirs. | That only the accept route moves a case, and that the routes let a valid claim or acceptance through. |
+| No route or job can take a claimed case from its owner, except in a request by the person it's offered to, who becomes the owner. Nobody claims or accepts a case while off duty, or takes one from an owner whose unbroken duty, by the shifts then stored, ends after theirs, unless a request stands and they have over 30 minutes left. | That only the accept route moves a case, and that the routes let a valid claim or acceptance through. |
+| No route or job offers a case to anyone but the person whom its standing request names. Making or canceling a request leaves the owner as it was. A change that gives a case a new owner makes no request, and ends a standing one as `accepted`, or for an unclaimed case possibly as `canceled`. | When a request fails, who may make or cancel one, and that a case that still has to move goes to those coming on, however its request ends. |
 | An open urgent case is shown with `owner_off_duty` exactly when its owner has no stored shift at that moment, and with `unclaimed` exactly when it has no owner. The `flagged` filter alone drops no flagged case. | That a list's pages reach every case, the other filters, and `no_receiver`. |
 | A handover has every stored entry past its receiver's bookmark that someone else wrote, and no others, once each and in order, with their text, author and time. Its catching up is the history's running total of reading time, less the total at that bookmark and what the receiver's own later findings added. Every route or job that logs an entry adds just that entry's reading time to the total. | The estimate of one entry's reading time, the readers list, and the pages of the history. |
-| The search for receivers sees exactly the duty stored for the next 96 hours. For a given absence, those coming on are exactly those who could start during it and stay over 30 minutes, within 15 minutes of the first who could. Of those not yet asked, an offer goes to one with the lowest load, and among those the least catching up. | That a sweep joins those steps up for each case that has to move. Also counting loads, breaking ties, the order of several cases, deadlines, and withdrawing and repeating offers. |
-| An open, claimed case is shown as active exactly if its owner's stored shifts cover the next 30 minutes. It's never shown as sleeping if it's urgent, or unless its owner has a shift before it's due and within 72½ hours. A normal case is only chosen to move if its owner is away over 72 hours, or it's due by their return. | That sweeps run every 30 seconds, and begin and call off handovers to match. |
+| The search for receivers sees exactly the duty stored for the next 96 hours. For a given absence, those coming on are exactly those who could start during it and stay over 30 minutes, within 15 minutes of the first who could. If a case is unclaimed or its owner is staying, its candidates are exactly the others who have over 30 minutes left. An offer goes to the person whom a standing request names. If there's none, it goes to a candidate with the lowest load of those not yet asked, and among those the least catching up. | That a sweep joins those steps up for each case that has to move or has a request. Also the list of candidates, counting loads, breaking ties, the order of several cases, deadlines, and withdrawing and repeating offers. |
+| An open, claimed case is shown as active exactly if its owner's stored shifts cover the next 30 minutes and no request stands. While one does, it's shown as handing over. It's never shown as sleeping if it's urgent, or unless its owner has a shift before it's due and within 72½ hours. The clock only chooses a normal case to move if its owner is away over 72 hours, or it's due by their return. | That sweeps run every 30 seconds, and begin and call off handovers to match. |
 | No route or job can alter or remove a finding, log one in another's name, or move a bookmark backward or for someone else. Acknowledging moves a bookmark up to the entry named and no further. Logging moves it only over the new entry, and only if its author was caught up. | That nothing else moves the caller's own bookmark, and that confirmed findings and acceptances survive crashes, power cuts and races. |
 | The coverage report's gaps are exactly the moments of the period that no stored shift covers, in the region if one is given. No route or job changes who was on duty, or in which region, at a moment that has passed by the server's clock. | The sum in `uncovered_seconds`, the start that a backdated shift gets, and refusing shifts that overlap. |
-| The cost recorded for an accepted handover names its receiver. It counts as `returned` exactly if they were noted as knowing the case (NOTES.md has the rule for an offer from before that was noted), and its catching up is from the bookmark noted for them, without their own findings. One that's called off has neither. No route or job changes a recorded cost. | Noting those two things when they're first asked, the unattended time, and the report's periods and sums. |
+| The cost recorded for an accepted handover names its receiver. It counts as `returned` exactly if they were noted as knowing the case (NOTES.md has the rule for an offer from before that was noted), and its catching up is from the bookmark noted for them, without their own findings. One that's called off has neither. None is recorded for an unclaimed case. No route or job changes a recorded cost. | Noting those two things when they're first asked, noting that it had a request, the unattended time, and the report's periods and sums. |
 | No route or job records an invitation in another's name. | That each invitation's sender is recorded, and that its code only works while they're a manager. |
 
-The rules in src/state.stet, which are those above about every route or job, are also checked on every write. That a handover can't end without its cost being recorded is checked on every write too, but isn't proved. So is that an admin who makes a change is still an admin after it. That nobody else can dismiss or lower an admin, and so that one is always left, is only tested.
+The rules in src/state.stet, which are those above about every route or job, are also checked on every write. That a claimed case's handover can't end without its cost being recorded is checked on every write too, but isn't proved. So is that an admin who makes a change is still an admin after it. That nobody else can dismiss or lower an admin, and so that one is always left, is only tested.
 
-src/model.tests moves four cases between four engineers on generated, changing rotas, and compares each offer and each handover's cost with a plain model. Who may call each route is only tested. Everyone who is signed in may read every case, and the library keeps the passwords and codes. test/largest.stet runs the built server with the most people, open cases and entries that it allows.
+src/model.tests moves six cases between four engineers on generated, changing rotas, with and without requests. It compares each offer, list of candidates, outcome and handover's cost with a plain model. Who may call each route is only tested. Everyone who is signed in may read every case, and the library keeps the passwords and codes. test/largest.stet runs the built server with the most people, open cases and entries that it allows.
