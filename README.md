@@ -100,7 +100,7 @@ The proofs take the library's store and sign-in on trust, and say nothing of a c
 | Proved | Only tested |
 |-|-|
 | No route or job can take a claimed case from its owner, except in a request by the person it's offered to, who becomes the owner. Nobody claims or accepts a case while off duty, or takes one from an owner whose unbroken duty, by the shifts then stored, ends after theirs, unless a request stands and they have over 30 minutes left. | That only the accept route moves a case, and that the routes let a valid claim or acceptance through. |
-| No route or job offers a case to anyone but the person whom its standing request names. Making or canceling a request leaves the owner as it was. A change that gives a case a new owner makes no request, and ends a standing one as `accepted`, or for an unclaimed case possibly as `canceled`. | When a request fails, who may make or cancel one, and that a case that still has to move goes to those coming on, however its request ends. |
+| No route or job offers a case to anyone but the person whom its standing request names. No change both gives a case a new owner and makes a request. One that gives it a new owner ends a standing request as `accepted`, or as `canceled` if the case was unclaimed. | Which of those two an unclaimed case gets, when a request fails, who may make or cancel one, and that a case that still has to move goes to those coming on, however its request ends. |
 | An open urgent case is shown with `owner_off_duty` exactly when its owner has no stored shift at that moment, and with `unclaimed` exactly when it has no owner. The `flagged` filter alone drops no flagged case. | That a list's pages reach every case, the other filters, and `no_receiver`. |
 | A handover has every stored entry past its receiver's bookmark that someone else wrote, and no others, once each and in order, with their text, author and time. Its catching up is the history's running total of reading time, less the total at that bookmark and what the receiver's own later findings added. Every route or job that logs an entry adds just that entry's reading time to the total. | The estimate of one entry's reading time, the readers list, and the pages of the history. |
 | The search for receivers sees exactly the duty stored for the next 96 hours. For a given absence, those coming on are exactly those who could start during it and stay over 30 minutes, within 15 minutes of the first who could. If a case is unclaimed or its owner is staying, its candidates are exactly the others who have over 30 minutes left. An offer goes to the person whom a standing request names. If there's none, it goes to a candidate with the lowest load of those not yet asked, and among those the least catching up. | That a sweep joins those steps up for each case that has to move or has a request. Also the list of candidates, counting loads, breaking ties, the order of several cases, deadlines, and withdrawing and repeating offers. |
