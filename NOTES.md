@@ -1,7 +1,7 @@
 # Notes
 
 ## Open questions
-None.
+- Should a manager be able to correct the past, as when a shift that's under way was entered under the wrong region or engineer? The ticket on editing shifts says that a field that's left out keeps its value, but applying such an edit from the shift's start would break rule 8, or change who was on duty. For now an edit only applies from the moment when it's made, so the reply's `starts` may be neither the old one nor the one sent.
 
 ## Rules that must always hold
 1. A case that I've claimed is mine alone, until the person it's offered to accepts it.
@@ -16,11 +16,17 @@ None.
 10. While a request names someone, the case is offered to nobody else.
 11. A request never changes a case's owner: only accepting or claiming does.
 12. However a request ends, a case that still has to move is offered to those coming on.
+13. One engineer's shifts never overlap.
+14. An edit of a shift that's refused changes nothing.
 
 ## Other rules
 - A shift includes its start but not its end. Back-to-back shifts count as unbroken duty.
-- One engineer's shifts can't overlap. A shift that's over can't be added or canceled.
+- A shift that's over can't be added, edited or canceled.
 - A shift whose start has passed starts at the moment when it's added. `bad_shift` and `shift_over` go by the times sent, and `overlap` by the shift as it would be stored.
+- Editing a shift gets 404 for an unknown id and 409 `shift_over` for one that's over, before the body is read. Then the edited shift gets a new one's checks, in their order, so an `ends` that has passed is 400 `shift_over`. It may overlap its own old times.
+- An edited shift counts once toward its engineer's 1,000 upcoming shifts. One that's under way isn't upcoming, so that limit only stops an edit that moves its start into the future, or gives it to someone else.
+- An edit never changes the past. A shift that's under way keeps its start if its engineer and region stay the same, its `starts` is still in the past, and it then lasts at most 24 hours. Otherwise the part that was worked stays as a finished shift with a new id. An edited shift that doesn't keep its start begins at its `starts`, or now if that has passed.
+- Duty, statuses, flags, candidates, the list of shifts and the coverage report follow an edit of a shift at once. But `no_receiver` is only raised once a sweep has looked for a receiver. Giving someone a shift doesn't give them any cases.
 - A region is only a label, for the coverage report, and is compared exactly. Offers go by time and cross regions.
 - Two engineers are equally free if they own or are being offered the same number of open cases that are at least as severe as the one on offer. A freer engineer wins even over one who knows the case.
 - An urgent case never sleeps. A normal one sleeps if its owner is back within 72 hours, and before the case is due, unless a request stands.
@@ -28,7 +34,7 @@ None.
 - Between engineers who are equally free and equally informed, the one who starts first wins, and then the one who stays longest.
 - Offers are made one case at a time, so one case can use up the only engineer who knows another.
 - When several cases move at once, urgent ones are offered first, then those that someone coming on knows best, and then the oldest. At most 100 are offered every 30 seconds.
-- Offers follow the clock and the rota within 30 seconds, and an edit of the case at once. An offer can be accepted until it's withdrawn, even just past its deadline.
+- Offers and requests follow the clock and the rota within 30 seconds, and an edit of the case at once. An offer can be accepted until it's withdrawn, even just past its deadline.
 - A receiver may accept before reading, and accepting acknowledges nothing.
 - While the owner is on duty, a receiver whose unbroken duty ends before the owner's can't accept yet, unless a request stands and they have over 30 minutes left. They get 409 `leaves_first`, after any other refusal. The offer stands, and they may still decline it.
 - A receiver's 15 minutes to answer are unbroken time on duty during which they could accept. If they go off duty by then, the time starts again when they're back. `answer_by` doesn't allow for the owner's return, which calls the offer off or gives it a new deadline.
