@@ -193,13 +193,27 @@ pub fn check_stays_long_enough(state: State, receiver: Str, case: Case, now: Mom
   }
 }
 
+// Whether any of the engineer's shifts overlaps `span`, apart from the one stored under `ignored`.
+pub fn is_booked(state: State, engineer: Str, span: Span, ignored: ShiftKey?) -> Bool {
+  claim result == any starts: Moment {
+    state.shifts.row((engineer, starts)) is some(shift)
+      and ignored != (engineer, starts)
+      and starts < span.ends
+      and span.starts < starts + shift.length
+  }
+
+  rows =
+    state.shifts.all().from((engineer, span.starts - longest_shift)).before((engineer, span.ends))
+  rows.to_list().any(((key, shift)) => ignored != key and span.starts < key.1 + shift.length)
+}
+
 // Returns the shift as it's stored. If its start has passed, it starts now, since reports look back
 // at the rota.
 pub fn add(edit state: State, shift: Shift, now: Moment) -> Shift {
   Shift { id, engineer, region, span: sent } = shift
   error.check(sent.ends > now, "That shift is already over.", code: "shift_over")
   span = Span { starts: max(sent.starts, now), ends: sent.ends }
-  if not duty_during(state, engineer, span).is_empty() {
+  if is_booked(state, engineer, span, none) {
     fail error.conflict("They already have a shift at that time.", code: "overlap")
   }
 

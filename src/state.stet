@@ -130,6 +130,15 @@ pub State is saved_state.Stored {
     kept_past = tx.keeps_rule("the rota never changes for a moment that has passed", past_stays)
     proved require kept_past
 
+    stays_apart = shifts.all_changes(before.shifts, (key, was, now) => {
+      shift = now else return true
+      if was is some(earlier) and shift.length <= earlier.length { return true }
+      not rota.is_booked(after, key.0, rota.Shift.from_row(key, shift).span, key)
+    })
+
+    kept_apart = tx.keeps_rule("one engineer's shifts never overlap", stays_apart)
+    proved require kept_apart
+
     only_appends = entries.all_changes(before.entries, ((id, number), was, now) => {
       was is none
         and now?.author == tx.user_id

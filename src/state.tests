@@ -151,6 +151,16 @@ test "only time that's still to come can be put on the rota" {
   }
 }
 
+test "a shift can't be added over another of its engineer's, or stretched into one" {
+  extra = each(0s, 1us)
+  (first, second) = (start - 1h, start + 7h)  // the starts of Bo's shifts, the second of a minute
+  (starts, length) = each((first - 1h, 1h + extra), (first, 8h + extra), (second + 1m - extra, 1h))
+  shift = ShiftRow { id: "new", region: "emea", length }
+  expect is_allowed("ann", state => state.shifts.put(("bo", starts), shift), start - 2h, ["bo"])
+    == (extra == 0s)
+  expect is_allowed("ann", state => state.shifts.put(("di", starts), shift), start - 2h, ["bo"])
+}
+
 test "a history only grows at its end, in the author's own name" {
   expect is_allowed("bo", state => put_finding(edit state, 3, "bo"))
   expect not is_allowed("bo", state => put_finding(edit state, 3, "ann"))
