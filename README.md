@@ -61,6 +61,7 @@ Bodies are JSON, times are RFC 3339 and no later than the year 9999 in UTC, and 
 | `DELETE /people/:id` | managers | Shuts out someone below the caller, and cancels their shifts. An admin may also shut out another admin |
 | `GET /shifts` | everyone | Shifts that end after `from` (by default, now), optionally for one `engineer` |
 | `POST /shifts` | managers | `engineer`, `region`, `starts`, `ends`. If `starts` has passed, it starts now |
+| `PATCH /shifts/:id` | managers | Edits any of those four fields, in a shift that isn't over. If it's under way, the edit applies from now on, and the part that was worked stays as it was |
 | `DELETE /shifts/:id` | managers | Cancels what's left of a shift |
 | `GET /cases` | everyone | Open cases, urgent and oldest first. Filters: `owner`, `offered_to`, `flagged=true`, `resolved=true` |
 | `POST /cases` | everyone | `title`, `customer`, `severity` (`urgent` or `normal`), and optionally `due` |

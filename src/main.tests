@@ -4,7 +4,8 @@ import server/access_test { Customer }
 import server/request_search
 import server/scenarios
 import ./routes/scene {
-  at, hire, hire_for, log_finding, log_in, open_case, own_case, read_through, with_server,
+  add_shift, at, hire, hire_for, log_finding, log_in, open_case, own_case, read_through,
+  with_server,
 }
 
 // Makes a team whose leaver had three cases: one is accepted, one declined and one still on offer.
@@ -33,6 +34,9 @@ fn set_up_team(name: Str) -> Customer {
   pass = "/cases/{open_case(engineer.client, "normal")}/pass"
   expect engineer.client.post(pass, json.object().put("to", engineer.id).finish()).status() == 200
   expect engineer.client.delete(pass).status() == 200
+  shift = add_shift(manager.client, manager, 57h, 65h).text_at("id")
+  changes = json.object().put("engineer", engineer.id).put("region", "amer").finish()
+  expect manager.client.patch("/shifts/{shift}", changes).status() == 200
   for report in ["coverage", "handovers"] {
     expect manager.client.get("/reports/{report}?from={at(0h)}&to={at(48h)}").status() == 200
   }
@@ -43,7 +47,7 @@ fn set_up_team(name: Str) -> Customer {
       (leaver.client, "/cases/*"),
       (engineer.client, "GET /reports/*"),
       (engineer.client, "POST PUT DELETE /people/*"),
-      (engineer.client, "POST DELETE /shifts/*"),
+      (engineer.client, "POST PATCH DELETE /shifts/*"),
     ],
   }
 }

@@ -20,6 +20,12 @@ pub fn Shift.from_row(key: ShiftKey, row: ShiftRow) -> Shift {
   }
 }
 
+fn Shift.key(self) -> ShiftKey { (@engineer, @span.starts) }
+
+fn Shift.row(self) -> ShiftRow {
+  ShiftRow { id: @id, region: @region, length: @span.length() }
+}
+
 // Returns the shifts that overlap `window`.
 fn shifts_during(state: State, window: Span) -> List<Shift> {
   claim every shift in result {
@@ -207,22 +213,73 @@ pub fn is_booked(state: State, engineer: Str, span: Span, ignored: ShiftKey?) ->
   rows.to_list().any(((key, shift)) => ignored != key and span.starts < key.1 + shift.length)
 }
 
-// Returns the shift as it's stored. If its start has passed, it starts now, since reports look back
-// at the rota.
-pub fn add(edit state: State, shift: Shift, now: Moment) -> Shift {
-  Shift { id, engineer, region, span: sent } = shift
-  error.check(sent.ends > now, "That shift is already over.", code: "shift_over")
-  span = Span { starts: max(sent.starts, now), ends: sent.ends }
-  if is_booked(state, engineer, span, none) {
+// Returns the part of a shift that's still to come. Only that can be put on the rota, since reports
+// look back at it.
+fn Shift.rest(self, now: Moment) -> Shift {
+  error.check(@span.ends > now, "That shift is already over.", code: "shift_over")
+  Shift { ..self, span: Span { starts: max(@span.starts, now), ends: @span.ends } }
+}
+
+fn check_free(state: State, shift: Shift, replaced: ShiftKey?) {
+  if is_booked(state, shift.engineer, shift.span, replaced) {
     fail error.conflict("They already have a shift at that time.", code: "overlap")
   }
+}
 
+fn check_room(state: State, engineer: Str, now: Moment) {
   if state.shifts.all().under(engineer).after((engineer, now)).count() >= max_upcoming_shifts {
     fail error.conflict("They have too many upcoming shifts.", code: "too_many_shifts")
   }
+}
 
-  state.shifts.insert((engineer, span.starts), ShiftRow { id, region, length: span.length() })
-  Shift { ..shift, span }
+// Returns the shift as it's stored. If its start has passed, it starts now.
+pub fn add(edit state: State, sent: Shift, now: Moment) -> Shift {
+  shift = sent.rest(now)
+  check_free(state, shift, none)
+  check_room(state, shift.engineer, now)
+  state.shifts.insert(shift.key(), shift.row())
+  shift
+}
+
+pub fn unfinished_shift(state: State, id: Str, now: Moment) -> Shift {
+  (key, row) = error.found(state.shifts.find(it => it.id, id))
+  shift = Shift.from_row(key, row)
+  if shift.span.ends <= now {
+    fail error.conflict("That shift is already over.", code: "shift_over")
+  }
+
+  shift
+}
+
+// Whether the shift is under way, and this edit can leave it with the start that it has.
+fn Shift.carries_on_as(self, sent: Shift, now: Moment) -> Bool {
+  max(@span.starts, sent.span.starts) < now
+    and sent.engineer == @engineer
+    and sent.region == @region
+    and sent.span.ends - @span.starts <= longest_shift
+}
+
+// Replaces the shift that has `sent`'s id, from now on, and returns it as it's stored. If the part
+// that was worked no longer belongs to it, that stays as a shift of its own, under `spare_id`.
+pub fn revise(edit state: State, sent: Shift, spare_id: Str, now: Moment) -> Shift {
+  was = unfinished_shift(state, sent.id, now)
+  var shift = sent.rest(now)
+  if was.carries_on_as(sent, now) {
+    shift.span = Span { starts: was.span.starts, ends: sent.span.ends }
+  }
+
+  check_free(state, shift, was.key())
+  becomes_upcoming = was.span.starts <= now < shift.span.starts
+  if shift.engineer != was.engineer or becomes_upcoming { check_room(state, shift.engineer, now) }
+
+  state.shifts.remove(was.key())
+  if was.span.starts < now <= shift.span.starts {
+    worked = ShiftRow { id: spare_id, region: was.region, length: now - was.span.starts }
+    state.shifts.insert(was.key(), worked)
+  }
+
+  state.shifts.insert(shift.key(), shift.row())
+  shift
 }
 
 spec fn keeps_past(before: State, after: State, now: Moment) -> Bool {
@@ -236,16 +293,11 @@ spec fn keeps_past(before: State, after: State, now: Moment) -> Bool {
 pub fn cancel(edit state: State, id: Str, now: Moment) {
   claim keeps_past(old state, state, now)
 
-  (key, row) = error.found(state.shifts.find(it => it.id, id))
-  Span { starts, ends } = Shift.from_row(key, row).span
-  if ends <= now {
-    fail error.conflict("That shift is already over.", code: "shift_over")
-  }
-
-  if starts < now {
-    state.shifts.put(key, ShiftRow { ..row, length: now - starts })
+  shift = unfinished_shift(state, id, now)
+  if shift.span.starts < now {
+    state.shifts.put(shift.key(), ShiftRow { ..shift.row(), length: now - shift.span.starts })
   } else {
-    state.shifts.remove(key)
+    state.shifts.remove(shift.key())
   }
 }
 

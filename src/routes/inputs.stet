@@ -11,6 +11,10 @@ pub type Time = Moment where earliest <= it <= latest, "must be in the years 000
 
 pub fn nearest_time(moment: Moment) -> Time { min(max(moment, earliest), latest) }
 
+pub fn check_time(field: Str, moment: Moment) -> Time {
+  error.check_field(field, Time.of(moment), "must be in the years 0000 to 9999, in UTC")
+}
+
 const longest_window = 24h * 366
 
 // The period that `?from=…&to=…` asks about.

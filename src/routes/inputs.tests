@@ -1,6 +1,6 @@
 import json
 import server/scenarios { Reply }
-import ./scene { hire, log_in, open_case, with_server }
+import ./scene { add_shift, hire, log_in, open_case, with_server }
 
 with scenarios
 
@@ -29,6 +29,7 @@ test "every route takes just the times that it can show as RFC 3339" {
     (ann, id) = (hire(admin, "ann"), open_case(admin, "normal"))
     case = json.object().put("title", "Slow").put("customer", "Acme").put("severity", "normal")
     shift = json.object().put("engineer", ann.id).put("region", "emea")
+    stored = "/shifts/{add_shift(admin, ann, 10h, 11h).text_at("id")}"
     period = "from={starts.percent_encode()}&to={ends.percent_encode()}"
     refusals = [
       [starts, ends].any(due => is_refused(admin.post("/cases", case.put("due", due).finish()))),
@@ -36,11 +37,12 @@ test "every route takes just the times that it can show as RFC 3339" {
         due => is_refused(admin.patch("/cases/{id}", json.object().put("due", due).finish()))
       ),
       is_refused(admin.post("/shifts", shift.put("starts", starts).put("ends", ends).finish())),
+      is_refused(admin.patch(stored, shift.put("starts", starts).put("ends", ends).finish())),
       [starts, ends].any(from => is_refused(admin.get("/shifts?from={from.percent_encode()}"))),
       is_refused(admin.get("/reports/coverage?{period}")),
       is_refused(admin.get("/reports/handovers?{period}")),
     ]
 
-    expect refusals == [hours_outside.has((starts, ends)); 6]
+    expect refusals == [hours_outside.has((starts, ends)); 7]
   })
 }

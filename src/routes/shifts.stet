@@ -2,6 +2,7 @@
 import error
 import json { Json }
 import server/http { Created, Reply, Request, Response, SignedIn, Staff }
+import server/saved_state { Tx }
 import server/verbs { Verbs }
 import ../case { Label }
 import ../rota { Shift }
@@ -12,6 +13,7 @@ import ./inputs { PageSize, Time }
 pub fn add_routes(edit router: http.Router<Text>) {
   router.read("GET /shifts", list)
   router.write("POST /shifts", add)
+  router.write("PATCH /shifts/:id", revise)
   router.write("DELETE /shifts/:id", cancel)
 }
 
@@ -43,22 +45,58 @@ fn list(_: SignedIn<Text>, request: Request, wanted: Wanted) -> Shifts {
 
 data NewShift is Json { engineer: Text, region: Label, starts: Time, ends: Time }
 
-fn add(manager: Staff<Text>, request: Request, new: NewShift) -> Response {
-  NewShift { engineer, region, starts, ends } = new
+fn checked_span(starts: Time, ends: Time) -> Span {
   error.check(
     starts < ends and ends - starts <= longest_shift,
     "A shift must end after it starts, by at most 24 hours.",
     code: "bad_shift",
   )
+  Span { starts, ends }
+}
 
+fn check_engineer(tx: Tx, engineer: Str) {
+  member = error.check_field("engineer", tx.members.get(engineer), "must be someone's id")
+  if member.disabled {
+    fail error.conflict("That engineer has left.", code: "has_left")
+  }
+}
+
+fn add(manager: Staff<Text>, request: Request, new: NewShift) -> Response {
+  NewShift { engineer, region, starts, ends } = new
+  span = checked_span(starts, ends)
   database.write(request, manager, (state, tx) => {
-    member = error.check_field("engineer", tx.members.get(engineer), "must be someone's id")
-    if member.disabled {
-      fail error.conflict("That engineer has left.", code: "has_left")
-    }
-
-    shift = Shift { id: tx.new_id(), engineer, region, span: Span { starts, ends } }
+    check_engineer(tx, engineer)
+    shift = Shift { id: tx.new_id(), engineer, region, span }
     Created(view(rota.add(edit state, shift, tx.now))).respond()
+  })
+}
+
+data Changes { engineer: Text?, region: Label?, starts: Time?, ends: Time? }
+Changes is Json { null_is_none = false }
+
+fn Changes.applied_to(self, shift: Shift) -> Shift {
+  // An earlier release may have saved any Moment.
+  starts = inputs.check_time("starts", @starts else shift.span.starts)
+  ends = inputs.check_time("ends", @ends else shift.span.ends)
+  Shift {
+    id: shift.id,
+    engineer: @engineer else shift.engineer,
+    region: @region else shift.region,
+    span: checked_span(starts, ends),
+  }
+}
+
+fn revise(
+  manager: Staff<Text>,
+  request: Request,
+  id: Str,
+  changes: http.Later<Changes>,
+) -> Response {
+  database.write(request, manager, (state, tx) => {
+    was = rota.unfinished_shift(state, id, tx.now)
+    shift = changes.read().applied_to(was)
+    check_engineer(tx, shift.engineer)
+    http.json_of(200, view(rota.revise(edit state, shift, tx.new_id(), tx.now)))
   })
 }
 
