@@ -2,8 +2,8 @@ import tasks
 import server/scenarios
 import ../state { ShiftRow }
 import ./scene {
-  add_shift, at, hire, hire_for, is_about, log_finding, log_in, own_case, read_through, set_clock,
-  sweep_at, whole_seconds, with_server,
+  ShiftChanges, add_shift, at, hire, hire_for, is_about, log_finding, log_in, own_case,
+  read_through, set_clock, sweep_at, whole_seconds, with_server,
 }
 
 with scenarios
@@ -160,7 +160,12 @@ test "a backdated shift doesn't erase a gap, or the hours that a case went unatt
 type Engineer = ann | bo
 type Region = emea | amer
 type Hours = Int where -6 <= it <= 6
-type Step = adds(Engineer, Region, from: Hours, to: Hours) | cancels(u8) | leaves(Engineer)
+
+type Step =
+  | adds(Engineer, Region, from: Hours, to: Hours)
+  | edits(u8, Engineer?, Region?, from: Hours?, to: Hours?)
+  | cancels(u8)
+  | leaves(Engineer)
 
 test "whatever managers do, the coverage of the past stays the same" (steps: List<Step>) {
   with_server(() => {
@@ -181,6 +186,17 @@ test "whatever managers do, the coverage of the past stays the same" (steps: Lis
             add_shift(admin, people[Int(engineer)], now + 1h * from, now + 1h * to, region.name)
           expect added.status() is 201 | 400 | 409
           if added.status() == 201 { shifts.push(added.text_at("id")) }
+        }
+        :edits(choice, engineer, region, from, to) => {
+          changes = ShiftChanges {
+            engineer: engineer.map(it => copy people[Int(it)].id),
+            region: region?.name,
+            starts: from.map(it => at(now + 1h * it)),
+            ends: to.map(it => at(now + 1h * it)),
+          }
+
+          edited = admin.patch("/shifts/{shifts[choice % shifts.size]}", json.encode(changes))
+          expect edited.status() is 200 | 400 | 404 | 409
         }
         :cancels(choice) =>
           expect admin.delete("/shifts/{shifts[choice % shifts.size]}").status() is 204 | 404 | 409

@@ -1,5 +1,5 @@
 // Steps that the scenario tests share. A scene starts on Monday 2027-03-01, just after 09:00 UTC.
-import json
+import json { Json }
 import time
 import server/scenarios { Reply, TestClient, anonymous, as_user, checkpoint, move_clock, wait }
 import ../main
@@ -58,6 +58,8 @@ pub fn add_shift(
   shift = json.object().put("engineer", person.id).put("region", region)
   manager.post("/shifts", shift.put("starts", at(starts)).put("ends", at(ends)).finish())
 }
+
+pub data ShiftChanges is Json { engineer: Text?, region: Text?, starts: Moment?, ends: Moment? }
 
 // Hires someone who works these hours on the scene's first two days.
 pub fn hire_for(manager: TestClient, name: Str, starts: Duration, ends: Duration) -> Person {

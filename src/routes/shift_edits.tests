@@ -1,8 +1,12 @@
 // Editing a shift in place, and what follows from it.
-import json { Json }
-import server/scenarios { Reply, kill, start }
+import json
+import tasks
+import server/scenarios { Reply, kill, power_loss, start, wait }
 import ../span { Span }
-import ./scene { Person, add_shift, at, hire, log_in, own_case, set_clock, sweep_at, with_server }
+import ./scene {
+  Person, ShiftChanges, add_shift, at, hire, is_about, log_in, own_case, set_clock, sweep_at,
+  with_server,
+}
 
 with scenarios
 
@@ -26,8 +30,6 @@ fn with_team(scene: fn(Team)) {
   })
 }
 
-data Changes is Json { engineer: Text?, region: Text?, starts: Moment?, ends: Moment? }
-
 fn edit_shift(
   caller: Person,
   id: Str,
@@ -36,7 +38,7 @@ fn edit_shift(
   starts: Duration? = none,
   ends: Duration? = none,
 ) -> Reply {
-  changes = Changes { engineer, region, starts: starts.map(at), ends: ends.map(at) }
+  changes = ShiftChanges { engineer, region, starts: starts.map(at), ends: ends.map(at) }
   caller.client.patch("/shifts/{id}", json.encode(changes))
 }
 
@@ -191,5 +193,90 @@ test "an edited shift counts once toward its engineer's 1,000" {
     expect is_refused(edit_shift(mo, late, engineer: cy.id), 409, "too_many_shifts")
     expect is_refused(edit_shift(mo, late, engineer: cy.id, ends: 39h), 409, "overlap")
     expect shifts_of(bo) == [shift_json(late, bo, "amer", 17h, 25h)]
+  })
+}
+
+test "if a colleague takes over a shift that's under way, the past and the cases stay with its engineer" {
+  with_team((Team { ann, cy, mo, early, case, .. }) => {
+    expect add_shift(mo.client, cy, 10h, 11h).status() == 201  // It's over by the time of the edit.
+    set_clock(12h)
+    edited = edit_shift(mo, early, engineer: cy.id, region: "apac")
+    expect edited.text_at("id") == early and is_about(edited, "starts", 12h)
+    expect shifts_of(ann).is_empty() and shifts_of(cy) == [copy edited.body]
+    shown = mo.client.get(case)
+    expect shown.text_at("owner") == ann.id and shown.json_at("flags") == `["owner_off_duty"]`
+
+    power_loss()
+    start([])
+    worked = mo.client.get("/shifts?engineer={ann.id}&from={at(0h)}")
+    expect worked.int_at("shifts.size") == 1 and worked.text_at("shifts.0.id") != early
+    expect worked.text_at("shifts.0.starts") == "{at(9h)}"
+    expect worked.text_at("shifts.0.ends") == edited.text_at("starts")
+    expect is_refused(edit_shift(mo, worked.text_at("shifts.0.id")), 409, "shift_over")
+    expect edit_shift(mo, early).body == edited.body
+
+    expect coverage(mo, 9h, 17h).int_at("gaps.size") == 0
+    expect is_about(coverage(mo, 9h, 17h, "region=emea"), "gaps.0.starts", 12h)
+    expect is_about(coverage(mo, 9h, 17h, "region=apac"), "gaps.0.ends", 12h)
+    sweep_at(12h + 1m)
+    expect mo.client.get(case).text_at("offered_to") == cy.id
+  })
+}
+
+test "a start can't be moved within the past or into it, and moving it out keeps what was worked" {
+  with_team((Team { ann, mo, early, late, .. }) => {
+    for starts in [8h, 9h + 30m] {
+      expect edit_shift(mo, early, starts: starts).body == shift_json(early, ann, "emea", 9h, 17h)
+    }
+
+    expect edit_shift(mo, early, starts: 11h).body == shift_json(early, ann, "emea", 11h, 17h)
+    report = coverage(mo, 9h, 17h)
+    expect report.int_at("gaps.size") == 1 and is_about(report, "gaps.0.starts", 10h)
+
+    set_clock(10h + 30m)
+    expect is_about(edit_shift(mo, late, starts: 8h), "starts", 10h + 30m)
+    report_after = coverage(mo, 9h, 17h)
+    expect report_after.text_at("gaps.0.starts") == report.text_at("gaps.0.starts")
+    expect report_after.int_at("gaps.size") == 1
+      and is_about(report_after, "gaps.0.ends", 10h + 30m)
+  })
+}
+
+test "a request fails if the shift of the person it names is given away" {
+  with_team((Team { ann, bo, cy, mo, late, case, .. }) => {
+    sweep_at(16h + 31m)
+    expect ann.client.post("{case}/pass", json.object().put("to", bo.id).finish()).status() == 200
+    expect edit_shift(mo, late, engineer: cy.id).status() == 200
+    wait(31s)
+    shown = mo.client.get(case)
+    expect shown.text_at("request.outcome") == "failed" and shown.text_at("offered_to") == cy.id
+  })
+}
+
+// Gives Cy two shifts at once, which would overlap by an hour. Either may be sent first.
+fn race(team: Team, first: Int) -> List<Reply> {
+  ids = [team.early, team.late]
+  tasks.map_index(2, i => edit_shift(team.mo, ids[(first + i) % 2], engineer: team.cy.id))
+}
+
+test "if two edits that would overlap are sent at once, exactly one is made" {
+  first = each(0, 1)
+  with_team(team => {
+    expect edit_shift(team.mo, team.late, starts: 16h).status() == 200
+    expect race(team, first).map(reply => reply.status()).sorted() == [200, 409]
+    expect shifts_of(team.cy).size == 1 and (shifts_of(team.ann) + shifts_of(team.bo)).size == 1
+  })
+}
+
+test "whatever fails in that race, no time is left uncovered, and a confirmed edit stays" {
+  with_team(team => {
+    expect edit_shift(team.mo, team.late, starts: 16h).status() == 200
+    replies = simulate(() => race(team, 0))
+    expect coverage(team.mo, 9h, 25h).int_at("gaps.size") == 0
+    given = shifts_of(team.cy)
+    expect given.size <= 1
+    for reply in replies {
+      if reply.end is :status(200) { expect given == [copy reply.body] }
+    }
   })
 }

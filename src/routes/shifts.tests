@@ -1,3 +1,4 @@
+import time
 import server/scenarios { move_clock }
 import ./scene { add_shift, at, hire, is_about, log_in, set_clock, with_server }
 
@@ -100,4 +101,13 @@ test "in the last minute of a whole day's shift, it's still listed, and ends if 
     expect admin.delete("/people/{ann.id}").status() == 204
     expect admin.get("/shifts").int_at("shifts.size") == 0
   })
+}
+
+test "a time that an earlier release saved, and a new shift couldn't have, has to be edited" {
+  latest = time.Date { year: 9999, month: 12, day: 31 }.start_of_day() + 23h + 30m
+  span = Span { starts: latest - 1h, ends: latest + 1h }
+  saved = Shift { id: "s", engineer: "ann", region: "emea", span }
+  nothing = Changes { engineer: none, region: none, starts: none, ends: none }
+  expect nothing.applied_to(saved) fails error.Error { status: 400, .. }
+  expect Changes { ..nothing, ends: latest }.applied_to(saved).span == Span { ..span, ends: latest }
 }
