@@ -1,6 +1,7 @@
 // What needs a manager's attention. Flags are worked out each time that a case is shown, so they
 // don't depend on a background job having run.
 import ./case { Case }
+import ./dispatch
 import ./rota
 import ./state { State }
 
@@ -26,6 +27,12 @@ pub fn of(state: State, case: Case, now: Moment) -> List<Flag> {
     }
   }
 
-  if case.handover is not none and case.receiver() is none { flags.push(:no_receiver) }
+  // If the rota has changed, the handover may be one that the next sweep will call off.
+  if case.handover is not none
+      and case.receiver() is none
+      and (case.is_requested() or dispatch.plan_for(state, case, now) is some(:moves(_))) {
+    flags.push(:no_receiver)
+  }
+
   flags
 }

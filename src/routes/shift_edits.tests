@@ -280,3 +280,20 @@ test "whatever fails in that race, no time is left uncovered, and a confirmed ed
     }
   })
 }
+
+test "a case stops being flagged `no_receiver` as soon as it needn't move, unless a request stands" {
+  is_requested = each(false, true)
+  with_team((Team { ann, mo, early, late, case, .. }) => {
+    expect mo.client.delete("/shifts/{late}").status() == 204
+    sweep_at(16h + 31m)
+    if is_requested { expect ann.client.post("{case}/pass", "").status() == 200 }
+    expect edit_shift(mo, early, ends: 17h - 1m).status() == 200
+    expect mo.client.get(case).json_at("flags") == `["no_receiver"]`
+
+    expect edit_shift(mo, early, ends: 19h).status() == 200
+    expect mo.client.get(case).json_at("flags")
+      == if is_requested { `["no_receiver"]` } else { "[]" }
+    expect mo.client.get("/cases?flagged=true").int_at("cases.size")
+      == if is_requested { 1 } else { 0 }
+  })
+}
