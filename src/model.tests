@@ -270,6 +270,7 @@ type Step =
   | waits(Ticks)
   | gets_shift(Engineer, delay: Delay, length: Ticks)
   | loses_shifts(Engineer)
+  | edits_shift(u8, ShiftEdit)
   | logs(CaseNumber, Engineer, Length)
   | reads(CaseNumber, Engineer, u8)
   | edits(CaseNumber, Edit)
@@ -279,13 +280,25 @@ type Step =
 
 type Edit = accept | decline | escalate | downgrade | resolve
 
-// The real state beside the model. A case's id is its number.
-data World { state: State = State {}, model: Model = Model {} }
+type Region = emea | amer
+
+// Its times are counted from now.
+data ShiftEdit { engineer: Engineer?, region: Region?, starts: Delay?, ends: Delay? }
+
+data ModelShift { engineer: Engineer, region: Region, starts: Int, ends: Int }
+
+fn ModelShift.with_id(self, number: Int) -> Shift {
+  span = Span { starts: at(@starts), ends: at(@ends) }
+  Shift { id: "{number}", engineer: @engineer.name, region: @region.name, span }
+}
+
+// The real state beside the model. A case's id is its number, and so is a shift's.
+data World { state: State = State {}, model: Model = Model {}, shifts: List<ModelShift> = [] }
 
 fn World.add_shift(edit self, engineer: Engineer, starts: Int, ends: Int) {
   span = Span { starts: at(starts), ends: at(ends) }
   from = max(starts, @model.now)
-  shift = Shift { id: "{engineer} {from}", engineer: engineer.name, region: "emea", span }
+  shift = Shift { id: "{@shifts.size}", engineer: engineer.name, region: "emea", span }
   edit duty = @model.duty
   if ends <= from or (duty.next_on(engineer, from) is some(time) and time < ends) {
     expect rota.add(edit @state, shift, at(@model.now)) fails
@@ -295,6 +308,44 @@ fn World.add_shift(edit self, engineer: Engineer, starts: Int, ends: Int) {
   expect rota.add(edit @state, shift, at(@model.now)).span.starts == at(from)
   for time in from..ends { duty.ticks.add((engineer, time)) }
   duty.last_end = max(duty.last_end, ends)
+  @shifts.push(ModelShift { engineer, region: :emea, starts: from, ends })
+}
+
+fn World.edit_shift(edit self, number: Int, change: ShiftEdit) {
+  (now, was) = (@model.now, @shifts[number])
+  var shift = ModelShift {
+    engineer: change.engineer else was.engineer,
+    region: change.region else was.region,
+    starts: change.starts.map(it => now + it) else was.starts,
+    ends: change.ends.map(it => now + it) else was.ends,
+  }
+
+  if not (0 < shift.ends - shift.starts <= 24h / tick) { return }  // The route refuses these.
+  (sent, spare_id) = (shift.with_id(number), "{number} until {now}")
+  var duty = copy @model.duty
+  for time in max(was.starts, now)..was.ends { _ = duty.ticks.swap_remove((was.engineer, time)) }
+  from = max(shift.starts, now)
+  if min(was.ends, shift.ends) <= now
+      or (duty.next_on(shift.engineer, from) is some(time) and time < shift.ends) {
+    expect rota.revise(edit @state, sent, spare_id, at(now)) fails
+    return
+  }
+
+  for time in from..shift.ends { duty.ticks.add((shift.engineer, time)) }
+  duty.last_end = max(duty.last_end, shift.ends)
+  keeps_start = was.starts < now
+    and shift.starts < now
+    and (shift.engineer, shift.region) == (was.engineer, was.region)
+    and shift.ends - was.starts <= 24h / tick
+  shift.starts = if keeps_start { was.starts } else { from }
+  expect rota.revise(edit @state, sent, spare_id, at(now)) == shift.with_id(number)
+  for engineer in Engineer.all {
+    for time in -4..=duty.last_end {
+      expect rota.is_on_duty(@state, engineer.name, at(time)) == duty.has(engineer, time)
+    }
+  }
+
+  (@model.duty, @shifts[number]) = (duty, shift)
 }
 
 fn World.log(edit self, number: Int, author: Engineer, length: Length) {
@@ -466,7 +517,11 @@ fn World.step(edit self, step: Step) {
     :loses_shifts(engineer) => {
       rota.cancel_all(edit @state, engineer.name, at(now))
       @model.duty.ticks.retain(((other, time)) => other != engineer or time < now)
+      for edit shift in @shifts {
+        if shift.engineer == engineer { shift.ends = min(shift.ends, now) }
+      }
     }
+    :edits_shift(choice, change) => @edit_shift(choice % @shifts.size, change)
     :logs(number, author, length) => @log(number, author, length)
     :reads(number, reader, choice) => @acknowledge(number, reader, choice)
     :edits(number, change) => @change(number, change)
@@ -555,6 +610,16 @@ fn draw_step_or_request(edit rng: Rng) -> Step {
   }
 }
 
+fn draw_step_or_shift_edit(edit rng: Rng) -> Step {
+  if rng.below(3) > 0 { return draw_step_or_request(edit rng) }
+  :edits_shift(u8(rng.below(256)), ShiftEdit {
+    engineer: Engineer.all.get(rng.below(8)),
+    region: Region.all.get(rng.below(4)),
+    starts: Delay.of(rng.below(40) - 4),
+    ends: Delay.of(rng.below(40) - 4),
+  })
+}
+
 // Generated inputs lean toward short runs and small numbers, in which cases seldom compete.
 fn run_evenly(seed: Int, draw: fn(edit Rng) -> Step) {
   var rng = random.new(seed)
@@ -582,4 +647,9 @@ test "they also match in long runs that are drawn evenly" {
 test "they also match when people ask for cases to be passed on" {
   set_time_limit(2m)
   run_evenly(each(0..500), draw_step_or_request)
+}
+
+test "they also match when shifts are edited" {
+  set_time_limit(2m)
+  run_evenly(each(0..500), draw_step_or_shift_edit)
 }
