@@ -262,6 +262,27 @@ fn Shift.carries_on_as(self, sent: Shift, now: Moment) -> Bool {
 // Replaces the shift that has `sent`'s id, from now on, and returns it as it's stored. If the part
 // that was worked no longer belongs to it, that stays as a shift of its own, under `spare_id`.
 pub fn revise(edit state: State, sent: Shift, spare_id: Str, now: Moment) -> Shift {
+  claim if fails { identical(state, old state) }
+  claim identical(state.cases, (old state).cases)
+
+  // What's stored is what was sent, apart from any time that has passed.
+  claim if succeeds {
+    state.shifts.row((sent.engineer, result.span.starts)) is some(row)
+      and row.id == sent.id
+      and row.region == sent.region
+      and result.span.starts + row.length == sent.span.ends
+      and max(result.span.starts, now) == max(sent.span.starts, now)
+      and result == Shift { ..sent, span: result.span }
+      and result.span.ends == sent.span.ends
+  }
+
+  // No other shift is touched.
+  claim every key: ShiftKey {
+    if (old state).shifts.row(key) is some(other) and other.id != sent.id {
+      state.shifts.row(key) == other
+    }
+  }
+
   was = unfinished_shift(state, sent.id, now)
   var shift = sent.rest(now)
   if was.carries_on_as(sent, now) {
@@ -289,9 +310,17 @@ spec fn keeps_past(before: State, after: State, now: Moment) -> Bool {
   }
 }
 
+spec fn only_shortens(before: State, after: State) -> Bool {
+  every key: ShiftKey {
+    if after.shifts.row(key) is some(kept) {
+      before.shifts.row(key) is some(was) and kept.length <= was.length
+    }
+  }
+}
+
 // Cancels what's left of a shift. The part that was worked stays, since reports look back at it.
 pub fn cancel(edit state: State, id: Str, now: Moment) {
-  claim keeps_past(old state, state, now)
+  claim keeps_past(old state, state, now) and only_shortens(old state, state)
 
   shift = unfinished_shift(state, id, now)
   if shift.span.starts < now {
@@ -302,7 +331,7 @@ pub fn cancel(edit state: State, id: Str, now: Moment) {
 }
 
 pub fn cancel_all(edit state: State, engineer: Str, now: Moment) {
-  claim keeps_past(old state, state, now)
+  claim keeps_past(old state, state, now) and only_shortens(old state, state)
 
   rows = state.shifts.all().under(engineer).after((engineer, now - longest_shift)).to_list()
   for ((_, starts), row) in rows {
