@@ -73,6 +73,16 @@ fn pass_on(api: web.Client, case: Row) {
   if named.offered_to != last or unnamed.offered_to != first { panic("the wrong person was asked") }
 }
 
+// Moves a shift that's under way to another region, and then makes it an hour longer.
+fn edit_shift(api: web.Client, id: Str, ends: Moment) {
+  for changes in [`{"region":"amer"}`, json.object().put("ends", ends + 1h).finish()] {
+    request = web.Request { method: "PATCH", body: :json(changes) }
+    if api.request("/shifts/{id}", request).parse_json<Shift>().id != id {
+      panic("an edited shift lost its id")
+    }
+  }
+}
+
 fn main() {
   url = settings.url("URL") else panic("URL isn't set")
   var api = web.Client { site: web.site(url), timeout: 1m }, server = start()
@@ -98,6 +108,7 @@ fn main() {
   })
 
   pass_on(api, longest)
+  edit_shift(api, shift.id, now + 8h)
   _ = api.request("/shifts/{shift.id}", web.Request { method: "DELETE" })
   (deadline, next_year) = (Clock.now() + 2m, now + 24h * 366)
   loop {
