@@ -26,7 +26,7 @@
 - Editing a shift gets 404 for an unknown id and 409 `shift_over` for one that's over, before the body is read. Then the edited shift gets a new one's checks, in their order, so an `ends` that has passed is 400 `shift_over`. It may overlap its own old times.
 - An edited shift counts once toward its engineer's 1,000 upcoming shifts. One that's under way isn't upcoming, so that limit only stops an edit that moves its start into the future, or gives it to someone else.
 - An edit never changes the past. A shift that's under way keeps its start if its engineer and region stay the same, its `starts` is still in the past, and it then lasts at most 24 hours. Otherwise the part that was worked stays as a finished shift with a new id. An edited shift that doesn't keep its start begins at its `starts`, or now if that has passed.
-- Duty, statuses, flags, candidates, the list of shifts and the coverage report follow an edit of a shift at once. But `no_receiver` is only raised once a sweep has looked for a receiver. Giving someone a shift doesn't give them any cases.
+- Duty, statuses, flags, candidates, the list of shifts and the coverage report follow an edit of a shift at once. But `no_receiver` is raised as offers are made, which may take 30 seconds. Giving someone a shift doesn't give them any cases.
 - A region is only a label, for the coverage report, and is compared exactly. Offers go by time and cross regions.
 - Two engineers are equally free if they own or are being offered the same number of open cases that are at least as severe as the one on offer. A freer engineer wins even over one who knows the case.
 - An urgent case never sleeps. A normal one sleeps if its owner is back within 72 hours, and before the case is due, unless a request stands.

@@ -61,7 +61,7 @@ Bodies are JSON, times are RFC 3339 and no later than the year 9999 in UTC, and 
 | `DELETE /people/:id` | managers | Shuts out someone below the caller, and cancels their shifts. An admin may also shut out another admin |
 | `GET /shifts` | everyone | Shifts that end after `from` (by default, now), optionally for one `engineer` |
 | `POST /shifts` | managers | `engineer`, `region`, `starts`, `ends`. If `starts` has passed, it starts now |
-| `PATCH /shifts/:id` | managers | Edits any of those four fields, in a shift that isn't over. If it's under way, the edit applies from now on, and the part that was worked stays as it was |
+| `PATCH /shifts/:id` | managers | Edits any of those four fields, in a shift that isn't over. If it's under way, the edit applies from now on, and the part that was worked stays. With a new engineer or region, or a start that's put off, that part is listed under a new id |
 | `DELETE /shifts/:id` | managers | Cancels what's left of a shift |
 | `GET /cases` | everyone | Open cases, urgent and oldest first. Filters: `owner`, `offered_to`, `flagged=true`, `resolved=true` |
 | `POST /cases` | everyone | `title`, `customer`, `severity` (`urgent` or `normal`), and optionally `due` |
@@ -107,10 +107,11 @@ The proofs take the library's store and sign-in on trust, and say nothing of a c
 | The search for receivers sees exactly the duty stored for the next 96 hours. For a given absence, those coming on are exactly those who could start during it and stay over 30 minutes, within 15 minutes of the first who could. If a case is unclaimed or its owner is staying, its candidates are exactly the others who have over 30 minutes left. An offer goes to the person whom a standing request names. If there's none, it goes to a candidate with the lowest load of those not yet asked, and among those the least catching up. | That a sweep joins those steps up for each case that has to move or has a request. Also the list of candidates, counting loads, breaking ties, the order of several cases, deadlines, and withdrawing and repeating offers. |
 | An open, claimed case is shown as active exactly if its owner's stored shifts cover the next 30 minutes and no request stands. While one does, it's shown as handing over. It's never shown as sleeping if it's urgent, or unless its owner has a shift before it's due and within 72½ hours. The clock only chooses a normal case to move if its owner is away over 72 hours, or it's due by their return. | That sweeps run every 30 seconds, and begin and call off handovers to match. |
 | No route or job can alter or remove a finding, log one in another's name, or move a bookmark backward or for someone else. Acknowledging moves a bookmark up to the entry named and no further. Logging moves it only over the new entry, and only if its author was caught up. | That nothing else moves the caller's own bookmark, and that confirmed findings and acceptances survive crashes, power cuts and races. |
-| The coverage report's gaps are exactly the moments of the period that no stored shift covers, in the region if one is given. No route or job changes who was on duty, or in which region, at a moment that has passed by the server's clock. | The sum in `uncovered_seconds`, the start that a backdated shift gets, and refusing shifts that overlap. |
+| The coverage report's gaps are exactly the moments of the period that no stored shift covers, in the region if one is given. No route or job changes who was on duty, or in which region, at a moment that has passed by the server's clock. | The sum in `uncovered_seconds`, and the start that a backdated shift gets. |
+| No route or job makes one engineer's shifts overlap. An edit stores the shift under its id, with the engineer, region and times that it's given, apart from any time that has passed. It changes no case and no other shift. If it's refused as `shift_over`, `overlap` or `too_many_shifts`, it changes nothing. | Filling in the fields that were left out, which edits are refused and in what order, and that the other refusals change nothing. Also that an edit frees the shift's old times, and when a shift that's under way keeps its start. |
 | The cost recorded for an accepted handover names its receiver. It counts as `returned` exactly if they were noted as knowing the case (NOTES.md has the rule for an offer from before that was noted), and its catching up is from the bookmark noted for them, without their own findings. One that's called off has neither. None is recorded for an unclaimed case. No route or job changes a recorded cost. | Noting those two things when they're first asked, noting that it had a request, the unattended time, and the report's periods and sums. |
 | No route or job records an invitation in another's name. | That each invitation's sender is recorded, and that its code only works while they're a manager. |
 
 The rules in src/state.stet, which are those above about every route or job, are also checked on every write. That a claimed case's handover can't end without its cost being recorded is checked on every write too, but isn't proved. So is that an admin who makes a change is still an admin after it. That nobody else can dismiss or lower an admin, and so that one is always left, is only tested.
 
-src/model.tests moves six cases between four engineers on generated, changing rotas, with and without requests. It compares each offer, list of candidates, outcome and handover's cost with a plain model. Who may call each route is only tested. Everyone who is signed in may read every case, and the library keeps the passwords and codes. test/largest.stet runs the built server with the most people, open cases and entries that it allows.
+src/model.tests moves six cases between four engineers on generated rotas whose shifts are added, edited and canceled, with and without requests. It compares each offer, list of candidates, outcome and handover's cost with a plain model. Who may call each route is only tested. Everyone who is signed in may read every case, and the library keeps the passwords and codes. test/largest.stet runs the built server with the most people, open cases and entries that it allows.
