@@ -96,22 +96,30 @@ The limits are 2,000 people, 2,000 open cases, 2,000 entries of 10,000 bytes in 
 - **Whoever sends an invitation is trusted with its code.** While they're a manager or an admin, they can use it themselves. That account has any role that it was given, and outlasts their own. So give someone a role only once they've said that they're in.
 
 ## What's proved, and what's tested
-The proofs take the library's store and sign-in on trust, and say nothing of a call that panics. Those about a reply stop at the value that the handler is given to send. That it passes on the request's inputs and the time, and sends that value as JSON, is only tested.
+These gaps apply to every row below:
+- The proofs take the library's store and sign-in on trust, and say nothing of a call that panics or that the store refuses.
+- They cover what a handler works out. That it's given the right inputs and time, and that its answer is sent as JSON, is only tested. So is who may call each route.
+- They say who may get an offer, but not that one is ever made. A job called the sweep begins handovers, makes offers and withdraws them every 30 seconds, and that's only tested. REVIEWS.md has an extreme backlog that stops it.
 
-| Proved | Only tested |
-|-|-|
-| No route or job can take a claimed case from its owner, except in a request by the person it's offered to, who becomes the owner. Nobody claims or accepts a case while off duty, or takes one from an owner whose unbroken duty, by the shifts then stored, ends after theirs, unless a request stands and they have over 30 minutes left. | That only the accept route moves a case, and that the routes let a valid claim or acceptance through. |
-| No route or job offers a case to anyone but the person whom its standing request names. No change both gives a case a new owner and makes a request. One that gives it a new owner ends a standing request as `accepted`, or as `canceled` if the case was unclaimed. | Which of those two an unclaimed case gets, when a request fails, who may make or cancel one, and that a case that still has to move goes to those coming on, however its request ends. |
-| An open urgent case is shown with `owner_off_duty` exactly when its owner has no stored shift at that moment, and with `unclaimed` exactly when it has no owner. The `flagged` filter alone drops no flagged case. | That a list's pages reach every case, the other filters, and `no_receiver`. |
-| A handover has every stored entry past its receiver's bookmark that someone else wrote, and no others, once each and in order, with their text, author and time. Its catching up is the history's running total of reading time, less the total at that bookmark and what the receiver's own later findings added. Every route or job that logs an entry adds just that entry's reading time to the total. | The estimate of one entry's reading time, the readers list, and the pages of the history. |
-| The search for receivers sees exactly the duty stored for the next 96 hours. For a given absence, those coming on are exactly those who could start during it and stay over 30 minutes, within 15 minutes of the first who could. If a case is unclaimed or its owner is staying, its candidates are exactly the others who have over 30 minutes left. An offer goes to the person whom a standing request names. If there's none, it goes to a candidate with the lowest load of those not yet asked, and among those the least catching up. | That a sweep joins those steps up for each case that has to move or has a request. Also the list of candidates, counting loads, breaking ties, the order of several cases, deadlines, and withdrawing and repeating offers. |
-| An open, claimed case is shown as active exactly if its owner's stored shifts cover the next 30 minutes and no request stands. While one does, it's shown as handing over. It's never shown as sleeping if it's urgent, or unless its owner has a shift before it's due and within 72½ hours. The clock only chooses a normal case to move if its owner is away over 72 hours, or it's due by their return. | That sweeps run every 30 seconds, and begin and call off handovers to match. |
-| No route or job can alter or remove a finding, log one in another's name, or move a bookmark backward or for someone else. Acknowledging moves a bookmark up to the entry named and no further. Logging moves it only over the new entry, and only if its author was caught up. | That nothing else moves the caller's own bookmark, and that confirmed findings and acceptances survive crashes, power cuts and races. |
-| The coverage report's gaps are exactly the moments of the period that no stored shift covers, in the region if one is given. No route or job changes who was on duty, or in which region, at a moment that has passed by the server's clock. | The sum in `uncovered_seconds`, and the start that a backdated shift gets. |
-| No route or job makes one engineer's shifts overlap. An edit stores the shift under its id, with the engineer, region and times that it's given, apart from any time that has passed. It changes no case and no other shift. If it's refused as `shift_over`, `overlap` or `too_many_shifts`, it changes nothing. | Filling in the fields that were left out, which edits are refused and in what order, and that the other refusals change nothing. Also that an edit frees the shift's old times, and when a shift that's under way keeps its start. |
-| The cost recorded for an accepted handover names its receiver. It counts as `returned` exactly if they were noted as knowing the case (NOTES.md has the rule for an offer from before that was noted), and its catching up is from the bookmark noted for them, without their own findings. One that's called off has neither. None is recorded for an unclaimed case. No route or job changes a recorded cost. | Noting those two things when they're first asked, noting that it had a request, the unattended time, and the report's periods and sums. |
-| No route or job records an invitation in another's name. | That each invitation's sender is recorded, and that its code only works while they're a manager. |
+"Nothing can" means no route and no job. Those rules are in src/state.stet, and are also checked on every write. A "request" is a request to pass a case on.
 
-The rules in src/state.stet, which are those above about every route or job, are also checked on every write. That a claimed case's handover can't end without its cost being recorded is checked on every write too, but isn't proved. So is that an admin who makes a change is still an admin after it. That nobody else can dismiss or lower an admin, and so that one is always left, is only tested.
+| About | Proved | Only tested |
+|-|-|-|
+| Owners | Nothing can take a claimed case from its owner, except the person it's offered to, for themselves. Nobody claims or accepts a case while off duty. Nobody accepts one if their unbroken duty ends before the owner's, unless a request stands and they have over 30 minutes left. | That they can only take it by the accept route, and that a valid claim or acceptance goes through. |
+| Requests | While a request names someone, nothing can offer the case to anyone else. Nothing can change a case's owner by making a request. When the owner does change, a standing request ends as `accepted`, or possibly as `canceled` if the case was unclaimed. | Which of those an unclaimed case gets, and when a request fails. That a case that still has to move goes to those coming on, however its request ends. |
+| Flags | An open urgent case shows `owner_off_duty` exactly when its owner has no shift at that moment, and `unclaimed` exactly when it has no owner. The `flagged` filter, used alone, hides no flagged case. | `no_receiver`, the other filters, and that a list's pages reach every case. |
+| Handovers | A handover lists exactly the entries that its receiver has neither written nor acknowledged, once each and in order, with their text, author and time. Its catching up is the reading time of just those entries. | The estimate of one entry's reading time, the list of readers, and the pages of the history. |
+| Candidates | Those coming on for an absence are exactly those who could start during it and stay over 30 minutes, within 15 minutes of the first who could. If a case is unclaimed, or its owner has over 30 minutes left, its candidates are exactly the others who have over 30 minutes left. Both go by the next 96 hours of the rota. | That each case's search is given the right rota and absence, and the list that `/candidates` shows. |
+| Offers | An offer goes to the person whom a standing request names. Otherwise it goes to the freest candidate not yet asked, and among equals to the one with the least catching up. | Counting how free someone is, further ties, the order of several cases, deadlines and rounds. |
+| Sleeping | An open, claimed case is `active` exactly when its owner's shifts cover the next 30 minutes and no request stands. While one stands, it's `handing_over`. An urgent case is never `sleeping`. A normal one is only `sleeping` if its owner will be on duty before it's due, and within 72½ hours from now. Without a request, it's only chosen to move if its owner is away over 72 hours, or it's due by their return. | That handovers begin and are called off to match. |
+| Findings | Nothing can alter or remove a finding, log one in another's name, acknowledge for someone else, or undo an acknowledgment. Acknowledging goes up to the entry named and no further. Logging a finding acknowledges no other entry. | That no other call acknowledges entries for its caller. That confirmed findings and acceptances survive crashes, power cuts and races. |
+| Coverage | The report's gaps are exactly the moments of the period that no shift covers, in the region if one is given. Nothing can change who was on duty, or in which region, at a moment that has passed by the server's clock. | The sum in `uncovered_seconds`, and the start that a backdated shift gets. |
+| Shifts | Nothing can make one engineer's shifts overlap. An edit keeps the shift's id, and stores the engineer, region and times that it's given, apart from any time that has passed. It changes no case and no other existing shift. If it's refused as `shift_over`, `overlap` or `too_many_shifts`, it changes nothing. | Filling in the fields that were left out, which edits are refused and in what order, and that the other refusals change nothing. That an edit frees the old times and adds no other duty, and when a shift that's under way keeps its start. |
+| Time lost | The record of an accepted handover names its receiver. Its catching up, and whether it's `returned`, go by a note of what they knew when first asked, and their own findings add no time. One that's called off has no catching up, and isn't `returned`. Nothing can change a record. | That the note is right, and that each way of ending a handover makes its record like this. `requested`, unattended time, handovers still under way, leaving out unclaimed cases, and the report's periods and sums. |
+| Invitations | Nothing can record an invitation in another's name. | That each invitation's sender is recorded, and that its code only works while they're a manager or an admin. |
 
-src/model.tests moves six cases between four engineers on generated rotas whose shifts are added, edited and canceled, with and without requests. It compares each offer, list of candidates, outcome and handover's cost with a plain model. Who may call each route is only tested. Everyone who is signed in may read every case, and the library keeps the passwords and codes. test/largest.stet runs the built server with the most people, open cases and entries that it allows.
+Two more rules are checked on every write, but aren't proved: a claimed case's handover can't end without a record of its cost, and an admin who makes a change is still an admin after it. That only an admin can dismiss or lower an admin, so that one is always left, is only tested.
+
+src/model.tests moves six cases between four engineers on generated rotas whose shifts are added, edited and canceled, with and without requests. It compares each offer, list of candidates, outcome and handover's cost with a plain model. test/largest.stet runs the built server with the most people and open cases that it allows, and the longest history in one of them.
+
+Everyone who is signed in may read every case, and the library keeps the passwords and codes.
