@@ -32,3 +32,24 @@ I saw each of these. README.md or NOTES.md allows for the first six, but they co
 6. **Should the past survive a clock that's set back?** With the clock put back from 12:00 to 10:00, a new shift erased a region's gap for those two hours.
 7. **Should `answer_by` be a promise?** Bo's shift ends at 17:35. At 17:03 he's offered a case with `answer_by` 17:18, but at 17:06 his accept gets 409 `not_offered`, as he has under 30 minutes left. NOTES.md warns of this only for someone whom a request names.
 8. **Should an admin be able to invite an admin again?** If someone is made an admin before joining, inviting them again gets 403 `outranked`, though NOTES.md says that it replaces their code. Lowering their role first works.
+
+## 2027-01-08, a second review, at d75857f
+I read all of the code but most of the tests, and tried what the first review hadn't, on the built server unless it says otherwise:
+- **The largest data.** With 2,000 moving cases of 2,000 short entries each, sweeps kept making 100 offers every 30 seconds. They did too when one owner had 2,000 cases and 1,000 short shifts. With 2 million daily shifts, the slowest call took 1.3 seconds, and a restart 4.
+- **2 million shifts within four days,** which README.md calls too much. Sweeps still made offers, but each held up other writes for over a second. A named request got 413, and not the README's 422, and `/candidates` got 507.
+- **Data files** that were cut short, had a bit flipped, were removed, were reached through a link, were replaced while in use, or couldn't grow.
+- **Upgrades** from the data of a024849 and 48e6a16, with handovers under way.
+- **Accounts:** retried invitations, logins and password changes, inviting a used or dismissed name, and a logout across a restart. Also odd patches, requests and filters, and the README's example.
+- **About 200,000 random steps,** against a model that I wrote from README.md and NOTES.md. Statuses, flags, candidates, loads, unread entries and which calls were refused all matched. The clock hardly moved in those.
+- **In a scenario test,** 80 hours of offers that lapse, with a kill in the middle, and a code just before and after its seventh day.
+
+I found no new bug. The one above is still open, and I didn't try it again.
+
+### For the owner to decide
+I saw each of these. None breaks a rule in SPEC.md, README.md or NOTES.md, but they could hurt someone. The numbers follow on from those above.
+
+9. **Should a missed `due` raise a flag?** Ann is off duty with a normal case, and back in 64 hours. Bo, the first to come on, starts in 63. The case is offered to him, and its `due` passes with no flag, so `/cases?flagged=true` is empty. An unclaimed normal case that's a day overdue has no flag either.
+10. **Should someone who has never joined count as on duty?** An invitee who hasn't used their code is given a shift. The coverage report shows no gap for it, though they can't sign in. An urgent case whose owner is off duty is offered to them, since they're freer than Bo, who has one case. Bo is on duty and knows the case, but gets 409 `not_offered`. Nothing shows a manager who has joined.
+11. **May any engineer make an unclaimed urgent case normal?** Cy, who is off duty and didn't open it, does so. Its `unclaimed` flag goes, and the case doesn't show that it was ever urgent, or who changed it. README.md allows this, and it's much like question 4.
+12. **Should a report refuse a filter that it doesn't know?** Nobody works in apac, but `/reports/coverage?regoin=apac&…` gets 200 with the coverage of all regions together, so apac looks staffed. An empty `region=` is ignored too, and an empty `offered_to=` lists every case. An unknown field in a body gets 400.
+13. **Should README.md say how to back up the data?** I killed the server after 200 confirmed findings, and cut its journal in half, as an interrupted copy might. It started with 95, and logged only that it had dropped 630 bytes. After a clean stop, the same damage is refused at startup, with the number of writes lost. That's how the library's store works, and README.md doesn't mention backups.
