@@ -153,3 +153,46 @@ test "a promise to the customer keeps a case awake, until it's moved or cleared"
     expect ann.patch(case, relaxed).text_at("status") == "sleeping"
   })
 }
+
+data Flagged is Json { id: Text, flags: List<Text> }
+
+fn flagged(client: TestClient) -> List<Flagged> {
+  json.decode<List<Flagged>>(client.get("/cases?flagged=true").json_at("cases"))
+}
+
+test "a case is flagged from its `due`, until that's moved or cleared, or the case is resolved" {
+  with_server(() => {
+    admin = log_in("admin")
+    ann = hire_for(admin, "ann", 9h, 17h).client
+    _ = hire_for(admin, "bo", 17h, 25h)
+    details = json.object().put("title", "Slow").put("customer", "Acme").put("due", at(11h))
+    ids = ["normal", "normal", "urgent"].map(
+      severity => ann.post("/cases", details.put("severity", severity).finish()).text_at("id")
+    )
+    (a, b, c) = (ids[0], ids[1], ids[2])
+    expect ann.post("/cases/{a}/claim", "").status() == 200
+
+    set_clock(10h + 59m)
+    expect flagged(admin) == [Flagged { id: c, flags: ["unclaimed"] }]
+    set_clock(11h)
+    expect flagged(admin) == [
+      Flagged { id: c, flags: ["unclaimed", "overdue"] },
+      Flagged { id: a, flags: ["overdue"] },
+      Flagged { id: b, flags: ["overdue"] },
+    ]
+
+    sweep_at(11h + 1m)
+    late = ann.get("/cases/{a}")
+    expect late.text_at("status") == "active" and late.json_at("offered_to") == "null"
+    for reply in [
+      ann.patch("/cases/{a}", json.object().put("due", at(15h)).finish()),
+      ann.patch("/cases/{b}", `{"due":null}`),
+      ann.post("/cases/{c}/resolve", ""),
+    ] {
+      expect reply.json_at("flags") == "[]"
+    }
+
+    set_clock(15h)
+    expect flagged(admin) == [Flagged { id: a, flags: ["overdue"] }]
+  })
+}
