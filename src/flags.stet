@@ -5,7 +5,7 @@ import ./dispatch
 import ./rota
 import ./state { State }
 
-pub type Flag = unclaimed | owner_off_duty | no_receiver
+pub type Flag = unclaimed | owner_off_duty | no_receiver | overdue
 
 pub fn of(state: State, case: Case, now: Moment) -> List<Flag> {
   spec is_urgent = case.severity is :urgent and case.resolved_at is none
@@ -13,6 +13,9 @@ pub fn of(state: State, case: Case, now: Moment) -> List<Flag> {
     == (is_urgent and case.owner is some(owner) and not rota.has_shift_at(state, owner, now))
 
   claim result.has(:unclaimed) == (is_urgent and case.owner is none)
+
+  claim result.has(:overdue) == (case.resolved_at is none and case.due is some(due) and due <= now)
+  claim if result.has(:overdue) { result.last() == :overdue }
 
   // An urgent case that raises no flag really is in the hands of someone on duty.
   claim if is_urgent and result.is_empty() {
