@@ -18,6 +18,7 @@
 12. However a request ends, a case that still has to move is offered to those coming on.
 13. One engineer's shifts never overlap.
 14. An edit of a shift that's refused changes nothing.
+15. A case is flagged `overdue` exactly when it's open and its `due` has come.
 
 ## Other rules
 - A shift includes its start but not its end. Back-to-back shifts count as unbroken duty.

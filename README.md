@@ -10,7 +10,7 @@ An HTTP service that passes urgent support cases between regional shifts. Engine
 
 **A case can also be passed on by request,** at any time and even if it's unclaimed. A request either names one of the case's candidates, who alone is asked, or has them all asked in the order above. While it stands, the case doesn't sleep, and a receiver with over 30 minutes of duty left may accept even if the owner stays longer. If it fails or is canceled, the case goes back to following the clock. NOTES.md has the details.
 
-A case is flagged `owner_off_duty` or `unclaimed` if it's urgent and unattended, and `no_receiver` if it has to move, or a request stands, and it isn't on offer to anyone.
+A case is flagged `owner_off_duty` or `unclaimed` if it's urgent and unattended, and `no_receiver` if it has to move, or a request stands, and it isn't on offer to anyone. Any open case is flagged `overdue` from the moment of its `due`. That flag comes last, and changes no status or offer.
 
 ## Running it
 Build it with `stet build`, and start it:
@@ -107,7 +107,7 @@ These gaps apply to every row below:
 |-|-|-|
 | Owners | Nothing can take a claimed case from its owner, except the person it's offered to, for themselves. Nobody claims or accepts a case while off duty. Nobody accepts one if their unbroken duty ends before the owner's, unless a request stands and they have over 30 minutes left. | That they can only take it by the accept route, and that a valid claim or acceptance goes through. |
 | Requests | While a request names someone, nothing can offer the case to anyone else. Nothing can change a case's owner by making a request. When the owner does change, a standing request ends as `accepted`, or possibly as `canceled` if the case was unclaimed. | Which of those an unclaimed case gets, and when a request fails. That a case that still has to move goes to those coming on, however its request ends. |
-| Flags | An open urgent case shows `owner_off_duty` exactly when its owner has no shift at that moment, and `unclaimed` exactly when it has no owner. The `flagged` filter, used alone, hides no flagged case. | `no_receiver`, the other filters, and that a list's pages reach every case. |
+| Flags | An open urgent case shows `owner_off_duty` exactly when its owner has no shift at that moment, and `unclaimed` exactly when it has no owner. A case shows `overdue`, as its last flag, exactly when it's open and its `due` has come. The `flagged` filter, used alone, hides no flagged case. | `no_receiver`, the other filters, and that a list's pages reach every case. |
 | Handovers | A handover lists exactly the entries that its receiver has neither written nor acknowledged, once each and in order, with their text, author and time. Its catching up is the reading time of just those entries. | The estimate of one entry's reading time, the list of readers, and the pages of the history. |
 | Candidates | Those coming on for an absence are exactly those who could start during it and stay over 30 minutes, within 15 minutes of the first who could. If a case is unclaimed, or its owner has over 30 minutes left, its candidates are exactly the others who have over 30 minutes left. Both go by the next 96 hours of the rota. | That each case's search is given the right rota and absence, and the list that `/candidates` shows. |
 | Offers | An offer goes to the person whom a standing request names. Otherwise it goes to the freest candidate not yet asked, and among equals to the one with the least catching up. | Counting how free someone is, further ties, the order of several cases, deadlines and rounds. |

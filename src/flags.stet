@@ -37,5 +37,6 @@ pub fn of(state: State, case: Case, now: Moment) -> List<Flag> {
     flags.push(:no_receiver)
   }
 
+  if case.is_open() and case.due is some(due) and due <= now { flags.push(:overdue) }
   flags
 }
