@@ -1,8 +1,8 @@
 import tasks
 import server/scenarios { Reply, TestClient, kill, start, wait }
 import ./scene {
-  Person, add_shift, at, hire, hire_for, is_about, log_finding, log_in, open_case, own_case,
-  read_through, set_clock, sweep_at, whole_seconds, with_server,
+  Person, add_shift, at, hire, hire_for, is_about, is_refused, log_finding, log_in, open_case,
+  own_case, read_through, set_clock, sweep_at, whole_seconds, with_server,
 }
 
 with scenarios
@@ -40,10 +40,6 @@ fn expect_candidates(caller: Person, case: Str, expected: [(Person, Int, Int)]) 
         .put("catch_up_seconds", seconds)
         .finish()
   }
-}
-
-fn is_refused(reply: Reply, status: Int, code: Str) -> Bool {
-  reply.status() == status and reply.text_at("error") == code
 }
 
 test "candidates are those on duty until the owner's last half hour, and then those coming on" {

@@ -1,7 +1,7 @@
 import json
 import tasks
 import server/scenarios { TestClient, anonymous, kill, start }
-import ./scene { Person, add_shift, hire, with_server }
+import ./scene { Person, add_shift, hire, is_refused, with_server }
 
 with scenarios
 
@@ -111,6 +111,33 @@ fn hire_as(admin: TestClient, name: Str, role: Role) -> Person {
 
 fn first_admin() -> Person {
   Person { id: scene.try_log_in("admin").text_at("id"), client: scene.log_in("admin") }
+}
+
+test "a manager can't become an admin by keeping an invitee's code" {
+  with_server(() => {
+    admin = scene.log_in("admin")
+    mo = hire_as(admin, "mo", :manager).client
+    invited = mo.post("/people", `{"name":"di"}`)
+    di = invited.text_at("id")
+    for role in [Role.admin, Role.manager] {
+      expect is_refused(give_role(admin, di, role), 409, "not_joined")
+    }
+
+    expect is_refused(give_role(mo, di, :admin), 403, "outranked")
+    expect invited.json_at("has_joined") == "false"
+
+    code = mo.post("/people", `{"name":"di"}`).text_at("code")
+    expect code != invited.text_at("code") and scene.join("di", code).status() == 204
+    login = scene.try_log_in("di")
+    expect login.text_at("role") == "engineer" and login.json_at("has_joined") == "true"
+    expect give_role(admin, di, :admin).status() == 204
+
+    kill()
+    start([])
+    people = admin.get("/people")
+    expect people.int_at("people.size") == 3
+    for i in 0..3 { expect people.json_at("people.{i}.has_joined") == "true" }
+  })
 }
 
 test "an admin shuts out another admin, but not themselves" {

@@ -20,6 +20,10 @@ pub fn try_log_in(name: Str) -> Reply {
 
 pub fn log_in(name: Str) -> TestClient { as_user(name).with_login(try_log_in(name)) }
 
+pub fn is_refused(reply: Reply, status: Int, code: Str) -> Bool {
+  reply.status() == status and reply.text_at("error") == code
+}
+
 // Returns the new case's id.
 pub fn open_case(client: TestClient, severity: Str) -> Text {
   case =

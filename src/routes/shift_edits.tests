@@ -4,8 +4,8 @@ import tasks
 import server/scenarios { Reply, kill, power_loss, start, wait }
 import ../span { Span }
 import ./scene {
-  Person, ShiftChanges, add_shift, at, hire, is_about, log_in, own_case, set_clock, sweep_at,
-  with_server,
+  Person, ShiftChanges, add_shift, at, hire, is_about, is_refused, log_in, own_case, set_clock,
+  sweep_at, with_server,
 }
 
 with scenarios
@@ -54,10 +54,6 @@ fn shifts_of(person: Person) -> List<Text> {
 
 fn coverage(manager: Person, from: Duration, to: Duration, filter: Str = "") -> Reply {
   manager.client.get("/reports/coverage?from={at(from)}&to={at(to)}&{filter}")
-}
-
-fn is_refused(reply: Reply, status: Int, code: Str) -> Bool {
-  reply.status() == status and reply.text_at("error") == code
 }
 
 test "a shift that's moved keeps its id and its other fields, and leaves a gap" {
