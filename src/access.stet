@@ -19,6 +19,8 @@ pub fn has_role(tx: Tx, id: Str, role: Role) -> Bool {
   tx.members.get(id) is some(member) and not member.disabled and member.role >= Int(role)
 }
 
+pub fn has_joined(tx: Tx, id: Str) -> Bool { tx.members.get(id)?.invited == false }
+
 pub fn is_fellow_admin(tx: Tx, id: Str) -> Bool {
   id != tx.user_id
     and has_role(tx, tx.user_id, :admin)

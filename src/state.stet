@@ -185,6 +185,11 @@ pub State is saved_state.Stored {
     kept_inviters = tx.keeps_rule("an invitation is in its sender's name", invites_as_self)
     proved require kept_inviters
 
+    // Whoever sent an invitation could use its code, and so take any role that came with it.
+    promotes_joined = tx.members.new_roles()
+      .all(it => it.role <= Int(Role.engineer) or access.has_joined(tx, it.id))
+    tx.guard_rule("nobody is promoted before they've joined", promotes_joined)
+
     // Only an admin can dismiss or lower an admin, so this means that there's always one left.
     admin_stays = tx.role < Int(Role.admin) or access.has_role(tx, tx.user_id, :admin)
     tx.guard_rule("an admin who makes a change is still an admin after it", admin_stays)
