@@ -19,6 +19,7 @@
 13. One engineer's shifts never overlap.
 14. An edit of a shift that's refused changes nothing.
 15. A case is flagged `overdue` exactly when it's open and its `due` has come.
+16. Nobody is given a role above engineer before they've joined.
 
 ## Other rules
 - A shift includes its start but not its end. Back-to-back shifts count as unbroken duty.
@@ -61,6 +62,6 @@
 - Someone who leaves still owns their cases until others accept them.
 - An admin may dismiss another admin, or lower their role. Nobody may do either to themselves, and a manager can't to a manager or an admin. Those get 403 `outranked`, as does making an admin of someone who already is one.
 - An invitation's code works once, for 7 days, and only while whoever sent it is a manager or an admin who hasn't left. Inviting a name again before they've joined replaces their code.
-- Whoever sends an invitation is trusted with its code.
+- Whoever sends an invitation is trusted with its code, which only opens an engineer's account. If an earlier release gave an invitee a higher role, their code gets 403 `bad_code` until they're made an engineer.
 - Nothing is archived, and those who have left count toward the 2,000 people.
 - There's no password reset, so someone who is locked out needs a new account.

@@ -55,9 +55,9 @@ Bodies are JSON, times are RFC 3339 and no later than the year 9999 in UTC, and 
 | `GET /healthz` | public | Whether the server is up |
 | `POST /logout` | everyone | Ends the session |
 | `PUT /password` | everyone | `old_password`, `password` |
-| `GET /people` | everyone | Ids, names and roles |
+| `GET /people` | everyone | Each person's `id`, `name`, `role`, `has_joined` and `has_left` |
 | `POST /people` | managers | Invites `name`, and returns a `code` to give them |
-| `PUT /people/:id/role` | managers | Gives someone below the caller a `role` up to the caller's: `engineer`, `manager` or `admin`. An admin may also lower another admin |
+| `PUT /people/:id/role` | managers | Gives someone below the caller a `role` up to the caller's: `engineer`, `manager` or `admin`. An admin may also lower another admin. After any other refusal, a role above `engineer` for someone who hasn't joined gets 409 `not_joined` |
 | `DELETE /people/:id` | managers | Shuts out someone below the caller, and cancels their shifts. An admin may also shut out another admin |
 | `GET /shifts` | everyone | Shifts that end after `from` (by default, now), optionally for one `engineer` |
 | `POST /shifts` | managers | `engineer`, `region`, `starts`, `ends`. If `starts` has passed, it starts now |
@@ -93,7 +93,7 @@ The limits are 2,000 people, 2,000 open cases, 2,000 entries of 10,000 bytes in 
 - **The past goes by the server's clock.** If that's set back, the rota can be changed again for the time that repeats.
 - **Nothing is archived.** Findings, shifts and handovers stay in memory until it's full, and those who have left count toward the 2,000 people.
 - **An outage isn't counted as time lost** for a handover that should have begun during it. That counts from when the server is back, so a case that sat unattended for six hours may be reported as a few seconds.
-- **Whoever sends an invitation is trusted with its code.** While they're a manager or an admin, they can use it themselves. That account has any role that it was given, and outlasts their own. So give someone a role only once they've said that they're in.
+- **Whoever sends an invitation is trusted with its code.** While they're a manager or an admin, they can use it themselves. That account is an engineer's, and outlasts their own. `has_joined` only shows that the code was used, so promote someone only once they've said that they're in.
 
 ## What's proved, and what's tested
 These gaps apply to every row below:

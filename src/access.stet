@@ -7,9 +7,11 @@ import ./state { State }
 // A role's position is the number that server/members stores, so the order mustn't change.
 pub type Role = engineer | manager | admin
 
-// Whoever sent a code may have kept it, so it only works while they could still invite someone.
+// Whoever sent a code may have kept it, so it only works while they could still invite someone, and
+// only for an engineer's account. An earlier release let an invitee have a higher role.
 pub fn check_invited(state: State, tx: Tx, invitee: Str) {
-  if not (state.inviters.get(invitee) is some(id) and has_role(tx, id, :manager)) {
+  is_from_manager = state.inviters.get(invitee) is some(id) and has_role(tx, id, :manager)
+  if not is_from_manager or has_role(tx, invitee, :manager) {
     fail error.forbidden("That code no longer works. Ask a manager for another.", code: "bad_code")
   }
 }
@@ -20,6 +22,12 @@ pub fn has_role(tx: Tx, id: Str, role: Role) -> Bool {
 }
 
 pub fn has_joined(tx: Tx, id: Str) -> Bool { tx.members.get(id)?.invited == false }
+
+pub fn check_joined(tx: Tx, id: Str) {
+  if not has_joined(tx, id) {
+    fail error.conflict("That person hasn't joined.", code: "not_joined")
+  }
+}
 
 pub fn is_fellow_admin(tx: Tx, id: Str) -> Bool {
   id != tx.user_id

@@ -26,13 +26,14 @@ pub fn add_routes(edit router: http.Router<Text>) {
   })
 }
 
-data Person is Json { id: Text, name: Text, role: Role, has_left: Bool }
+data Person is Json { id: Text, name: Text, role: Role, has_joined: Bool, has_left: Bool }
 
 fn view(member: members.Member) -> Person {
   Person {
     id: member.id,
     name: member.name,
     role: Role.all[member.role],
+    has_joined: not member.invited,
     has_left: member.disabled,
   }
 }
@@ -88,6 +89,9 @@ fn set_role(manager: Staff<Text>, request: Request, id: Str, new: NewRole) -> Re
     }
 
     members.set_role(edit tx, id, Int(new.role), permission, database)
+
+    // This refusal comes after any other, and undoes the change.
+    if new.role is not :engineer { access.check_joined(tx, id) }
     http.empty(204)
   })
 }

@@ -22,8 +22,7 @@ test "a dismissed manager can't come back with a code that they kept" {
     ann = hire(admin, "ann")
     expect admin.put("/people/{ann.id}/role", `{"role":"manager"}`).status() == 204
     spare = ann.client.post("/people", `{"name":"spare"}`)
-    expect ann.client.put("/people/{spare.text_at("id")}/role", `{"role":"manager"}`).status()
-      == 204
+    expect is_refused(give_role(ann.client, spare.text_at("id"), :manager), 409, "not_joined")
     expect admin.delete("/people/{ann.id}").status() == 204
 
     expect scene.join("spare", spare.text_at("code")).status() == 403
@@ -137,6 +136,27 @@ test "a manager can't become an admin by keeping an invitee's code" {
     people = admin.get("/people")
     expect people.int_at("people.size") == 3
     for i in 0..3 { expect people.json_at("people.{i}.has_joined") == "true" }
+  })
+}
+
+test "someone who hasn't joined stays an engineer, whoever gives them whichever role" {
+  (by, role, has_left) = (each(Role.all), each(Role.all), each(false, true))
+  with_server(() => {
+    admin = scene.log_in("admin")
+    caller = hire_as(admin, "mo", by).client
+    di = admin.post("/people", `{"name":"di"}`).text_at("id")
+    if has_left { expect admin.delete("/people/{di}").status() == 204 }
+
+    expect give_role(caller, di, role).status() == match (by, role) {
+      (:engineer, _) | (:manager, :admin) => 403
+      (_, :engineer) => 204
+      else => 409
+    }
+
+    expect give_role(admin, "nobody", role).status() == 404
+    people = admin.get("/people")
+    expect people.text_at("people.2.role") == "engineer"
+    expect people.json_at("people.2.has_joined") == "false"
   })
 }
 
