@@ -11,9 +11,13 @@ import server/store
 import server/verbs { Verbs }
 import ./access { Role }
 import ./main
-import ./routes/scene { is_refused, join, log_in, try_log_in }
+import ./routes/scene { at, hire, is_refused, join, log_in, set_clock, try_log_in }
+import ./state { ShiftKey, ShiftRow }
 
-type OldState { inviters: store.Table<Text, Text> = store.Table() }
+type OldState {
+  shifts: store.Table<ShiftKey, ShiftRow> = store.Table(),
+  inviters: store.Table<Text, Text> = store.Table(),
+}
 
 OldState is store.Tables
 
@@ -28,13 +32,15 @@ const old_database = saved_state.Database<OldState>.new()
 
 data Invitation is Json { role: Role }
 
-// Invites Di, and gives her a role at once.
+// Invites Di, and at once gives her a role and two shifts on Tuesday.
 fn old_invite(admin: Staff<Text>, request: Request, sent: Invitation) -> Response {
   code = auth.new_token()
   response = old_database.write(request, admin, (state, tx) => {
     di = password_reset.invite_by_hand(edit tx, "di", code, members.as_staff(admin), old_database)
     state.inviters.put(di.id, tx.user_id)
     members.set_role(edit tx, di.id, Int(sent.role), members.as_staff(admin), old_database)
+    state.shifts.put((di.id, at(33h)), ShiftRow { id: "early", region: "emea", length: 3h })
+    state.shifts.put((di.id, at(37h)), ShiftRow { id: "late", region: "emea", length: 4h })
     di.to_response()
   })
 
@@ -96,5 +102,25 @@ test "an invitee who was given a higher role can't join until they're an enginee
     expect admin.put("/people/{invited.text_at("id")}/role", `{"role":"engineer"}`).status() == 204
     expect join("di", invited.text_at("code")).status() == 204
     expect try_log_in("di").text_at("role") == "engineer"
+  })
+}
+
+test "an invitee's shifts count until they're given away or canceled" with scenarios {
+  (edited_at, canceled_at) = each((10h, 10h), (34h, 38h))  // before the shifts, or during them
+  with_old_release(() => {
+    admin = log_in("admin")
+    di = admin.post("/people", `{"role":"admin"}`).text_at("id")
+    upgrade()
+
+    expect admin.get("/shifts?engineer={di}").int_at("shifts.size") == 2
+    coverage = admin.get("/reports/coverage?from={at(33h)}&to={at(41h)}")
+    expect coverage.int_at("uncovered_seconds") == 3_600
+    set_clock(edited_at)
+    expect is_refused(admin.patch("/shifts/early", `{"region":"apac"}`), 409, "not_joined")
+    to_ann = json.object().put("engineer", hire(admin, "ann").id).finish()
+    expect admin.patch("/shifts/early", to_ann).status() == 200
+    set_clock(canceled_at)
+    expect admin.delete("/shifts/late").status() == 204
+    expect admin.get("/shifts?engineer={di}").int_at("shifts.size") == 0
   })
 }

@@ -1,6 +1,8 @@
 import time
-import server/scenarios { move_clock }
-import ./scene { add_shift, at, hire, is_about, log_in, set_clock, with_server }
+import server/scenarios { anonymous, move_clock }
+import ./scene {
+  Person, add_shift, at, hire, is_about, is_refused, join, log_in, set_clock, with_server,
+}
 
 with scenarios
 
@@ -87,6 +89,35 @@ test "someone who leaves loses their session and their shifts" {
     expect admin.get("/shifts?engineer={ann.id}").int_at("shifts.size") == 0
     expect admin.get("/shifts?engineer={bo.id}").int_at("shifts.size") == 2
     expect add_shift(admin, ann, 56h, 64h).text_at("error") == "has_left"
+  })
+}
+
+test "nobody is given a shift until they've joined" {
+  with_server(() => {
+    admin = log_in("admin")
+    (bo, mo) = (hire(admin, "bo"), hire(admin, "mo"))
+    expect admin.put("/people/{mo.id}/role", `{"role":"manager"}`).status() == 204
+    late = "/shifts/{add_shift(admin, bo, 17h, 25h, "amer").text_at("id")}"
+    invited = mo.client.post("/people", `{"name":"ed"}`)
+    ed = Person { id: invited.text_at("id"), client: anonymous() }
+    set_clock(10h)
+
+    expect is_refused(add_shift(mo.client, ed, 10h, 18h, "apac"), 409, "not_joined")
+    coverage = mo.client.get("/reports/coverage?from={at(10h)}&to={at(18h)}&region=apac")
+    expect coverage.int_at("uncovered_seconds") == 28_800
+    given = mo.client.patch(late, json.object().put("engineer", ed.id).finish())
+    expect is_refused(given, 409, "not_joined")
+    expect mo.client.get("/shifts").text_at("shifts.0.engineer") == bo.id
+
+    // It's checked just after `has_left`.
+    expect is_refused(add_shift(mo.client, ed, 10h, 10h), 400, "bad_shift")
+    expect is_refused(add_shift(mo.client, ed, 1h, 2h), 409, "not_joined")
+    fay = Person { ..ed, id: mo.client.post("/people", `{"name":"fay"}`).text_at("id") }
+    expect mo.client.delete("/people/{fay.id}").status() == 204
+    expect is_refused(add_shift(mo.client, fay, 10h, 18h), 409, "has_left")
+
+    expect join("ed", invited.text_at("code")).status() == 204
+    expect add_shift(mo.client, ed, 10h, 18h, "apac").status() == 201
   })
 }
 
