@@ -139,6 +139,14 @@ pub State is saved_state.Stored {
     kept_apart = tx.keeps_rule("one engineer's shifts never overlap", stays_apart)
     proved require kept_apart
 
+    // An earlier release gave shifts to invitees, and what they've worked of those stays.
+    staffs_joined = shifts.all_changes(before.shifts, ((engineer, starts), _, now) => {
+      shift = now else return true
+      starts + shift.length <= tx.now or access.has_joined(tx, engineer)
+    })
+
+    tx.guard_rule("nobody is given a shift before they've joined", staffs_joined)
+
     only_appends = entries.all_changes(before.entries, ((id, number), was, now) => {
       was is none
         and now?.author == tx.user_id

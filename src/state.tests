@@ -1,7 +1,11 @@
 // These tests break each rule in `State.rules` on purpose. The routes never do, so nothing else
 // would notice if a rule were weakened.
+import system { FakeDisk }
+import server/members
 import ./case { Outcome }
 import ./handover { Handover }
+
+with Fs, Disk, FileInfo, FileControl = FakeDisk.new()
 
 const start = Moment.epoch()
 
@@ -139,15 +143,51 @@ test "only the part of a shift that's still to come can be taken off the rota" {
   expect not is_allowed("ann", state => state.shifts.remove(key))
 }
 
+// Returns whether the rules let this shift be stored for the person with that name. Bo and Di have
+// joined, and Ed hasn't. Bo has the same shifts as in `is_allowed`.
+fn may_put_shift(
+  name: Str,
+  starts: Moment,
+  shift: ShiftRow,
+  now: Moment = start,
+  bo_stays_on: Bool = false,
+) -> Bool {
+  var before = State {}, tx = saved_state.fake_tx("ann", now), ids = Map<Text, Text>()
+  with saved_state.Store = database.open() {
+    for person in ["bo", "di"] {
+      password = members.hash_password("a long passphrase", database)
+      ids[person] = members.add_account(edit tx, person, password, database).id
+    }
+
+    ids["ed"] = members.add_account(edit tx, "ed", members.no_password(), database).id
+    database.close()
+  }
+
+  before.shifts.put((ids["bo"], start - 1h), ShiftRow { id: "bo", region: "emea", length: 8h })
+  if bo_stays_on {
+    before.shifts.put((ids["bo"], start + 7h), ShiftRow { id: "bo 2", region: "emea", length: 1m })
+  }
+
+  var after = copy before
+  after.shifts.put((ids[name], starts), shift)
+  saved_state.run_rules(before, after, edit tx)
+  tx.broken_rule is none
+}
+
+test "only someone who has joined can be put on the rota" {
+  shift = ShiftRow { id: "new", region: "emea", length: each(1us, 24h) }
+  starts = start + each(0s, 1_000h)
+  expect may_put_shift("di", starts, shift) and not may_put_shift("ed", starts, shift)
+}
+
 test "only time that's still to come can be put on the rota" {
   shift = ShiftRow { id: "di", region: "emea", length: 9h }
-  expect is_allowed("ann", state => state.shifts.put(("di", start), shift))
-  expect not is_allowed("ann", state => state.shifts.put(("di", start - each(1us, 10h)), shift))
+  expect may_put_shift("di", start, shift)
+  expect not may_put_shift("di", start - each(1us, 10h), shift)
 
   // This adds an hour to a shift that ends seven hours after the start.
   for (now, is_in_time) in [(start + 7h, true), (start + 7h + 1ms, false)] {
-    expect is_allowed("ann", state => state.shifts.put(("bo", start - 1h), shift), now)
-      == is_in_time
+    expect may_put_shift("bo", start - 1h, shift, now) == is_in_time
   }
 }
 
@@ -156,9 +196,8 @@ test "a shift can't be added over another of its engineer's, or stretched into o
   (first, second) = (start - 1h, start + 7h)  // the starts of Bo's shifts, the second of a minute
   (starts, length) = each((first - 1h, 1h + extra), (first, 8h + extra), (second + 1m - extra, 1h))
   shift = ShiftRow { id: "new", region: "emea", length }
-  expect is_allowed("ann", state => state.shifts.put(("bo", starts), shift), start - 2h, ["bo"])
-    == (extra == 0s)
-  expect is_allowed("ann", state => state.shifts.put(("di", starts), shift), start - 2h, ["bo"])
+  expect may_put_shift("bo", starts, shift, start - 2h, bo_stays_on: true) == (extra == 0s)
+  expect may_put_shift("di", starts, shift, start - 2h, bo_stays_on: true)
 }
 
 test "a history only grows at its end, in the author's own name" {
