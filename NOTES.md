@@ -19,11 +19,12 @@
 13. One engineer's shifts never overlap.
 14. An edit of a shift that's refused changes nothing.
 15. A case is flagged `overdue` exactly when it's open and its `due` has come.
-16. Nobody is given a role above engineer before they've joined.
+16. Nobody is given a shift, or a role above engineer, before they've joined.
 
 ## Other rules
 - A shift includes its start but not its end. Back-to-back shifts count as unbroken duty.
 - A shift that's over can't be added, edited or canceled.
+- Adding or editing a shift whose engineer would be someone who hasn't joined gets 409 `not_joined`, just after the check for 409 `has_left`.
 - A shift whose start has passed starts at the moment when it's added. `bad_shift` and `shift_over` go by the times sent, and `overlap` by the shift as it would be stored.
 - Editing a shift gets 404 for an unknown id and 409 `shift_over` for one that's over, before the body is read. Then the edited shift gets a new one's checks, in their order, so an `ends` that has passed is 400 `shift_over`. It may overlap its own old times.
 - An edited shift counts once toward its engineer's 1,000 upcoming shifts. One that's under way isn't upcoming, so that limit only stops an edit that moves its start into the future, or gives it to someone else.

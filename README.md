@@ -45,6 +45,11 @@ api $admin "/reports/handovers?from=$(at -1day)&to=$(at 1day)"
 ### If the admins are lost
 Restart the server on the same data, with an `ADMIN_NAME` that nobody has had and a new `ADMIN_PASSWORD`. That adds another admin, even past the limit of 2,000 people, who can then dismiss the others. A name that's already been used adds nobody, so this can't reset a password or bring back an admin who was dismissed.
 
+### After an upgrade
+Earlier releases let someone be given shifts or a role before they'd joined. `GET /people` shows them with `has_joined` false.
+- **Their shifts still count,** as coverage and for offers, until they're canceled or given to someone else.
+- **If their role is above engineer,** their code gets 403 `bad_code` until they're made an engineer.
+
 ## The API
 Bodies are JSON, times are RFC 3339 and no later than the year 9999 in UTC, and people are named by id. Send the login's `token` as a bearer token, and an `idempotency-key` header to make a write safe to retry. An error looks like `{"error":"off_duty","message":"You aren't on duty."}`.
 
@@ -60,7 +65,7 @@ Bodies are JSON, times are RFC 3339 and no later than the year 9999 in UTC, and 
 | `PUT /people/:id/role` | managers | Gives someone below the caller a `role` up to the caller's: `engineer`, `manager` or `admin`. An admin may also lower another admin. After any other refusal, a role above `engineer` for someone who hasn't joined gets 409 `not_joined` |
 | `DELETE /people/:id` | managers | Shuts out someone below the caller, and cancels their shifts. An admin may also shut out another admin |
 | `GET /shifts` | everyone | Shifts that end after `from` (by default, now), optionally for one `engineer` |
-| `POST /shifts` | managers | `engineer`, `region`, `starts`, `ends`. If `starts` has passed, it starts now |
+| `POST /shifts` | managers | `engineer`, `region`, `starts`, `ends`. The engineer must have joined. If `starts` has passed, it starts now |
 | `PATCH /shifts/:id` | managers | Edits any of those four fields, in a shift that isn't over. If it's under way, the edit applies from now on, and the part that was worked stays. With a new engineer or region, or a start that's put off, that part is listed under a new id |
 | `DELETE /shifts/:id` | managers | Cancels what's left of a shift |
 | `GET /cases` | everyone | Open cases, urgent and oldest first. Filters: `owner`, `offered_to`, `flagged=true`, `resolved=true` |

@@ -14,6 +14,7 @@ const new_case = `{"title":"Slow","customer":"Acme","severity":"urgent"}`
 
 data Session is Json { id: Text, token: Text }
 data Row is Json { id: Text }
+data Invited is Json { id: Text, code: Text }
 data Shift is Json { id: Text, starts: Moment }
 data Entry is Json { number: Int }
 data Briefing is Json { entries: List<Entry> }
@@ -44,6 +45,15 @@ fn start() -> exec.Child {
 
 fn repeat(count: Int, send: concurrent fn() fails error.Error) {
   _ = tasks.map_index(clients, first => for _ in first..count by clients { send() })
+}
+
+// Invites someone and has them join. Returns their id.
+fn hire(api: web.Client) -> Text {
+  invitation = json.object().put("name", codec.hex(Random.bytes(8))).finish()
+  invited = api.post_json<Invited>("/people", invitation)
+  joining = json.object().put("code", invited.code).put("password", "a long password").finish()
+  _ = api.request("/join", web.Request { method: "POST", body: :json(joining) })
+  invited.id
 }
 
 fn add_shift(api: web.Client, engineer: Str, starts: Moment) -> Shift {
@@ -102,11 +112,7 @@ fn main() {
   check_refused(api, "/cases", new_case)
   check_refused(api, "/cases/{longest.id}/entries", finding)
 
-  repeat(limit - 1, () => {
-    invitation = json.object().put("name", codec.hex(Random.bytes(8))).finish()
-    _ = add_shift(api, api.post_json<Row>("/people", invitation).id, now)
-  })
-
+  repeat(limit - 1, () => { _ = add_shift(api, hire(api), now) })
   pass_on(api, longest)
   edit_shift(api, shift.id, now + 8h)
   _ = api.request("/shifts/{shift.id}", web.Request { method: "DELETE" })

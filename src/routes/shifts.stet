@@ -4,6 +4,7 @@ import json { Json }
 import server/http { Created, Reply, Request, Response, SignedIn, Staff }
 import server/saved_state { Tx }
 import server/verbs { Verbs }
+import ../access
 import ../case { Label }
 import ../rota { Shift }
 import ../span { Span }
@@ -59,6 +60,8 @@ fn check_engineer(tx: Tx, engineer: Str) {
   if member.disabled {
     fail error.conflict("That engineer has left.", code: "has_left")
   }
+
+  access.check_joined(tx, engineer)
 }
 
 fn add(manager: Staff<Text>, request: Request, new: NewShift) -> Response {
