@@ -1,6 +1,6 @@
 import json
-import server/scenarios { Reply }
-import ./scene { add_shift, hire, log_in, open_case, with_server }
+import server/scenarios { Reply, anonymous }
+import ./scene { add_shift, at, hire, hire_for, log_in, open_case, with_server }
 
 with scenarios
 
@@ -44,5 +44,33 @@ test "every route takes just the times that it can show as RFC 3339" {
     ]
 
     expect refusals == [hours_outside.has((starts, ends)); 7]
+  })
+}
+
+fn is_refused_for(reply: Reply, field: Str) -> Bool {
+  is_refused(reply) and reply.text_at("field") == field
+}
+
+test "a mistyped or empty filter is refused, once the caller has been checked" {
+  with_server(() => {
+    admin = log_in("admin")
+    (ann, mo) = (hire_for(admin, "ann", 9h, 17h), hire(admin, "mo"))
+    expect admin.put("/people/{mo.id}/role", `{"role":"manager"}`).status() == 204
+    period = "from={at(11h)}&to={at(12h)}"
+    coverage = "/reports/coverage?{period}"
+    expect mo.client.get("{coverage}&region=apac").int_at("uncovered_seconds") == 3_600
+    expect mo.client.get(coverage).int_at("uncovered_seconds") == 0
+    expect is_refused_for(mo.client.get("{coverage}&regoin=apac"), "regoin")
+    expect is_refused_for(mo.client.get("{coverage}&region="), "region")
+    expect ann.client.get("{coverage}&regoin=apac").status() == 403
+    expect anonymous().get("{coverage}&regoin=apac").status() == 401
+
+    expect is_refused_for(mo.client.get("/reports/handovers?{period}&region=apac"), "region")
+    expect is_refused_for(mo.client.get("/cases?flaged=true"), "flaged")
+    expect is_refused_for(mo.client.get("/cases?offered_to="), "offered_to")
+    expect is_refused_for(mo.client.get("/shifts?region=apac"), "region")
+    entries = "/cases/{open_case(admin, "normal")}/entries"
+    expect is_refused_for(mo.client.get("{entries}?afer=1"), "afer")
+    expect mo.client.get("/cases?cursor=").status() == 200
   })
 }
