@@ -74,3 +74,48 @@ test "a mistyped or empty filter is refused, once the caller has been checked" {
     expect mo.client.get("/cases?cursor=").status() == 200
   })
 }
+
+// Each route that has a query, and the names that README.md gives it.
+table Listing | path: Str            | names: Str {
+  cases       | "/cases"             | "owner offered_to flagged resolved cursor limit"
+  entries     | "/cases/ID/entries"  | "after limit"
+  shifts      | "/shifts"            | "from engineer cursor limit"
+  coverage    | "/reports/coverage"  | "from to region"
+  handovers   | "/reports/handovers" | "from to"
+}
+
+table good_value(name: Str) -> Str {
+  "from"                  => "2027-03-01T11:00:00Z"
+  "to"                    => "2027-03-01T12:00:00Z"
+  "flagged" or "resolved" => "true"
+  "cursor"                => ""
+  else                    => "1"
+}
+
+// Sends each name to each route, before and after all the others that it takes.
+fn check_names(names: [Str]) {
+  with_server(() => {
+    admin = log_in("admin")
+    id = open_case(admin, "normal")
+    for listing in Listing.all {
+      (path, taken) = (listing.path.replace("ID", id), listing.names.words().list())
+      for name in names {
+        others = taken.filter(it => it != name).map(it => "{it}={good_value(it)}").join("&")
+        for value in [good_value(name), ""] {
+          pair = "{name.percent_encode()}={value}"
+          is_good = taken.has(name) and (value != "" or name == "cursor")
+          for query in ["{pair}&{others}", "{others}&{pair}"] {
+            reply = admin.get("{path}?{query}")
+            expect if is_good { reply.status() == 200 } else { is_refused_for(reply, name) }
+          }
+        }
+      }
+    }
+  })
+}
+
+test "a query takes just its own route's names, and only a cursor may be empty" {
+  check_names(each(Listing.all).names.words().list())
+}
+
+test "a query's unknown name is refused, whatever it is" (name: Text) { check_names([name]) }
