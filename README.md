@@ -90,6 +90,8 @@ Bodies are JSON, times are RFC 3339 and no later than the year 9999 in UTC, and 
 
 Nothing is pushed, so engineers poll `/cases?offered_to=ID` and managers `/cases?flagged=true`. Cases, shifts and entries come 50 at a time, or up to 200 with `limit`. For more cases or shifts, pass a reply's `next` as `cursor`.
 
+Those three lists and both reports answer 400 `bad_request` to a query name that they don't take, or to an empty value, with the name in `field`. That comes after 401 and 403. Only `cursor` may be empty, which means the first page.
+
 Time lost has two parts: `catch_up_seconds` is what receivers had left to read when first asked, plus what others logged before they accepted, and `unattended_seconds` is how long cases waited with their owner off duty. `returned` counts the handovers accepted by someone who had written or acknowledged any entry when first asked, and `requested` those that had a request. An unclaimed case's offers aren't counted.
 
 ## Limits

@@ -10,7 +10,7 @@ import ../dispatch
 import ../flags { Flag }
 import ../rota
 import ../state { State, database }
-import ./inputs { PageSize, Time }
+import ./inputs { Filter, PageSize, Time }
 
 const max_open_cases = 2_000
 
@@ -99,14 +99,16 @@ fn view(state: State, id: Str, case: Case, now: Moment) -> CaseView {
   }
 }
 
-data Wanted is http.Query {
+data Wanted {
   resolved: Bool = false,
   flagged: Bool = false,
-  owner: Text?,
-  offered_to: Text?,
+  owner: Filter?,
+  offered_to: Filter?,
   cursor: Text = "",
   limit: PageSize = 50,
 }
+
+Wanted is http.Query { null_is_none = false }
 
 // Returns none if the filters leave this case out.
 fn Wanted.pick(self, take case: CaseView) -> CaseView? {
@@ -124,7 +126,8 @@ fn Wanted.pick(self, take case: CaseView) -> CaseView? {
 data Cases { cases: List<CaseView>, next: Text? }
 Cases is Json { writes_null = true }
 
-fn list(_: SignedIn<Text>, request: Request, wanted: Wanted) -> Cases {
+fn list(_: SignedIn<Text>, request: Request, query: http.Later<Wanted>) -> Cases {
+  wanted = inputs.read_query(request, query)
   now = Clock.now()
   database.read(request, state => {
     page = if wanted.resolved {

@@ -24,7 +24,8 @@ pub fn view(number: Int, entry: Entry) -> EntryView {
 data Wanted is http.Query { after: Size = 0, limit: PageSize = 50 }
 data Entries is Json { entries: List<EntryView>, total: Int, acknowledged: Int }
 
-fn list(caller: SignedIn<Text>, request: Request, id: Str, wanted: Wanted) -> Entries {
+fn list(caller: SignedIn<Text>, request: Request, id: Str, query: http.Later<Wanted>) -> Entries {
+  wanted = inputs.read_query(request, query)
   database.read(request, state => {
     _ = error.found(state.cases.get(id))
     rows = state.entries.all().under(id).after((id, wanted.after)).limit(wanted.limit)

@@ -1,6 +1,9 @@
 // Inputs that several routes read.
 import error
+import format
 import time
+import url
+import server/http
 import ../span { Span }
 
 const earliest = time.Date { year: 0, month: 1, day: 1 }.start_of_day()
@@ -28,3 +31,20 @@ pub fn window(from: Time, to: Time) -> Span {
 }
 
 pub type PageSize = Int where 1 <= it <= 200
+
+pub type Filter = Text where not it.is_empty(), "can't be empty"
+
+// The library ignores a name that the record doesn't have, so a mistyped filter would hide nothing.
+pub fn read_query<T: http.Query + Owned + http.Input>(
+  request: http.Request,
+  query: http.Later<T>,
+) -> T {
+  names = format.names_of<T, http.InQuery>() catch _ { panic("a query is read into a record") }
+  for param in url.parse_query(request.target().cut('?').1 else "") {
+    if not names.has(param.name) {
+      fail error.with_field(error.bad_request("this route doesn't take it"), param.name)
+    }
+  }
+
+  query.read()
+}

@@ -47,7 +47,9 @@ test "every route takes just the times that it can show as RFC 3339" {
   })
 }
 
+// A value with no name, as in `?=1`, is refused without a `field`.
 fn is_refused_for(reply: Reply, field: Str) -> Bool {
+  if field == "" { return is_refused(reply) and not reply.contains(`"field"`) }
   is_refused(reply) and reply.text_at("field") == field
 }
 

@@ -7,14 +7,16 @@ import ../lost_time
 import ../rota { Shift }
 import ../span { Span, covers }
 import ../state { HandoverCost, ShiftKey, State, database, longest_shift }
-import ./inputs { Time }
+import ./inputs { Filter, Time }
 
 pub fn add_routes(edit router: http.Router<Text>) {
   router.read("GET /reports/coverage", coverage)
   router.read("GET /reports/handovers", handovers)
 }
 
-data CoverageWanted is http.Query { from: Time, to: Time, region: Text? }
+data CoverageWanted { from: Time, to: Time, region: Filter? }
+CoverageWanted is http.Query { null_is_none = false }
+
 data Coverage is Json { gaps: List<Span>, uncovered_seconds: Seconds }
 
 // Whether this shift is under way. With no region, any shift counts.
@@ -66,7 +68,8 @@ fn coverage_during(state: State, window: Span, region: Text?) -> Coverage {
   Coverage { gaps, uncovered_seconds: span.total_length(gaps) }
 }
 
-fn coverage(_: Staff<Text>, request: Request, wanted: CoverageWanted) -> Coverage {
+fn coverage(_: Staff<Text>, request: Request, query: http.Later<CoverageWanted>) -> Coverage {
+  wanted = inputs.read_query(request, query)
   window = inputs.window(wanted.from, wanted.to)
   database.read(request, state => coverage_during(state, window, wanted.region))
 }
@@ -108,7 +111,8 @@ fn time_lost_during(state: State, window: Span, now: Moment) -> TimeLost {
   TimeLost { total: overall, costliest }
 }
 
-fn handovers(_: Staff<Text>, request: Request, period: Period) -> TimeLost {
+fn handovers(_: Staff<Text>, request: Request, query: http.Later<Period>) -> TimeLost {
+  period = inputs.read_query(request, query)
   (window, now) = (inputs.window(period.from, period.to), Clock.now())
   database.read(request, state => time_lost_during(state, window, now))
 }

@@ -9,7 +9,7 @@ import ../case { Label }
 import ../rota { Shift }
 import ../span { Span }
 import ../state { database, longest_shift }
-import ./inputs { PageSize, Time }
+import ./inputs { Filter, PageSize, Time }
 
 pub fn add_routes(edit router: http.Router<Text>) {
   router.read("GET /shifts", list)
@@ -25,12 +25,14 @@ fn view(shift: Shift) -> ShiftView {
   ShiftView { id: shift.id, engineer: shift.engineer, region: shift.region, starts, ends }
 }
 
-data Wanted is http.Query { from: Time?, engineer: Text?, cursor: Text = "", limit: PageSize = 50 }
+data Wanted { from: Time?, engineer: Filter?, cursor: Text = "", limit: PageSize = 50 }
+Wanted is http.Query { null_is_none = false }
 
 data Shifts { shifts: List<ShiftView>, next: Text? }
 Shifts is Json { writes_null = true }
 
-fn list(_: SignedIn<Text>, request: Request, wanted: Wanted) -> Shifts {
+fn list(_: SignedIn<Text>, request: Request, query: http.Later<Wanted>) -> Shifts {
+  wanted = inputs.read_query(request, query)
   from = wanted.from else Clock.now()
   database.read(request, state => {
     rows = state.shifts.all_by(it => it.starts).after(from - longest_shift)
