@@ -1,21 +1,13 @@
 // Runs the built server at its limits: 2,000 people, 2,000 urgent cases that all have to move at
 // once, and a history of 2,000 entries of the largest size.
-import codec
-import error
 import exec
 import json { Json }
-import settings
 import tasks
 import web
+import ./driver { Row, Shift, add_shift, hire, log_in, new_case, new_name, own_case, repeat, start }
 
 const limit = 2_000
-const clients = 20
-const new_case = `{"title":"Slow","customer":"Acme","severity":"urgent"}`
 
-data Session is Json { id: Text, token: Text }
-data Row is Json { id: Text }
-data Invited is Json { id: Text, code: Text }
-data Shift is Json { id: Text, starts: Moment }
 data Entry is Json { number: Int }
 data Briefing is Json { entries: List<Entry> }
 data Candidate is Json { person: Text }
@@ -25,46 +17,6 @@ data Tally is Json { handovers: Int }
 data CaseTally is Json { total: Tally }
 data TimeLost is Json { total: Tally, costliest: List<CaseTally> }
 data Coverage is Json { uncovered_seconds: Int }
-
-// Starts the server, and waits until it says that it's ready.
-fn start() -> exec.Child {
-  program = settings.program("PROGRAM") else panic("PROGRAM isn't set")
-  options = exec.Start {
-    output: :pipe,
-    settings: [
-      exec.EnvVar { name: "ADMIN_NAME", value: "admin" },
-      exec.EnvVar { name: "ADMIN_PASSWORD", value: "a long password" },
-    ],
-    overrides: exec.any_environment(),
-  }
-
-  :started(server) = exec.start(program, options) else panic("the server didn't start")
-  if Exec.stream(server, :output)?.next() is none { panic("the server didn't start") }
-  server
-}
-
-fn repeat(count: Int, send: concurrent fn() fails error.Error) {
-  _ = tasks.map_index(clients, first => for _ in first..count by clients { send() })
-}
-
-// Invites someone and has them join. Returns their id.
-fn hire(api: web.Client) -> Text {
-  invitation = json.object().put("name", codec.hex(Random.bytes(8))).finish()
-  invited = api.post_json<Invited>("/people", invitation)
-  joining = json.object().put("code", invited.code).put("password", "a long password").finish()
-  _ = api.request("/join", web.Request { method: "POST", body: :json(joining) })
-  invited.id
-}
-
-fn add_shift(api: web.Client, engineer: Str, starts: Moment) -> Shift {
-  shift = json.object().put("engineer", engineer).put("region", "emea")
-  api.post_json<Shift>("/shifts", shift.put("starts", starts).put("ends", starts + 8h).finish())
-}
-
-fn own_case(api: web.Client) -> Row {
-  case = api.post_json<Row>("/cases", new_case)
-  api.post_json<Row>("/cases/{case.id}/claim", `{}`)
-}
 
 fn check_refused(api: web.Client, path: Url, body: json.Whole) {
   sent = api.send(path, web.Request { method: "POST", body: :json(body) })
@@ -94,25 +46,23 @@ fn edit_shift(api: web.Client, id: Str, ends: Moment) {
 }
 
 fn main() {
-  url = settings.url("URL") else panic("URL isn't set")
-  var api = web.Client { site: web.site(url), timeout: 1m }, server = start()
-  admin = api.post_json<Session>("/login", `{"name":"admin","password":"a long password"}`)
-  api.auth = web.bearer_from_secret(copy admin.token, url)
+  var server = start()
+  (admin, api) = log_in("admin")
 
-  shift = add_shift(api, admin.id, Clock.now() - 1h)
+  shift = add_shift(api, admin, Clock.now() - 1h)
   now = shift.starts
   _ = api.post_json<Row>("/cases/{own_case(api).id}/resolve", `{}`)  // Only open cases are limited.
   longest = own_case(api)
-  repeat(limit - 1, () => { _ = own_case(api) })
+  repeat(limit - 1, _ => { _ = own_case(api) })
   finding = json.object().put("text", "x".repeat(10_000)).finish()
-  repeat(limit, () => {
+  repeat(limit, _ => {
     _ = api.post_json<Entry>("/cases/{longest.id}/entries", finding)
   })
 
   check_refused(api, "/cases", new_case)
   check_refused(api, "/cases/{longest.id}/entries", finding)
 
-  repeat(limit - 1, () => { _ = add_shift(api, hire(api), now) })
+  repeat(limit - 1, _ => { _ = add_shift(api, hire(api, new_name()), now) })
   pass_on(api, longest)
   edit_shift(api, shift.id, now + 8h)
   _ = api.request("/shifts/{shift.id}", web.Request { method: "DELETE" })
