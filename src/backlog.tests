@@ -1,6 +1,7 @@
 // Sweeps the most open cases that there can be, in a real store, after they've asked many people.
 // There are a fiftieth of the 2,000 people, and one change may write a fiftieth of the usual bytes.
 import error
+import random
 import system { FakeDisk }
 import server/members
 import server/rules
@@ -148,5 +149,65 @@ test "the clock still moves cases after a large backlog has gone unaccepted" {
     expect count_offered(bo) == 2_000
     expect count_cases((_, case) => case.owner == admin) == 1_999
     expect count_cases((_, case) => case.owner == ann) == 1
+  }
+}
+
+type Event = offers_lapse | offers_are_declined | crew_comes_later | some_leave | all_leave
+
+// Each of the crew works for a day from this time, unless they're among the first `absent`.
+fn set_rota(crew: [Text], absent: Int, starts: Duration, now: Duration) {
+  change(
+    state => for i, engineer in crew {
+      rota.cancel_all(edit state, engineer, at(now))
+      next = Shift { ..shift(engineer, starts, starts + 24h), id: "{engineer} from {now}" }
+      if i >= absent { _ = rota.add(edit state, next, at(now)) }
+    }
+  )
+}
+
+// Counts the cases whose offer is to a candidate, and hasn't lapsed. They all have the same owner.
+fn count_live_offers(now: Duration) -> Int {
+  state = database.state()
+  first = state.cases.get(backlog[0]) else panic("the backlog was built")
+  candidates = dispatch.ranked_candidates(state, backlog[0], first, at(now))
+  count_cases((_, case) => {
+    handover = case.handover else return false
+    candidates.any(it => handover.receiver == it.engineer) and handover.answer_by > at(now)
+  })
+}
+
+test "whatever happens to a whole backlog at once, the next sweep has each case offered or flagged" {
+  set_time_limit(10m)
+  declines = each(crew_size / 2, crew_size - 1)
+  var rng = random.new(declines), now = 12h
+  with saved_state.Store = open_store() {
+    owner = hire("owner")
+    var crew = build_backlog(owner, declines)
+    for _ in 0..25 {
+      rng.shuffle(edit crew)
+      match Event.all[rng.below(Event.all.size)] {
+        :offers_lapse => now += 20m
+        :offers_are_declined => decline_all(1, at(now))
+        :crew_comes_later => set_rota(crew, 0, now + 1m * (1 + rng.below(5)), now)
+        :some_leave => set_rota(crew, rng.below(crew_size), now, now)
+        :all_leave => set_rota(crew, crew_size, now, now)
+      }
+
+      // Twenty sweeps are enough to offer every case again.
+      for _ in 0..[1, 1, 20][rng.below(3)] {
+        sweep_between(now, now + sweep_period)
+        now += sweep_period
+        expect count_live_offers(now) + count_flagged(now) == backlog.size
+      }
+    }
+
+    set_rota(crew, 0, now, now)
+    sweep_between(now + 20m, now + 30m)
+    now += 30m
+    expect count_live_offers(now) == backlog.size
+
+    set_rota([owner], 0, now, now)
+    sweep_between(now, now + sweep_period)
+    expect count_cases((_, case) => case.handover is none) == backlog.size
   }
 }
