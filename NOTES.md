@@ -20,6 +20,7 @@
 14. An edit of a shift that's refused changes nothing.
 15. A case is flagged `overdue` exactly when it's open and its `due` has come.
 16. Nobody is given a shift, or a role above engineer, before they've joined.
+17. No backlog within the limits on people and cases stops a case that has to move from being offered or flagged.
 
 ## Other rules
 - A shift includes its start but not its end. Back-to-back shifts count as unbroken duty.

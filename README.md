@@ -46,6 +46,8 @@ api $admin "/reports/handovers?from=$(at -1day)&to=$(at 1day)"
 Restart the server on the same data, with an `ADMIN_NAME` that nobody has had and a new `ADMIN_PASSWORD`. That adds another admin, even past the limit of 2,000 people, who can then dismiss the others. A name that's already been used adds nobody, so this can't reset a password or bring back an admin who was dismissed.
 
 ### After an upgrade
+The first start converts any handovers that are under way, which takes about ten seconds for the largest backlog. Going back to an earlier release then needs a backup.
+
 Earlier releases let someone be given shifts or a role before they'd joined. `GET /people` shows them with `has_joined` false.
 - **Their shifts still count,** as coverage and for offers, until they're canceled or given to someone else.
 - **If their role is above engineer,** their code gets 403 `bad_code` until they're made an engineer.
@@ -106,7 +108,7 @@ The limits are 2,000 people, 2,000 open cases, 2,000 entries of 10,000 bytes in 
 These gaps apply to every row below:
 - The proofs take the library's store and sign-in on trust, and say nothing of a call that panics or that the store refuses.
 - They cover what a handler works out. That it's given the right inputs and time, and that its answer is sent as JSON, is only tested. So is who may call each route.
-- They say who may get an offer, but not that one is ever made. A job called the sweep begins handovers, makes offers and withdraws them every 30 seconds, and that's only tested. REVIEWS.md has an extreme backlog that stops it.
+- They say who may get an offer, but not that one is ever made. A job called the sweep begins handovers, makes offers and withdraws them every 30 seconds, and that's only tested.
 
 "Nothing can" means no route and no job. Those rules are in src/state.stet, and are also checked on every write. A "request" is a request to pass a case on.
 
@@ -128,5 +130,9 @@ These gaps apply to every row below:
 Two more rules are checked on every write, but aren't proved: a claimed case's handover can't end without a record of its cost, and an admin who makes a change is still an admin after it. That only an admin can dismiss or lower an admin, so that one is always left, is only tested.
 
 src/model.tests moves six cases between four engineers on generated rotas whose shifts are added, edited and canceled, with and without requests. It compares each offer, list of candidates, outcome and handover's cost with a plain model. test/largest.stet runs the built server with the most people and open cases that it allows, and the longest history in one of them.
+
+That no backlog stops the sweep is only tested. src/backlog.tests has the most open cases, with a fiftieth of the people and of the bytes that one change may write. slow/backlog.stet has 400 people in the built server. It takes about 20 minutes, so run it by hand:
+
+    stet build && PROGRAM=$PWD/tmp/main DATA=$(mktemp -d) PORT=8090 URL=http://127.0.0.1:8090 stet run slow/backlog.stet
 
 Everyone who is signed in may read every case, and the library keeps the passwords and codes.

@@ -1,7 +1,7 @@
 // Applies the policy to the stored cases: begins handovers, makes offers and calls them off. It
 // works from the state as it now is, so after any outage one sweep catches up.
 import ./case { Case, Severity }
-import ./handover { Handover }
+import ./handover { Asked, Handover }
 import ./history { Knowledge, acknowledged, time_left }
 import ./lost_time
 import ./policy { Bench, Candidate, ComingOn, Plan }
@@ -11,7 +11,9 @@ import ./state { State }
 
 pub const sweep_period = 30s
 
-// Other writers wait for a sweep, so any more offers than this are left for the next one.
+// Other writers wait for a sweep, so any more offers than this are left for the next one. It also
+// keeps a sweep within what one change may write, since only an offer writes a row that can be
+// large.
 const max_offers_per_sweep = 100
 
 // Returns none for a case that's unclaimed or resolved.
@@ -63,9 +65,14 @@ fn hand_over(edit state: State, moving: [(Text, Plan?)], now: Moment) {
     available = bench.candidates(case.owner, plan, now)
     var handover = case.handover else Handover(now)
     handover.withdraw_stale_offer(available, now)
+    if handover.receiver is not none {
+      if case.handover != handover { state.cases.put(id, Case { ..case, handover }) }
+      continue
+    }
 
     // This comes before a new round, which would forget that they've been asked.
-    has_failed = case.named() is some(person) and handover.has_given_up_on(person, available)
+    var round = asked_in_round(state, id, handover)
+    has_failed = case.named() is some(person) and handover.has_given_up_on(person, round, available)
     if has_failed {
       case.end_request(:failed)
       if plan is not some(:moves(_)) {
@@ -74,8 +81,8 @@ fn hand_over(edit state: State, moving: [(Text, Plan?)], now: Moment) {
       }
     }
 
-    handover.begin_round_if_due(available, now)
-    if handover.can_make_offer(available) {
+    handover.begin_round_if_due(edit round, available, now)
+    if available.has_anyone_but(round) {
       waiting.push(Waiting {
         id,
         severity: case.severity,
@@ -99,11 +106,28 @@ fn hand_over(edit state: State, moving: [(Text, Plan?)], now: Moment) {
 // Use this for any edit that may end a handover, so that its cost is recorded.
 pub fn save(edit state: State, id: Str, take case: Case, now: Moment) {
   lost_time.record(edit state, id, stored_case(state, id), case, now)
+  if case.handover is none { state.asked.remove(id) }
   state.cases.put(id, case)
 }
 
 fn stored_case(state: State, id: Str) -> Case {
   state.cases.get(id) else panic("cases are never deleted")
+}
+
+spec fn was_asked(state: State, id: Str, handover: Handover, engineer: Str) -> Bool {
+  state.asked.row(id) is some(asked) and any turn in 0..asked.in_turn.size {
+    turn < handover.turns and asked.in_turn[turn] == engineer
+  }
+}
+
+fn asked_in_round(state: State, id: Str, handover: Handover) -> Set<Text> {
+  claim every engineer: Text {
+    result.has(engineer) == was_asked(state, id, handover, engineer)
+  }
+
+  if handover.turns == 0 { return Set() }
+  state.asked.read(id, asked => Set.of(asked.in_turn[..handover.turns]))
+    else panic("each offer notes whom it asked")
 }
 
 fn bench_at(state: State, now: Moment) -> Bench {
@@ -134,12 +158,12 @@ fn make_offer(edit state: State, id: Str, available: ComingOn, now: Moment) {
     and was.handover is some(search)
     and state.cases.row(id)?.handover?.receiver is some(receiver)
     and available.has(receiver)
-    and not search.asked.has(receiver)
+    and not was_asked(old state, id, search, receiver)
     and if was.request is some(request) and request.outcome is none and request.to is some(named) {
       receiver == named
     } else {
       every other: Text {
-        if available.has(other) and not search.asked.has(other) {
+        if available.has(other) and not was_asked(old state, id, search, other) {
           is_as_good(old state, id, was.severity, receiver, other)
         }
       }
@@ -149,13 +173,14 @@ fn make_offer(edit state: State, id: Str, available: ComingOn, now: Moment) {
   severity = case.severity
   var handover = case.handover else panic("a case that waits for an offer has a handover")
   knowledge = history.knowledge(state, id)
-  var unasked = available.all_but(handover.asked)
+  round = asked_in_round(state, id, handover)
+  var unasked = available.all_but(round)
   if case.named() is some(person) { unasked.retain(((engineer, _)) => engineer == person) }
   candidates = assess(state, unasked, severity, knowledge)
 
   prove every candidate in candidates {
     available.has(candidate.engineer)
-      and not handover.asked.has(candidate.engineer)
+      and not round.has(candidate.engineer)
       and candidate.load == load(state, candidate.engineer, severity)
       and candidate.catch_up
         == time_left(state, id, candidate.engineer, acknowledged(state, id, candidate.engineer))
@@ -163,7 +188,10 @@ fn make_offer(edit state: State, id: Str, available: ComingOn, now: Moment) {
 
   chosen = policy.best(candidates) else panic("a case only waits if someone is left to ask")
   bookmark = history.bookmark(state, id, chosen.engineer)
-  handover.offer_to(chosen.engineer, bookmark, knowledge.known.has(chosen.engineer), available, now)
+  knows_case = knowledge.known.has(chosen.engineer)
+  var asked = state.asked.get(id) else Asked {}
+  handover.offer_to(edit asked, chosen.engineer, bookmark, knows_case, available, now)
+  state.asked.put(id, asked)
   state.cases.put(id, Case { ..case, handover })
 }
 

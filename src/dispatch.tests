@@ -115,11 +115,8 @@ test "a handover that an earlier release began is a return if its receiver wrote
   var state = State {}
   _ = history.log(edit state, "c", "ann", "x".repeat(500), at(10h))
   _ = history.log(edit state, "c", "bo", "x".repeat(500), wrote_at)
-  handover = Handover {
-    ..Handover(at(16h + 30m)),
-    receiver: "bo",
-    read_when_asked: Map.of_pairs([("bo", 0)]),
-  }
+  handover = Handover { ..Handover(at(16h + 30m)), receiver: "bo", turns: 1 }
+  state.asked.put("c", Asked { in_turn: ["bo"], read_when_asked: Map.of_pairs([("bo", 0)]) })
 
   var case = Case { ..new_case("ann", :urgent), handover }
   state.cases.put("c", case)

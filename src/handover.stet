@@ -1,4 +1,5 @@
 // The search for a case's next owner. It asks one engineer at a time, in rounds.
+import server/store
 import ./policy { ComingOn }
 import ./span { Span }
 
@@ -6,9 +7,18 @@ const time_to_answer = 15m
 
 pub data Handover {
   since: Moment,
-  receiver: Text? = none,    // who it's offered to
-  answer_by: Moment,         // With no receiver, it's the earliest time for a new round.
-  asked: Set<Text> = Set(),  // in this round
+  receiver: Text? = none,       // who it's offered to
+  answer_by: Moment,            // With no receiver, it's the earliest time for a new round.
+  turns: Size = 0,              // how many have been asked in this round
+  was_requested: Bool = false,  // It has had a request, which may have ended.
+  unmoved: Asked? = none,       // An earlier release kept this here. See upgrade.stet.
+}
+
+// The people whom a handover has asked. That may be everyone, and a sweep may rewrite every case,
+// so this is stored apart from its case. It's only written when an offer is made.
+pub data Asked {
+  // This round's are the first `Handover.turns` of these, and any receiver is the last of those.
+  in_turn: List<Text> = [],
 
   // Each receiver's bookmark when they were first asked, so that what they read before accepting
   // still counts as catching up.
@@ -16,8 +26,6 @@ pub data Handover {
 
   // Whether they had written or acknowledged any entry by then. An earlier release didn't note it.
   knew_when_asked: Map<Text, Bool> = Map(),
-
-  was_requested: Bool = false,  // It has had a request, which may have ended.
 }
 
 pub fn Handover.new(now: Moment) -> Handover { Handover { since: now, answer_by: now } }
@@ -44,7 +52,7 @@ pub fn Handover.withdraw_stale_offer(edit self, available: ComingOn, now: Moment
     // Their shifts may have changed since the offer was made.
     @fit_deadline_to(available.stints_to_accept_in(receiver), now)
   } else {
-    _ = @asked.swap_remove(receiver)
+    @turns -= 1  // They no longer count as asked.
     @answer_by = now
   }
 
@@ -53,28 +61,38 @@ pub fn Handover.withdraw_stale_offer(edit self, available: ComingOn, now: Moment
 
 // Once everyone has been asked, they're all asked again. That waits a while after a refusal,
 // so that a case doesn't come straight back to someone who has just declined it.
-pub fn Handover.begin_round_if_due(edit self, available: ComingOn, now: Moment) {
-  if now >= @answer_by and not available.has_anyone_but(@asked) { @asked.clear() }
+pub fn Handover.begin_round_if_due(
+  edit self,
+  edit round: Set<Text>,
+  available: ComingOn,
+  now: Moment,
+) {
+  if now >= @answer_by and not available.has_anyone_but(round) {
+    @turns = 0
+    round.clear()
+  }
 }
 
 // Withdraws any offer, and begins a new round at once.
 pub fn Handover.start_over(edit self, now: Moment) {
   @receiver = none
   @answer_by = now
-  @asked.clear()
+  @turns = 0
 }
 
 // Whether the engineer has declined, run out of time or stopped being available.
-pub fn Handover.has_given_up_on(self, engineer: Str, available: ComingOn) -> Bool {
-  not available.has(engineer) or (@asked.has(engineer) and @receiver != engineer)
-}
-
-pub fn Handover.can_make_offer(self, available: ComingOn) -> Bool {
-  @receiver is none and available.has_anyone_but(@asked)
+pub fn Handover.has_given_up_on(
+  self,
+  engineer: Str,
+  round: Set<Text>,
+  available: ComingOn,
+) -> Bool {
+  not available.has(engineer) or (round.has(engineer) and @receiver != engineer)
 }
 
 pub fn Handover.offer_to(
   edit self,
+  edit asked: Asked,
   engineer: Str,
   bookmark: Int,
   knows_case: Bool,
@@ -84,14 +102,53 @@ pub fn Handover.offer_to(
   @receiver = engineer
   @answer_by = now + time_to_answer
   @fit_deadline_to(available.stints_to_accept_in(engineer), now)
-  @asked.add(engineer)
-  if not @read_when_asked.has(engineer) {
-    @read_when_asked[engineer] = bookmark
-    @knew_when_asked[engineer] = knows_case
+  asked.in_turn.truncate(@turns)
+  asked.in_turn.push(engineer)
+  @turns = asked.in_turn.size
+  if not asked.read_when_asked.has(engineer) {
+    asked.read_when_asked[engineer] = bookmark
+    asked.knew_when_asked[engineer] = knows_case
   }
 }
 
 pub fn Handover.decline(edit self, now: Moment) {
   @receiver = none
   @answer_by = now + time_to_answer
+}
+
+data HandoverV1 {
+  since: Moment,
+  receiver: Text? = none,
+  answer_by: Moment,
+  asked: Set<Text> = Set(),
+  read_when_asked: Map<Text, Int> = Map(),
+  knew_when_asked: Map<Text, Bool> = Map(),
+  was_requested: Bool = false,
+}
+
+pub HandoverV1 is store.Row
+
+pub Handover is store.Row {
+  version = 2
+
+  fn upgrade(take old: HandoverV1) -> Handover {
+    var in_turn = old.asked.keys()
+    if old.receiver is some(receiver) {
+      in_turn.retain(engineer => engineer != receiver)
+      in_turn.push(receiver)
+    }
+
+    Handover {
+      since: old.since,
+      receiver: old.receiver,
+      answer_by: old.answer_by,
+      turns: in_turn.size,
+      was_requested: old.was_requested,
+      unmoved: Asked {
+        in_turn,
+        read_when_asked: old.read_when_asked,
+        knew_when_asked: old.knew_when_asked,
+      },
+    }
+  }
 }

@@ -28,9 +28,10 @@ pub fn record(edit state: State, id: Str, before: Case, after: Case, now: Moment
       and cost.was_requested == ended.was_requested
       and if after.owner is some(receiver) and before.owner != receiver {
         cost.to == receiver
-          and ended.read_when_asked.get(receiver) is some(known)
+          and (old state).asked.row(id) is some(asked)
+          and asked.read_when_asked.get(receiver) is some(known)
           and cost.catch_up == history.time_left(old state, id, receiver, known)
-          and match ended.knew_when_asked.get(receiver) {
+          and match asked.knew_when_asked.get(receiver) {
             some(knew) => cost.is_return == knew
             none => cost.is_return
               == (known > 0 or history.has_written_by(old state, id, receiver, ended.since))
@@ -50,13 +51,14 @@ pub fn record(edit state: State, id: Str, before: Case, after: Case, now: Moment
   if after.handover is not none { return }
   var cost = cost_so_far(state, before, now) else return
   if after.owner is some(receiver) and receiver != cost.from {
-    read_count = before.handover?.read_when_asked.get(receiver)
-      else panic("only someone who was asked can accept")
+    notes = state.asked.get(id)
+    read_count =
+      notes?.read_when_asked.get(receiver) else panic("only someone who was asked can accept")
     cost.to = receiver
     cost.catch_up = history.catch_up(state, id, receiver, read_count)
 
     // If an earlier release asked them, the time isn't known, so go by when the handover began.
-    cost.is_return = before.handover?.knew_when_asked.get(receiver)
+    cost.is_return = notes?.knew_when_asked.get(receiver)
       else (read_count > 0 or history.has_written_by(state, id, receiver, cost.since))
   }
 

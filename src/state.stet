@@ -3,6 +3,7 @@ import server/saved_state { Tx }
 import server/store
 import ./access { Role }
 import ./case { Case, Label, PassRequest }
+import ./handover { Asked }
 import ./history
 import ./rota
 
@@ -71,6 +72,7 @@ pub type State {
   pub shifts: store.Table<ShiftKey, ShiftRow, store.InMemory, ShiftIndexes> = store.Table(),
   pub entries: store.Table<EntryKey, Entry> = store.Table(),
   pub bookmarks: store.Table<(Text, Text), Int> = store.Table(),  // by case and reader
+  pub asked: store.Table<Text, Asked> = store.Table(),  // by case, while its handover is under way
 
   // The handovers that have ended, by case and number. One that's under way is part of its case.
   pub handovers: store.Table<(Text, Int), HandoverCost, store.InMemory, HandoverIndexes> =
@@ -89,7 +91,7 @@ pub State is saved_state.Stored {
 
   fn rules(before: State, after: State, edit tx: Tx) {
     // A new table won't compile until it's listed here.
-    State { cases, shifts, entries, bookmarks, handovers, inviters } = after
+    State { cases, shifts, entries, bookmarks, asked: _, handovers, inviters } = after
 
     owners_stay =
       cases.all_changes(before.cases, (_, was, now) => is_fair_to_owner(was, now, tx.user_id))

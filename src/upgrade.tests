@@ -6,15 +6,39 @@ import server/http { Anyone, NoLimit, Request, Response, Staff }
 import server/members
 import server/password_reset
 import server/saved_state
-import server/scenarios { send_sigterm, start }
+import server/scenarios { anonymous, kill, send_sigterm, start }
 import server/store
 import server/verbs { Verbs }
 import ./access { Role }
+import ./case { Severity }
 import ./main
-import ./routes/scene { at, hire, is_refused, join, log_in, set_clock, try_log_in }
+import ./routes/scene {
+  Person, add_shift, at, hire, is_refused, join, log_finding, log_in, read_through, set_clock,
+  sweep_at, try_log_in,
+}
 import ./state { ShiftKey, ShiftRow }
 
+data OldHandover {
+  since: Moment,
+  receiver: Text? = none,
+  answer_by: Moment,
+  asked: Set<Text> = Set(),
+  read_when_asked: Map<Text, Int> = Map(),
+  knew_when_asked: Map<Text, Bool> = Map(),
+  was_requested: Bool = false,
+}
+
+data OldCase is Json {
+  title: Text,
+  customer: Text,
+  severity: Severity,
+  opened_at: Moment,
+  owner: Text? = none,
+  handover: OldHandover? = none,
+}
+
 type OldState {
+  cases: store.Table<Text, OldCase> = store.Table(),
   shifts: store.Table<ShiftKey, ShiftRow> = store.Table(),
   inviters: store.Table<Text, Text> = store.Table(),
 }
@@ -47,9 +71,21 @@ fn old_invite(admin: Staff<Text>, request: Request, sent: Invitation) -> Respons
   response.with_token("code", code)
 }
 
+fn old_put_case(admin: Staff<Text>, request: Request, id: Str, case: OldCase) -> Response {
+  old_database.write(request, admin, (state, _) => {
+    state.cases.put(id, case)
+    http.empty(204)
+  })
+}
+
 fn old_routes(edit router: http.Router<Text>) {
+  router.write("PUT /cases/:id", old_put_case)
   router.write("POST /people", old_invite)
   router.with(members.slow, group => {
+    group.write("POST /sign-up", (_: Anyone<NoLimit>, request: Request) => {
+      members.sign_up_by_name(request, old_database)
+    })
+
     group.write("POST /login", (_: Anyone<NoLimit>, request: Request) => {
       members.log_in_by_name(request, old_database)
     })
@@ -122,5 +158,55 @@ test "an invitee's shifts count until they're given away or canceled" with scena
     set_clock(canceled_at)
     expect admin.delete("/shifts/late").status() == 204
     expect admin.get("/shifts?engineer={di}").int_at("shifts.size") == 0
+  })
+}
+
+fn sign_up(name: Str) -> Person {
+  login = json.object().put("name", name).put("password", "{name} passphrase").finish()
+  Person { id: anonymous().post("/sign-up", login).text_at("id"), client: log_in(name) }
+}
+
+test "a handover that's under way keeps its round, and what each receiver knew" with scenarios {
+  with_old_release(() => {
+    admin = log_in("admin")
+    (ann, bo, cy, ed) = (sign_up("ann"), sign_up("bo"), sign_up("cy"), sign_up("ed"))
+    handover = OldHandover {
+      since: at(9h),
+      receiver: cy.id,
+      answer_by: at(9h + 15m),
+      asked: Set.of([bo.id, cy.id]),
+      read_when_asked: Map.of_pairs([(bo.id, 1), (cy.id, 0)]),
+      knew_when_asked: Map.of_pairs([(bo.id, true), (cy.id, false)]),
+      was_requested: true,
+    }
+
+    case = OldCase {
+      title: "Slow",
+      customer: "Acme",
+      severity: :urgent,
+      opened_at: at(8h),
+      owner: ann.id,
+      handover,
+    }
+
+    expect admin.put("/cases/c", json.encode(case)).status() == 204
+    upgrade()
+
+    for i, person in [bo, cy, ed] {  // Whoever stays longest is asked first.
+      expect add_shift(admin, person, 9h, 20h - 1h * i).status() == 201
+    }
+
+    for _ in 0..3 { log_finding(ann.client, "c", "x".repeat(500)) }
+    expect read_through(bo, "c", 3).status() == 200
+    expect cy.client.post("/cases/c/decline", "").text_at("offered_to") == ed.id
+    kill()
+    start([])
+    expect ed.client.post("/cases/c/decline", "").json_at("offered_to") == "null"
+    sweep_at(9h + 16m)
+    expect bo.client.post("/cases/c/accept", "").status() == 200
+
+    report = admin.get("/reports/handovers?from={at(9h)}&to={at(9h + 1ms)}")
+    expect report.int_at("total.catch_up_seconds") == 120
+    expect report.int_at("total.returned") == 1 and report.int_at("total.requested") == 1
   })
 }
