@@ -45,6 +45,9 @@ api $admin "/reports/handovers?from=$(at -1day)&to=$(at 1day)"
 ### If the admins are lost
 Restart the server on the same data, with an `ADMIN_NAME` that nobody has had and a new `ADMIN_PASSWORD`. That adds another admin, even past the limit of 2,000 people, who can then dismiss the others. A name that's already been used adds nobody, so this can't reset a password or bring back an admin who was dismissed.
 
+### Backing up
+Stop the server cleanly, with SIGTERM, wait for it to exit, and copy the whole data folder. **A copy made in any other way may load with findings missing.**
+
 ### After an upgrade
 The first start converts any handovers that are under way, which takes about ten seconds for the largest backlog. Going back to an earlier release then needs a backup.
 
@@ -116,7 +119,7 @@ These gaps apply to every row below:
 |-|-|-|
 | Owners | Nothing can take a claimed case from its owner, except the person it's offered to, for themselves. Nobody claims or accepts a case while off duty. Nobody accepts one if their unbroken duty ends before the owner's, unless a request stands and they have over 30 minutes left. | That they can only take it by the accept route, and that a valid claim or acceptance goes through. |
 | Requests | While a request names someone, nothing can offer the case to anyone else. Nothing can change a case's owner by making a request. When the owner does change, a standing request ends as `accepted`, or possibly as `canceled` if the case was unclaimed. | Which of those an unclaimed case gets, and when a request fails. That a case that still has to move goes to those coming on, however its request ends. |
-| Flags | An open urgent case shows `owner_off_duty` exactly when its owner has no shift at that moment, and `unclaimed` exactly when it has no owner. A case shows `overdue`, as its last flag, exactly when it's open and its `due` has come. The `flagged` filter, used alone, hides no flagged case. | `no_receiver`, the other filters, and that a list's pages reach every case. |
+| Flags | An open urgent case shows `owner_off_duty` exactly when its owner has no shift at that moment, and `unclaimed` exactly when it has no owner. A case shows `overdue`, as its last flag, exactly when it's open and its `due` has come. The `flagged` filter, used alone, hides no flagged case. | `no_receiver`, the other filters, refusing unknown or empty ones, and that a list's pages reach every case. |
 | Handovers | A handover lists exactly the entries that its receiver has neither written nor acknowledged, once each and in order, with their text, author and time. Its catching up is the reading time of just those entries. | The estimate of one entry's reading time, the list of readers, and the pages of the history. |
 | Candidates | Those coming on for an absence are exactly those who could start during it and stay over 30 minutes, within 15 minutes of the first who could. If a case is unclaimed, or its owner has over 30 minutes left, its candidates are exactly the others who have over 30 minutes left. Both go by the next 96 hours of the rota. | That each case's search is given the right rota and absence, and the list that `/candidates` shows. |
 | Offers | An offer goes to the person whom a standing request names. Otherwise it goes to the freest candidate not yet asked, and among equals to the one with the least catching up. | Counting how free someone is, further ties, the order of several cases, deadlines and rounds. |
@@ -125,9 +128,9 @@ These gaps apply to every row below:
 | Coverage | The report's gaps are exactly the moments of the period that no shift covers, in the region if one is given. Nothing can change who was on duty, or in which region, at a moment that has passed by the server's clock. | The sum in `uncovered_seconds`, and the start that a backdated shift gets. |
 | Shifts | Nothing can make one engineer's shifts overlap. An edit keeps the shift's id, and stores the engineer, region and times that it's given, apart from any time that has passed. It changes no case and no other existing shift. If it's refused as `shift_over`, `overlap` or `too_many_shifts`, it changes nothing. | Filling in the fields that were left out, which edits are refused and in what order, and that the other refusals change nothing. That an edit frees the old times and adds no other duty, and when a shift that's under way keeps its start. |
 | Time lost | The record of an accepted handover names its receiver. Its catching up, and whether it's `returned`, go by a note of what they knew when first asked, and their own findings add no time. One that's called off has no catching up, and isn't `returned`. Nothing can change a record. | That the note is right, and that each way of ending a handover makes its record like this. `requested`, unattended time, handovers still under way, leaving out unclaimed cases, and the report's periods and sums. |
-| Invitations | Nothing can record an invitation in another's name. | That each invitation's sender is recorded, and that its code only works while they're a manager or an admin. |
+| Invitations | Nothing can record an invitation in another's name. | That each invitation's sender is recorded, and that its code only works while they're a manager or an admin, and for an engineer's account. |
 
-Two more rules are checked on every write, but aren't proved: a claimed case's handover can't end without a record of its cost, and an admin who makes a change is still an admin after it. That only an admin can dismiss or lower an admin, so that one is always left, is only tested.
+Four more rules are checked on every write, but aren't proved: nobody is given a shift before they've joined, nobody is given a role above engineer before then, a claimed case's handover can't end without a record of its cost, and an admin who makes a change is still an admin after it. That only an admin can dismiss or lower an admin, so that one is always left, is only tested.
 
 src/model.tests moves six cases between four engineers on generated rotas whose shifts are added, edited and canceled, with and without requests. It compares each offer, list of candidates, outcome and handover's cost with a plain model. test/largest.stet runs the built server with the most people and open cases that it allows, and the longest history in one of them.
 

@@ -53,3 +53,9 @@ I saw each of these. None breaks a rule in SPEC.md, README.md or NOTES.md, but t
 11. **May any engineer make an unclaimed urgent case normal?** Cy, who is off duty and didn't open it, does so. Its `unclaimed` flag goes, and the case doesn't show that it was ever urgent, or who changed it. README.md allows this, and it's much like question 4.
 12. **Should a report refuse a filter that it doesn't know?** Nobody works in apac, but `/reports/coverage?regoin=apac&…` gets 200 with the coverage of all regions together, so apac looks staffed. An empty `region=` is ignored too, and an empty `offered_to=` lists every case. An unknown field in a body gets 400.
 13. **Should README.md say how to back up the data?** I killed the server after 200 confirmed findings, and cut its journal in half, as an interrupted copy might. It started with 95, and logged only that it had dropped 630 bytes. After a clean stop, the same damage is refused at startup, with the number of writes lost. That's how the library's store works, and README.md doesn't mention backups.
+
+## 2027-01-09, what the owner decided
+Nothing above is still open.
+- **Fixed:** the first review's bug, and questions 1, 9, 10 and 12. Question 8 no longer arises, since an invitee can't be made an admin.
+- **Written down, with no change in behavior:** questions 3 and 7 in NOTES.md, and 13 in README.md.
+- **Left as they are:** questions 2, 4, 5, 6 and 11.
