@@ -49,7 +49,7 @@ Restart the server on the same data, with an `ADMIN_NAME` that nobody has had an
 Stop the server cleanly, with SIGTERM, wait for it to exit, and copy the whole data folder. **A copy made in any other way may load with findings missing.**
 
 ### After an upgrade
-The first start converts any handovers that are under way, which takes about ten seconds for the largest backlog. Going back to an earlier release then needs a backup.
+The first start converts any handovers that are under way, which takes about ten seconds more for the largest backlog. Going back to an earlier release then needs a backup.
 
 Earlier releases let someone be given shifts or a role before they'd joined. `GET /people` shows them with `has_joined` false.
 - **Their shifts still count,** as coverage and for offers, until they're canceled or given to someone else.

@@ -34,7 +34,7 @@ pub type PageSize = Int where 1 <= it <= 200
 
 pub type Filter = Text where not it.is_empty(), "can't be empty"
 
-// The library ignores a name that the record doesn't have, so a mistyped filter would hide nothing.
+// Read every query with this. It refuses an unknown name, which the library would ignore.
 pub fn read_query<T: http.Query + Owned + http.Input>(
   request: http.Request,
   query: http.Later<T>,
