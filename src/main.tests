@@ -4,15 +4,15 @@ import server/access_test { Customer }
 import server/request_search
 import server/scenarios
 import ./routes/scene {
-  add_shift, at, hire, hire_for, log_finding, log_in, open_case, own_case, read_through,
+  add_shift, at, hire, hire_as, hire_for, log_finding, log_in, open_case, own_case, read_through,
   with_server,
 }
 
 // Makes a team whose leaver had three cases: one is accepted, one declined and one still on offer.
 fn set_up_team(name: Str) -> Customer {
   admin = log_in("admin")
-  (manager, leaver) = (hire(admin, "{name}-manager"), hire_for(admin, "{name}-leaver", 9h, 17h))
-  expect admin.put("/people/{manager.id}/role", `{"role":"manager"}`).status() == 204
+  manager = hire_as(admin, "{name}-manager", :manager)
+  leaver = hire_for(admin, "{name}-leaver", 9h, 17h)
   engineer = hire_for(manager.client, name, 9h, 17h)
   ids = [0, 1, 2].map(_ => own_case(leaver, "urgent"))
   for id in ids {

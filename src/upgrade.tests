@@ -13,8 +13,8 @@ import ./access { Role }
 import ./case { Severity }
 import ./main
 import ./routes/scene {
-  Person, add_shift, at, hire, is_refused, join, log_finding, log_in, read_through, set_clock,
-  sweep_at, try_log_in,
+  Person, add_shift, at, give_role, hire, is_refused, join, log_finding, log_in, read_through,
+  set_clock, sweep_at, try_log_in,
 }
 import ./state { ShiftKey, ShiftRow }
 
@@ -135,7 +135,7 @@ test "an invitee who was given a higher role can't join until they're an enginee
     people = admin.get("/people")
     expect people.text_at("people.1.role") == role
     expect people.json_at("people.1.has_joined") == "false"
-    expect admin.put("/people/{invited.text_at("id")}/role", `{"role":"engineer"}`).status() == 204
+    expect give_role(admin, invited.text_at("id"), :engineer).status() == 204
     expect join("di", invited.text_at("code")).status() == 204
     expect try_log_in("di").text_at("role") == "engineer"
   })

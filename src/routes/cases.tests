@@ -1,7 +1,10 @@
 import json
 import tasks
 import server/scenarios { TestClient, anonymous }
-import ./scene { at, hire, hire_for, log_in, open_case, own_case, set_clock, sweep_at, with_server }
+import ./scene {
+  at, give_role, hire, hire_for, is_refused, log_in, open_case, own_case, set_clock, sweep_at,
+  with_server,
+}
 
 with scenarios
 
@@ -53,7 +56,7 @@ test "an urgent case is flagged until it's claimed, and as soon as its owner is 
     ann = hire_for(admin, "ann", 10h, 17h)
     case = "/cases/{open_case(admin, "urgent")}"
     expect admin.get(case).json_at("flags") == `["unclaimed"]`
-    expect ann.client.post("{case}/claim", "").text_at("error") == "off_duty"
+    expect is_refused(ann.client.post("{case}/claim", ""), 409, "off_duty")
 
     set_clock(10h)
     expect ann.client.post("{case}/claim", "").json_at("flags") == "[]"
@@ -74,7 +77,7 @@ test "anyone may escalate a case, but only its owner or a manager may edit or re
     expect admin.patch(case, `{"owner":"me"}`).status() == 400
     expect admin.patch(case, `{"severity":"normal"}`).text_at("severity") == "normal"
     expect ann.client.post("{case}/resolve", "").text_at("owner") == ann.id
-    expect bo.client.post("{case}/escalate", "").text_at("error") == "resolved"
+    expect is_refused(bo.client.post("{case}/escalate", ""), 409, "resolved")
   })
 }
 
@@ -84,7 +87,7 @@ test "any manager may resolve a claimed case, and anyone an unclaimed one" {
     (ann, bo) = (hire_for(admin, "ann", 9h, 17h), hire(admin, "bo"))
     (unclaimed, claimed) = (open_case(ann.client, "urgent"), own_case(ann, "urgent"))
     expect bo.client.post("/cases/{unclaimed}/resolve", "").status() == 200
-    expect admin.put("/people/{bo.id}/role", `{"role":"manager"}`).status() == 204
+    expect give_role(admin, bo.id, :manager).status() == 204
     expect bo.client.post("/cases/{claimed}/resolve", "").status() == 200
     expect listed(admin, "resolved=true") == [claimed, unclaimed]
   })

@@ -1,6 +1,6 @@
 import tasks
 import server/scenarios { TestClient, kill, start }
-import ./scene { hire, log_finding, log_in, open_case, read_through, with_server }
+import ./scene { hire, is_refused, log_finding, log_in, open_case, read_through, with_server }
 
 with scenarios
 
@@ -73,7 +73,7 @@ test "the history comes 50 entries at a time, and is closed but kept once its ca
     expect admin.post("/cases/{id}/resolve", "").status() == 200
 
     path = "/cases/{id}/entries"
-    expect admin.post(path, `{"text":"too late"}`).text_at("error") == "resolved"
+    expect is_refused(admin.post(path, `{"text":"too late"}`), 409, "resolved")
     for (query, first, size) in [("", 1, 50), ("?after=50", 51, 2), ("?limit=51", 1, 51)] {
       page = admin.get("{path}{query}")
       expect page.int_at("entries.size") == size and page.int_at("total") == 52

@@ -1,8 +1,8 @@
 import tasks
 import server/scenarios { kill, start, wait }
 import ./scene {
-  add_shift, at, hire, hire_for, is_about, log_finding, log_in, own_case, read_through, set_clock,
-  sweep_at, with_server,
+  add_shift, at, hire, hire_for, is_about, is_refused, log_finding, log_in, own_case, read_through,
+  set_clock, sweep_at, with_server,
 }
 
 with scenarios
@@ -146,8 +146,7 @@ test "a receiver can't accept just before a break that the owner would have cove
       (16h + 55m, bo, "off_duty"),
     ] {
       sweep_at(time)
-      refused = person.client.post("{case}/accept", "")
-      expect refused.status() == 409 and refused.text_at("error") == code
+      expect is_refused(person.client.post("{case}/accept", ""), 409, code)
       waiting = admin.get(case)
       expect waiting.text_at("owner") == ann.id and waiting.json_at("flags") == "[]"
       expect admin.get("{case}/handover").body == offer.body
@@ -242,7 +241,7 @@ test "a case follows daylight, and comes back to the engineer who knows it" {
       log_finding(owner.client, id, "clue")
       sweep_at(time - 30m)
       expect receiver.client.get("/cases/{id}/handover").int_at("entries.size") == unread
-      expect receiver.client.post("/cases/{id}/accept", "").text_at("error") == "off_duty"
+      expect is_refused(receiver.client.post("/cases/{id}/accept", ""), 409, "off_duty")
 
       set_clock(time)
       waiting = admin.get("/cases/{id}")
@@ -289,9 +288,9 @@ test "a declined case goes to the next engineer at once, and is flagged if all d
     (bo, cy) = (hire_for(admin, "bo", 16h, 26h), hire_for(admin, "cy", 16h, 25h))
     case = "/cases/{own_case(ann, "urgent")}"
     sweep_at(16h + 30m)
-    expect cy.client.post("{case}/decline", "").text_at("error") == "not_offered"
+    expect is_refused(cy.client.post("{case}/decline", ""), 409, "not_offered")
     expect bo.client.post("{case}/decline", "").text_at("offered_to") == cy.id
-    expect bo.client.post("{case}/accept", "").text_at("error") == "not_offered"
+    expect is_refused(bo.client.post("{case}/accept", ""), 409, "not_offered")
     expect cy.client.post("{case}/decline", "").json_at("flags") == `["no_receiver"]`
 
     sweep_at(16h + 46m)

@@ -1,6 +1,8 @@
 import json
 import server/scenarios { Reply, anonymous }
-import ./scene { add_shift, at, hire, hire_for, log_in, open_case, with_server }
+import ./scene {
+  add_shift, at, hire, hire_as, hire_for, is_refused, log_in, open_case, with_server,
+}
 
 with scenarios
 
@@ -18,9 +20,7 @@ const hours_outside = [
   ("+019999-01-01T00:00:00Z", "+019999-01-01T01:00:00Z"),
 ]
 
-fn is_refused(reply: Reply) -> Bool {
-  reply.status() == 400 and reply.text_at("error") == "bad_request"
-}
+fn is_bad_request(reply: Reply) -> Bool { is_refused(reply, 400, "bad_request") }
 
 test "every route takes just the times that it can show as RFC 3339" {
   (starts, ends) = each(hours_within[..] + hours_outside)
@@ -32,15 +32,17 @@ test "every route takes just the times that it can show as RFC 3339" {
     stored = "/shifts/{add_shift(admin, ann, 10h, 11h).text_at("id")}"
     period = "from={starts.percent_encode()}&to={ends.percent_encode()}"
     refusals = [
-      [starts, ends].any(due => is_refused(admin.post("/cases", case.put("due", due).finish()))),
       [starts, ends].any(
-        due => is_refused(admin.patch("/cases/{id}", json.object().put("due", due).finish()))
+        due => is_bad_request(admin.post("/cases", case.put("due", due).finish()))
       ),
-      is_refused(admin.post("/shifts", shift.put("starts", starts).put("ends", ends).finish())),
-      is_refused(admin.patch(stored, shift.put("starts", starts).put("ends", ends).finish())),
-      [starts, ends].any(from => is_refused(admin.get("/shifts?from={from.percent_encode()}"))),
-      is_refused(admin.get("/reports/coverage?{period}")),
-      is_refused(admin.get("/reports/handovers?{period}")),
+      [starts, ends].any(
+        due => is_bad_request(admin.patch("/cases/{id}", json.object().put("due", due).finish()))
+      ),
+      is_bad_request(admin.post("/shifts", shift.put("starts", starts).put("ends", ends).finish())),
+      is_bad_request(admin.patch(stored, shift.put("starts", starts).put("ends", ends).finish())),
+      [starts, ends].any(from => is_bad_request(admin.get("/shifts?from={from.percent_encode()}"))),
+      is_bad_request(admin.get("/reports/coverage?{period}")),
+      is_bad_request(admin.get("/reports/handovers?{period}")),
     ]
 
     expect refusals == [hours_outside.has((starts, ends)); 7]
@@ -49,15 +51,17 @@ test "every route takes just the times that it can show as RFC 3339" {
 
 // A value with no name, as in `?=1`, is refused without a `field`.
 fn is_refused_for(reply: Reply, field: Str) -> Bool {
-  if field == "" { return is_refused(reply) and not reply.contains(`"field"`) }
-  is_refused(reply) and reply.text_at("field") == field
+  if field == "" {
+    return is_bad_request(reply) and not reply.contains(`"field"`)
+  }
+
+  is_bad_request(reply) and reply.text_at("field") == field
 }
 
 test "a mistyped or empty filter is refused, once the caller has been checked" {
   with_server(() => {
     admin = log_in("admin")
-    (ann, mo) = (hire_for(admin, "ann", 9h, 17h), hire(admin, "mo"))
-    expect admin.put("/people/{mo.id}/role", `{"role":"manager"}`).status() == 204
+    (ann, mo) = (hire_for(admin, "ann", 9h, 17h), hire_as(admin, "mo", :manager))
     period = "from={at(11h)}&to={at(12h)}"
     coverage = "/reports/coverage?{period}"
     expect mo.client.get("{coverage}&region=apac").int_at("uncovered_seconds") == 3_600

@@ -1,8 +1,8 @@
 import tasks
 import server/scenarios { Reply, TestClient, kill, start, wait }
 import ./scene {
-  Person, add_shift, at, hire, hire_for, is_about, is_refused, log_finding, log_in, open_case,
-  own_case, read_through, set_clock, sweep_at, whole_seconds, with_server,
+  Person, add_shift, at, give_role, hire, hire_as, hire_for, is_about, is_refused, log_finding,
+  log_in, open_case, own_case, read_through, set_clock, sweep_at, whole_seconds, with_server,
 }
 
 with scenarios
@@ -15,10 +15,9 @@ fn with_team(severity: Str, scene: fn(Team, Str)) {
   with_server(() => {
     admin = log_in("admin")
     (ann, bo) = (hire_for(admin, "ann", 9h, 17h), hire_for(admin, "bo", 9h, 16h))
-    (cy, di, mo) = (hire(admin, "cy"), hire(admin, "di"), hire(admin, "mo"))
+    (cy, di, mo) = (hire(admin, "cy"), hire(admin, "di"), hire_as(admin, "mo", :manager))
     expect add_shift(admin, cy, 9h, 18h).status() == 201
     expect add_shift(admin, di, 17h, 25h).status() == 201
-    expect admin.put("/people/{mo.id}/role", `{"role":"manager"}`).status() == 204
 
     id = own_case(ann, severity)
     for _ in 0..2 { log_finding(ann.client, id, "x".repeat(500)) }
@@ -221,19 +220,19 @@ test "a manager's request is protected by the role that they had when they made 
   with_team("urgent", (Team { admin, ann, bo, mo, .. }, case) => {
     expect pass(ann, case).status() == 200
     expect pass(mo, case).text_at("request.by") == mo.id
-    expect admin.put("/people/{mo.id}/role", `{"role":"engineer"}`).status() == 204
+    expect give_role(admin, mo.id, :engineer).status() == 204
     expect is_refused(pass(ann, case), 403, "outranked")
     expect is_refused(cancel_pass(ann, case), 403, "outranked")
 
     expect admin.post("{case}/pass", "").status() == 200
-    expect admin.put("/people/{mo.id}/role", `{"role":"manager"}`).status() == 204
+    expect give_role(admin, mo.id, :manager).status() == 204
     expect_case(cancel_pass(mo, case), "active", ann, none, "canceled")
     expect is_refused(cancel_pass(ann, case), 409, "no_request")
 
     // Nor does a promotion protect an engineer's request.
     unclaimed = "/cases/{open_case(bo.client, "normal")}"
     expect pass(bo, unclaimed).status() == 200
-    expect admin.put("/people/{bo.id}/role", `{"role":"manager"}`).status() == 204
+    expect give_role(admin, bo.id, :manager).status() == 204
     expect_case(cancel_pass(ann, unclaimed), "unclaimed", none, none, "canceled")
   })
 }

@@ -1,7 +1,7 @@
 import json
 import tasks
 import server/scenarios { TestClient, anonymous, kill, start }
-import ./scene { Person, add_shift, hire, is_refused, with_server }
+import ./scene { Person, add_shift, give_role, hire, hire_as, is_refused, with_server }
 
 with scenarios
 
@@ -19,8 +19,7 @@ test "an invitation's code works once" {
 test "a dismissed manager can't come back with a code that they kept" {
   with_server(() => {
     admin = scene.log_in("admin")
-    ann = hire(admin, "ann")
-    expect admin.put("/people/{ann.id}/role", `{"role":"manager"}`).status() == 204
+    ann = hire_as(admin, "ann", :manager)
     spare = ann.client.post("/people", `{"name":"spare"}`)
     expect is_refused(give_role(ann.client, spare.text_at("id"), :manager), 409, "not_joined")
     expect admin.delete("/people/{ann.id}").status() == 204
@@ -58,10 +57,11 @@ test "a code lets someone in exactly if its sender could still invite them" (ste
           if may_invite { codes[invitee] = (sender, reply.text_at("code")) }
         }
         :becomes(sender, standing) => if standings[Int(sender)] is not :dismissed {
-          person = "/people/{senders[Int(sender)].id}"
+          id = senders[Int(sender)].id
           reply = match standing {
-            :dismissed => admin.delete(person)
-            else => admin.put("{person}/role", json.object().put("role", standing.name).finish())
+            :dismissed => admin.delete("/people/{id}")
+            :manager => give_role(admin, id, :manager)
+            :engineer => give_role(admin, id, :engineer)
           }
 
           expect reply.status() == 204
@@ -91,21 +91,11 @@ test "only a manager invites people or changes a role" {
     admin = scene.log_in("admin")
     ann = hire(admin, "ann")
     expect ann.client.post("/people", `{"name":"bo"}`).status() == 403
-    expect ann.client.put("/people/{ann.id}/role", `{"role":"manager"}`).status() == 403
-    expect admin.put("/people/{ann.id}/role", `{"role":"manager"}`).status() == 204
+    expect give_role(ann.client, ann.id, :manager).status() == 403
+    expect give_role(admin, ann.id, :manager).status() == 204
     bo = hire(ann.client, "bo")
-    expect ann.client.put("/people/{bo.id}/role", `{"role":"admin"}`).status() == 403
+    expect give_role(ann.client, bo.id, :admin).status() == 403
   })
-}
-
-fn give_role(caller: TestClient, id: Str, role: Role) -> scenarios.Reply {
-  caller.put("/people/{id}/role", json.object().put("role", role.name).finish())
-}
-
-fn hire_as(admin: TestClient, name: Str, role: Role) -> Person {
-  person = hire(admin, name)
-  expect give_role(admin, person.id, role).status() == 204
-  person
 }
 
 fn first_admin() -> Person {
@@ -171,17 +161,16 @@ test "an admin shuts out another admin, but not themselves" {
       cy.client.delete("/people/{di.id}"),
       cy.client.delete("/people/{bo.id}"),
     ] {
-      expect refused.status() == 403 and refused.text_at("error") == "outranked"
+      expect is_refused(refused, 403, "outranked")
     }
 
     expect add_shift(ann.client, bo, 33h, 41h).status() == 201
     code = bo.client.post("/people", `{"name":"ed"}`).text_at("code")
     expect ann.client.delete("/people/{bo.id}").status() == 204
     expect bo.client.get("/cases").status() == 401
-    expect scene.try_log_in("bo").text_at("error") == "shut_out"
+    expect is_refused(scene.try_log_in("bo"), 403, "shut_out")
     expect ann.client.get("/shifts").int_at("shifts.size") == 0
-    joined = scene.join("ed", code)
-    expect joined.status() == 403 and joined.text_at("error") == "bad_code"
+    expect is_refused(scene.join("ed", code), 403, "bad_code")
   })
 }
 
@@ -273,7 +262,7 @@ test "a new name at startup adds an admin, who can shut out the first one for go
 
     kill()
     start(["ADMIN_NAME=admin", "ADMIN_PASSWORD=admin passphrase"])
-    expect scene.try_log_in("admin").text_at("error") == "shut_out"
+    expect is_refused(scene.try_log_in("admin"), 403, "shut_out")
   })
 }
 

@@ -2,7 +2,7 @@ import tasks
 import server/scenarios
 import ../state { ShiftRow }
 import ./scene {
-  ShiftChanges, add_shift, at, hire, hire_for, is_about, log_finding, log_in, own_case,
+  ShiftChanges, add_shift, at, hire, hire_for, is_about, is_refused, log_finding, log_in, own_case,
   read_through, set_clock, sweep_at, whole_seconds, with_server,
 }
 
@@ -41,7 +41,7 @@ test "a report adds up its gaps, over as much as 366 days" {
     _ = hire_for(admin, "ann", 9h, 17h)
     (report, year) = ("/reports/coverage?from={at(0h)}", 24h * 366)
     expect admin.get("{report}&to={at(year)}").int_at("uncovered_seconds") == (year - 16h).seconds()
-    expect admin.get("{report}&to={at(year + 1s)}").text_at("error") == "bad_window"
+    expect is_refused(admin.get("{report}&to={at(year + 1s)}"), 400, "bad_window")
   })
 }
 

@@ -2,6 +2,7 @@
 import json { Json }
 import time
 import server/scenarios { Reply, TestClient, anonymous, as_user, checkpoint, move_clock, wait }
+import ../access { Role }
 import ../main
 
 pub fn with_server(scene: fn()) {
@@ -37,6 +38,16 @@ pub fn hire(manager: TestClient, name: Str) -> Person {
   invited = manager.post("/people", json.object().put("name", name).finish())
   expect join(name, invited.text_at("code")).status() == 204
   Person { id: invited.text_at("id"), client: log_in(name) }
+}
+
+pub fn give_role(caller: TestClient, id: Str, role: Role) -> Reply {
+  caller.put("/people/{id}/role", json.object().put("role", role.name).finish())
+}
+
+pub fn hire_as(admin: TestClient, name: Str, role: Role) -> Person {
+  person = hire(admin, name)
+  expect give_role(admin, person.id, role).status() == 204
+  person
 }
 
 // Returns the time that's this long after midnight on the scene's first day.

@@ -4,8 +4,8 @@ import tasks
 import server/scenarios { Reply, kill, power_loss, start, wait }
 import ../span { Span }
 import ./scene {
-  Person, ShiftChanges, add_shift, at, hire, is_about, is_refused, log_in, own_case, set_clock,
-  sweep_at, with_server,
+  Person, ShiftChanges, add_shift, at, hire, hire_as, is_about, is_refused, log_in, own_case,
+  set_clock, sweep_at, with_server,
 }
 
 with scenarios
@@ -21,8 +21,7 @@ fn with_team(scene: fn(Team)) {
     set_clock(8h)
     admin = log_in("admin")
     (ann, bo) = (hire(admin, "ann"), hire(admin, "bo"))
-    (cy, mo) = (hire(admin, "cy"), hire(admin, "mo"))
-    expect admin.put("/people/{mo.id}/role", `{"role":"manager"}`).status() == 204
+    (cy, mo) = (hire(admin, "cy"), hire_as(admin, "mo", :manager))
     early = add_shift(admin, ann, 9h, 17h).text_at("id")
     late = add_shift(admin, bo, 17h, 25h, "amer").text_at("id")
     set_clock(10h)

@@ -1,7 +1,7 @@
 import time
 import server/scenarios { anonymous, move_clock }
 import ./scene {
-  Person, add_shift, at, hire, is_about, is_refused, join, log_in, set_clock, with_server,
+  Person, add_shift, at, hire, hire_as, is_about, is_refused, join, log_in, set_clock, with_server,
 }
 
 with scenarios
@@ -11,11 +11,11 @@ test "a manager adds shifts of up to a day, which don't overlap" {
     admin = log_in("admin")
     ann = hire(admin, "ann")
     expect add_shift(ann.client, ann, 9h, 17h).status() == 403
-    expect add_shift(admin, ann, 9h, 9h).text_at("error") == "bad_shift"
-    expect add_shift(admin, ann, 9h, 34h).text_at("error") == "bad_shift"
-    expect add_shift(admin, ann, 1h, 8h).text_at("error") == "shift_over"
+    expect is_refused(add_shift(admin, ann, 9h, 9h), 400, "bad_shift")
+    expect is_refused(add_shift(admin, ann, 9h, 34h), 400, "bad_shift")
+    expect is_refused(add_shift(admin, ann, 1h, 8h), 400, "shift_over")
     expect add_shift(admin, ann, 9h, 33h).status() == 201
-    expect add_shift(admin, ann, 32h, 40h).text_at("error") == "overlap"
+    expect is_refused(add_shift(admin, ann, 32h, 40h), 409, "overlap")
     expect add_shift(admin, ann, 33h, 40h).status() == 201
 
     first = ann.client.get("/shifts?limit=1")
@@ -41,7 +41,7 @@ test "canceling a shift keeps the part that was worked" {
     left = admin.get("/shifts?from={at(0h)}")
     expect left.int_at("shifts.size") == 1
     expect left.text_at("shifts.0.ends").starts_with("2027-03-01T09:00")
-    expect admin.delete("/shifts/{today}").text_at("error") == "shift_over"
+    expect is_refused(admin.delete("/shifts/{today}"), 409, "shift_over")
   })
 }
 
@@ -67,8 +67,7 @@ test "a backdated shift starts when it's added, and only overlaps from then on" 
       (ann, 8h, 12h + 30m, 400, "shift_over"),
       (bo, 13h - 24h, 14h, 400, "bad_shift"),
     ] {
-      refused = add_shift(admin, person, starts, ends)
-      expect refused.status() == status and refused.text_at("error") == code
+      expect is_refused(add_shift(admin, person, starts, ends), status, code)
     }
   })
 }
@@ -88,15 +87,14 @@ test "someone who leaves loses their session and their shifts" {
     expect [1, 2].map(i => admin.get("/people").json_at("people.{i}.has_left")) == ["true", "false"]
     expect admin.get("/shifts?engineer={ann.id}").int_at("shifts.size") == 0
     expect admin.get("/shifts?engineer={bo.id}").int_at("shifts.size") == 2
-    expect add_shift(admin, ann, 56h, 64h).text_at("error") == "has_left"
+    expect is_refused(add_shift(admin, ann, 56h, 64h), 409, "has_left")
   })
 }
 
 test "nobody is given a shift until they've joined" {
   with_server(() => {
     admin = log_in("admin")
-    (bo, mo) = (hire(admin, "bo"), hire(admin, "mo"))
-    expect admin.put("/people/{mo.id}/role", `{"role":"manager"}`).status() == 204
+    (bo, mo) = (hire(admin, "bo"), hire_as(admin, "mo", :manager))
     late = "/shifts/{add_shift(admin, bo, 17h, 25h, "amer").text_at("id")}"
     invited = mo.client.post("/people", `{"name":"ed"}`)
     ed = Person { id: invited.text_at("id"), client: anonymous() }
