@@ -10,7 +10,7 @@ import server/scenarios { anonymous, kill, send_sigterm, start }
 import server/store
 import server/verbs { Verbs }
 import ./access { Role }
-import ./case { Severity }
+import ./case { Label, Severity }
 import ./main
 import ./routes/scene {
   Person, add_shift, at, give_role, hire, is_refused, join, log_finding, log_in, read_through,
@@ -78,9 +78,21 @@ fn old_put_case(admin: Staff<Text>, request: Request, id: Str, case: OldCase) ->
   })
 }
 
+data OldShift is Json { engineer: Text, region: Label, starts: Moment, ends: Moment }
+
+// The shift's id is its engineer's.
+fn old_add_shift(admin: Staff<Text>, request: Request, shift: OldShift) -> Response {
+  OldShift { engineer, region, starts, ends } = shift
+  old_database.write(request, admin, (state, _) => {
+    state.shifts.put((engineer, starts), ShiftRow { id: engineer, region, length: ends - starts })
+    http.empty(201)
+  })
+}
+
 fn old_routes(edit router: http.Router<Text>) {
   router.write("PUT /cases/:id", old_put_case)
   router.write("POST /people", old_invite)
+  router.write("POST /shifts", old_add_shift)
   router.with(members.slow, group => {
     group.write("POST /sign-up", (_: Anyone<NoLimit>, request: Request) => {
       members.sign_up_by_name(request, old_database)
@@ -166,6 +178,17 @@ fn sign_up(name: Str) -> Person {
   Person { id: anonymous().post("/sign-up", login).text_at("id"), client: log_in(name) }
 }
 
+fn old_case(owner: Person, handover: OldHandover?) -> OldCase {
+  OldCase {
+    title: "Slow",
+    customer: "Acme",
+    severity: :urgent,
+    opened_at: at(8h),
+    owner: owner.id,
+    handover,
+  }
+}
+
 test "a handover that's under way keeps its round, and what each receiver knew" with scenarios {
   with_old_release(() => {
     admin = log_in("admin")
@@ -180,16 +203,7 @@ test "a handover that's under way keeps its round, and what each receiver knew" 
       was_requested: true,
     }
 
-    case = OldCase {
-      title: "Slow",
-      customer: "Acme",
-      severity: :urgent,
-      opened_at: at(8h),
-      owner: ann.id,
-      handover,
-    }
-
-    expect admin.put("/cases/c", json.encode(case)).status() == 204
+    expect admin.put("/cases/c", json.encode(old_case(ann, handover))).status() == 204
     upgrade()
 
     for i, person in [bo, cy, ed] {  // Whoever stays longest is asked first.
@@ -208,5 +222,40 @@ test "a handover that's under way keeps its round, and what each receiver knew" 
     report = admin.get("/reports/handovers?from={at(9h)}&to={at(9h + 1ms)}")
     expect report.int_at("total.catch_up_seconds") == 120
     expect report.int_at("total.returned") == 1 and report.int_at("total.requested") == 1
+  })
+}
+
+test "more handovers than one change converts all keep their offers and rounds" with scenarios {
+  ids = List.filled_by(150, i => "c{i}")
+  with_old_release(() => {
+    set_clock(10h)
+    admin = log_in("admin")
+    (ann, bo, cy, ed) = (sign_up("ann"), sign_up("bo"), sign_up("cy"), sign_up("ed"))
+    for person in [bo, cy, ed] { expect add_shift(admin, person, 9h, 20h).status() == 201 }
+    handover = OldHandover {
+      since: at(9h + 30m),
+      receiver: cy.id,
+      answer_by: at(10h + 15m),
+      asked: Set.of([bo.id, cy.id]),
+      read_when_asked: Map.of_pairs([(bo.id, 0), (cy.id, 0)]),
+      knew_when_asked: Map.of_pairs([(bo.id, false), (cy.id, false)]),
+    }
+
+    case = json.encode(old_case(ann, handover))
+    for id in ids { expect admin.put("/cases/{id}", case).status() == 204 }
+    upgrade()
+
+    sweep_at(10h + 1m)
+    expect admin.get("/cases?offered_to={cy.id}&limit=200").int_at("cases.size") == 150
+    for id in ids {
+      expect cy.client.post("/cases/{id}/decline", "").text_at("offered_to") == ed.id
+    }
+
+    for id in ids {
+      expect ed.client.post("/cases/{id}/accept", "").text_at("owner") == ed.id
+    }
+
+    report = admin.get("/reports/handovers?from={at(0h)}&to={at(24h)}")
+    expect report.int_at("total.handovers") == 150 and report.int_at("total.accepted") == 150
   })
 }

@@ -2,8 +2,8 @@ import json
 import tasks
 import server/scenarios { TestClient, anonymous }
 import ./scene {
-  at, give_role, hire, hire_for, is_refused, log_in, open_case, own_case, set_clock, sweep_at,
-  with_server,
+  Office, at, give_role, hire, hire_for, is_refused, log_in, open_case, own_case, set_clock,
+  sweep_at, with_office, with_server,
 }
 
 with scenarios
@@ -197,5 +197,28 @@ test "a case is flagged from its `due`, until that's moved or cleared, or the ca
 
     set_clock(15h)
     expect flagged(admin) == [Flagged { id: a, flags: ["overdue"] }]
+  })
+}
+
+test "an overdue case's flags keep their order, and go one by one until it can sleep" {
+  with_office((Office { ann, bo, mo, .. }) => {
+    case = "/cases/{own_case(ann, "normal")}"
+    expect ann.client.patch(case, json.object().put("due", at(11h)).finish()).status() == 200
+    sweep_at(16h + 31m)
+    late = mo.client.get(case)
+    expect late.text_at("status") == "handing_over" and late.text_at("offered_to") == bo.id
+    expect late.json_at("flags") == `["overdue"]`
+
+    sweep_at(17h + 1m)
+    expect mo.client.post("{case}/escalate", "").status() == 200
+    expect bo.client.post("{case}/decline", "").json_at("flags")
+      == `["owner_off_duty","no_receiver","overdue"]`
+    expect mo.client.patch(case, `{"severity":"normal"}`).json_at("flags")
+      == `["no_receiver","overdue"]`
+    cleared = mo.client.patch(case, `{"due":null}`)
+    expect cleared.text_at("status") == "sleeping" and cleared.json_at("flags") == "[]"
+
+    report = mo.client.get("/reports/handovers?from={at(0h)}&to={at(24h)}")
+    expect report.int_at("total.handovers") == 1 and report.int_at("total.accepted") == 0
   })
 }

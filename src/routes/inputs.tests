@@ -1,7 +1,8 @@
 import json
 import server/scenarios { Reply, anonymous }
 import ./scene {
-  add_shift, at, hire, hire_as, hire_for, is_refused, log_in, open_case, with_server,
+  Office, add_shift, at, hire, hire_as, hire_for, is_refused, log_in, open_case, with_office,
+  with_server,
 }
 
 with scenarios
@@ -78,6 +79,16 @@ test "a mistyped or empty filter is refused, once the caller has been checked" {
     entries = "/cases/{open_case(admin, "normal")}/entries"
     expect is_refused_for(mo.client.get("{entries}?afer=1"), "afer")
     expect mo.client.get("/cases?cursor=").status() == 200
+  })
+}
+
+test "a query's first unknown name is reported before a bad value or an unknown case" {
+  with_office((Office { mo, .. }) => {
+    expect is_refused_for(mo.client.get("/reports/coverage?regoin=apac&form=x"), "regoin")
+    expect is_refused_for(mo.client.get("/cases?limit=0&flaged=true"), "flaged")
+    expect is_refused_for(mo.client.get("/cases/nothing/entries?afer=1"), "afer")
+    expect mo.client.get("/cases/nothing/entries?after=1").status() == 404
+    expect mo.client.get("/people?x=1").status() == 200  // It takes no query, so it ignores one.
   })
 }
 

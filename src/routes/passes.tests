@@ -1,8 +1,9 @@
 import tasks
 import server/scenarios { Reply, TestClient, kill, start, wait }
 import ./scene {
-  Person, add_shift, at, give_role, hire, hire_as, hire_for, is_about, is_refused, log_finding,
-  log_in, open_case, own_case, read_through, set_clock, sweep_at, whole_seconds, with_server,
+  Office, Person, add_shift, at, give_role, hire, hire_as, hire_for, is_about, is_refused,
+  log_finding, log_in, open_case, own_case, read_through, set_clock, sweep_at, whole_seconds,
+  with_office, with_server,
 }
 
 with scenarios
@@ -234,6 +235,23 @@ test "a manager's request is protected by the role that they had when they made 
     expect pass(bo, unclaimed).status() == 200
     expect give_role(admin, bo.id, :manager).status() == 204
     expect_case(cancel_pass(ann, unclaimed), "unclaimed", none, none, "canceled")
+  })
+}
+
+test "a manager's request outlasts their account, and a restart" {
+  with_office((Office { admin, ann, bo, mo }) => {
+    expect add_shift(admin, bo, 10h, 16h).status() == 201
+    case = "/cases/{own_case(ann, "urgent")}"
+    expect_case(pass_to(mo, case, bo), "handing_over", ann, bo)
+    expect admin.delete("/people/{mo.id}").status() == 204
+    kill()
+    start([])
+
+    sweep_at(10h + 5m)
+    expect is_refused(cancel_pass(ann, case), 403, "outranked")
+    accepted = accept(bo, case)
+    expect_case(accepted, "active", bo, none, "accepted")
+    expect accepted.text_at("request.by") == mo.id
   })
 }
 

@@ -1,7 +1,9 @@
 import json
 import tasks
 import server/scenarios { TestClient, anonymous, kill, start }
-import ./scene { Person, add_shift, give_role, hire, hire_as, is_refused, with_server }
+import ./scene {
+  Office, Person, add_shift, give_role, hire, hire_as, is_refused, with_office, with_server,
+}
 
 with scenarios
 
@@ -13,6 +15,20 @@ test "an invitation's code works once" {
     expect anonymous().post("/join", joining.replace("CODE", code)).status() == 204
     expect anonymous().post("/join", joining.replace("CODE", code)).status() == 403
     expect scene.log_in("ann").get("/people").text_at("people.1.role") == "engineer"
+  })
+}
+
+test "a code works for seven days, and after that its invitee can be invited again" {
+  with_office((Office { admin, .. }) => {
+    (di, ed) = (admin.post("/people", `{"name":"di"}`), admin.post("/people", `{"name":"ed"}`))
+    next_monday = 24h * 7
+    scene.set_clock(next_monday + 9h + 59m)
+    expect scene.join("di", di.text_at("code")).status() == 204
+    scene.set_clock(next_monday + 10h + 1m)
+    expect is_refused(scene.join("ed", ed.text_at("code")), 403, "bad_code")
+
+    again = admin.post("/people", `{"name":"ed"}`)
+    expect scene.join("ed", again.text_at("code")).status() == 204
   })
 }
 
@@ -273,5 +289,17 @@ test "a new password ends the old sessions" {
       admin.put("/password", `{"old_password":"admin passphrase","password":"quite another"}`)
     expect admin.get("/people").status() == 401
     expect anonymous().with_login(changed).get("/people").status() == 200
+  })
+}
+
+test "logging out ends just that session, even after a restart" {
+  with_office(_ => {
+    (first, second) = (scene.log_in("ann"), scene.log_in("ann"))
+    expect first.post("/logout", "").status() == 204
+    expect first.get("/cases").status() == 401 and second.get("/cases").status() == 200
+
+    kill()
+    start([])
+    expect first.get("/cases").status() == 401 and second.get("/cases").status() == 200
   })
 }

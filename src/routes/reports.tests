@@ -2,8 +2,8 @@ import tasks
 import server/scenarios
 import ../state { ShiftRow }
 import ./scene {
-  ShiftChanges, add_shift, at, hire, hire_for, is_about, is_refused, log_finding, log_in, own_case,
-  read_through, set_clock, sweep_at, whole_seconds, with_server,
+  Office, ShiftChanges, add_shift, at, hire, hire_for, is_about, is_refused, log_finding, log_in,
+  own_case, read_through, set_clock, sweep_at, whole_seconds, with_office, with_server,
 }
 
 with scenarios
@@ -21,6 +21,15 @@ test "managers see when nobody is on duty, anywhere or in one region" {
       == `[{"starts":"2027-03-01T17:00:00.000Z","ends":"2027-03-01T18:00:00.000Z"}]`
     expect admin.get("{report}&region=amer").int_at("uncovered_seconds") == 6 * 3600
     expect admin.get("/reports/coverage?from={at(12h)}&to={at(12h)}").status() == 400
+  })
+}
+
+test "a region is compared exactly" {
+  with_office((Office { mo, .. }) => {
+    for (region, uncovered) in [("emea", 0), ("EMEA", 3_600), ("emea%20", 3_600)] {
+      report = mo.client.get("/reports/coverage?from={at(11h)}&to={at(12h)}&region={region}")
+      expect report.int_at("uncovered_seconds") == uncovered
+    }
   })
 }
 

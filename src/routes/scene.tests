@@ -95,6 +95,22 @@ pub fn own_case(owner: Person, severity: Str) -> Text {
 
 pub fn set_clock(offset: Duration) { move_clock(at(offset) - Moment.from_ms(checkpoint().at)) }
 
+pub data Office { admin: TestClient, ann: Person, bo: Person, mo: Person }
+
+// Runs a scene from 10:00. Ann works 09:00-17:00 in emea on Monday and Tuesday, and Bo works
+// 17:00-01:00 in amer from Monday. Mo is a manager with no shifts.
+pub fn with_office(scene: fn(Office)) {
+  with_server(() => {
+    set_clock(8h)
+    admin = log_in("admin")
+    (ann, bo) = (hire_for(admin, "ann", 9h, 17h), hire(admin, "bo"))
+    expect add_shift(admin, bo, 17h, 25h, "amer").status() == 201
+    mo = hire_as(admin, "mo", :manager)
+    set_clock(10h)
+    scene(Office { admin, ann, bo, mo })
+  })
+}
+
 pub fn log_finding(client: TestClient, id: Str, text: Str) {
   expect client.post("/cases/{id}/entries", json.object().put("text", text).finish()).status()
     == 201
