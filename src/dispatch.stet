@@ -56,45 +56,93 @@ pub fn review(edit state: State, ids: [Text], now: Moment) {
 // A case that needs an offer. `known` is the most that anyone available has written or read of it.
 data Waiting { id: Text, severity: Severity, owner: Text?, plan: Plan?, known: Duration }
 
-// `moving` has each case's id, and what would become of it without a request.
+// `moving` has each case's id, and what would become of it without a request. No offer is made
+// until all the stale ones have been withdrawn, since those count toward how free someone is.
 fn hand_over(edit state: State, moving: [(Text, Plan?)], now: Moment) {
   bench = bench_at(state, now)
   var waiting = List<Waiting>()
   for (id, plan) in moving {
-    var case = stored_case(state, id)
+    case = stored_case(state, id)
     available = bench.candidates(case.owner, plan, now)
-    var handover = case.handover else Handover(now)
-    handover.withdraw_stale_offer(available, now)
-    if handover.receiver is not none {
-      if case.handover != handover { state.cases.put(id, Case { ..case, handover }) }
-      continue
+    progress = progress_of(state, id, case, plan, available, now)
+    if progress.needs_offer {
+      known = most_read(state, id, available)
+      waiting.push(Waiting { id, severity: case.severity, owner: case.owner, plan, known })
     }
 
-    // This comes before a new round, which would forget that they've been asked.
-    var round = asked_in_round(state, id, handover)
-    has_failed = case.named() is some(person) and handover.has_given_up_on(person, round, available)
-    if has_failed {
-      case.end_request(:failed)
-      if plan is not some(:moves(_)) {
-        save(edit state, id, Case { ..case, handover: none }, now)
-        continue
-      }
-    }
-
-    handover.begin_round_if_due(edit round, available, now)
-    if available.has_anyone_but(round) {
-      waiting.push(Waiting {
-        id,
-        severity: case.severity,
-        owner: case.owner,
-        plan,
-        known: most_read(state, id, available),
-      })
-    }
-
-    if has_failed or case.handover != handover { state.cases.put(id, Case { ..case, handover }) }
+    save_progress(edit state, id, case, progress, now)
   }
 
+  make_offers(edit state, waiting, bench, now)
+}
+
+// What the clock and the rota have made of a moving case, short of a new offer.
+data Progress {
+  handover: Handover?,  // It's none if it's called off.
+  has_request_failed: Bool = false,
+  needs_offer: Bool = false,
+}
+
+fn progress_of(
+  state: State,
+  id: Str,
+  case: Case,
+  plan: Plan?,
+  available: ComingOn,
+  now: Moment,
+) -> Progress {
+  var handover = case.handover else Handover(now)
+  handover.withdraw_stale_offer(available, now)
+  if handover.receiver is not none { return Progress { handover } }
+
+  // This comes before a new round, which would forget that they've been asked.
+  has_request_failed =
+    case.named() is some(person) and not can_ask(state, id, handover, available, person)
+  if has_request_failed and plan is not some(:moves(_)) {
+    return Progress { handover: none, has_request_failed }
+  }
+
+  needs_offer = continue_round(state, id, edit handover, available, now)
+  Progress { handover, has_request_failed, needs_offer }
+}
+
+// Most sweeps change nothing in a case, and then it isn't written.
+fn save_progress(
+  edit state: State,
+  id: Str,
+  take case: Case,
+  take progress: Progress,
+  now: Moment,
+) {
+  if progress.handover == case.handover and not progress.has_request_failed { return }
+  if progress.has_request_failed { case.end_request(:failed) }
+  case.handover = progress.handover
+  save(edit state, id, case, now)
+}
+
+fn can_ask(state: State, id: Str, handover: Handover, available: ComingOn, person: Str) -> Bool {
+  available.has(person) and not asked_in_round(state, id, handover).has(person)
+}
+
+fn can_ask_anyone(state: State, id: Str, handover: Handover, available: ComingOn) -> Bool {
+  available.has_anyone_but(asked_in_round(state, id, handover))
+}
+
+// Once everyone has been asked, they're all asked again. Returns whether anyone can be asked now.
+fn continue_round(
+  state: State,
+  id: Str,
+  edit handover: Handover,
+  available: ComingOn,
+  now: Moment,
+) -> Bool {
+  if can_ask_anyone(state, id, handover, available) { return true }
+  if not handover.may_begin_round(now) { return false }
+  handover.begin_round()
+  can_ask_anyone(state, id, handover, available)
+}
+
+fn make_offers(edit state: State, take waiting: List<Waiting>, bench: Bench, now: Moment) {
   // Each offer makes its receiver less free. So the cases that somebody knows go first, or one
   // that's new to everyone could use up the only engineer who knows another.
   waiting.sort_by(it => (Int(it.severity), -it.known))
@@ -105,8 +153,11 @@ fn hand_over(edit state: State, moving: [(Text, Plan?)], now: Moment) {
 
 // Use this for any edit that may end a handover, so that its cost is recorded.
 pub fn save(edit state: State, id: Str, take case: Case, now: Moment) {
-  lost_time.record(edit state, id, stored_case(state, id), case, now)
-  if case.handover is none { state.asked.remove(id) }
+  if case.handover is none {
+    lost_time.record(edit state, id, stored_case(state, id), case, now)
+    state.asked.remove(id)
+  }
+
   state.cases.put(id, case)
 }
 
@@ -195,16 +246,20 @@ fn make_offer(edit state: State, id: Str, available: ComingOn, now: Moment) {
   state.cases.put(id, Case { ..case, handover })
 }
 
+// Finds those who could take an open case. They borrow the bench, so they can't be returned.
+fn with_candidates<T: Owned>(state: State, case: Case, now: Moment, look: fn(ComingOn) -> T) -> T {
+  bench = bench_at(state, now)
+  look(bench.candidates(case.owner, plan_for(state, case, now), now))
+}
+
 pub fn is_candidate(state: State, case: Case, person: Str, now: Moment) -> Bool {
-  bench_at(state, now).candidates(case.owner, plan_for(state, case, now), now).has(person)
+  with_candidates(state, case, now, available => available.has(person))
 }
 
 // Returns those who could take an open case, in the order in which a new round would ask them.
 pub fn ranked_candidates(state: State, id: Str, case: Case, now: Moment) -> List<Candidate> {
-  bench = bench_at(state, now)
-  available = bench.candidates(case.owner, plan_for(state, case, now), now)
-  var candidates =
-    assess(state, available.all_but(Set()), case.severity, history.knowledge(state, id))
+  stints = with_candidates(state, case, now, available => available.all_but(Set()))
+  var candidates = assess(state, stints, case.severity, history.knowledge(state, id))
   for edit candidate in candidates {
     // A new round would first withdraw this case's offer.
     if case.receiver() == candidate.engineer { candidate.load -= 1 }

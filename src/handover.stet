@@ -59,35 +59,17 @@ pub fn Handover.withdraw_stale_offer(edit self, available: ComingOn, now: Moment
   if now >= @answer_by { @receiver = none }
 }
 
-// Once everyone has been asked, they're all asked again. That waits a while after a refusal,
-// so that a case doesn't come straight back to someone who has just declined it.
-pub fn Handover.begin_round_if_due(
-  edit self,
-  edit round: Set<Text>,
-  available: ComingOn,
-  now: Moment,
-) {
-  if now >= @answer_by and not available.has_anyone_but(round) {
-    @turns = 0
-    round.clear()
-  }
-}
+// A new round waits a while after a refusal, so that a case doesn't come straight back to someone
+// who has just declined it.
+pub fn Handover.may_begin_round(self, now: Moment) -> Bool { now >= @answer_by }
+
+pub fn Handover.begin_round(edit self) { @turns = 0 }
 
 // Withdraws any offer, and begins a new round at once.
 pub fn Handover.start_over(edit self, now: Moment) {
   @receiver = none
   @answer_by = now
-  @turns = 0
-}
-
-// Whether the engineer has declined, run out of time or stopped being available.
-pub fn Handover.has_given_up_on(
-  self,
-  engineer: Str,
-  round: Set<Text>,
-  available: ComingOn,
-) -> Bool {
-  not available.has(engineer) or (round.has(engineer) and @receiver != engineer)
+  @begin_round()
 }
 
 pub fn Handover.offer_to(

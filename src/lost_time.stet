@@ -18,11 +18,12 @@ fn cost_so_far(state: State, case: Case, now: Moment) -> HandoverCost? {
   cost
 }
 
-// Records the cost if this edit of a case ends its handover. One that's called off counts too,
-// since the costliest are those that nobody ever accepts.
+// Records the cost of any handover that the case had, when an edit leaves it with none. One that's
+// called off counts too, since the costliest are those that nobody ever accepts.
 pub fn record(edit state: State, id: Str, before: Case, after: Case, now: Moment) {
+  require after.handover is none
   spec number = (old state).handovers.count_under(id) + 1
-  claim if before.handover is some(ended) and before.owner is not none and after.handover is none {
+  claim if before.handover is some(ended) and before.owner is not none {
     state.handovers.row((id, number)) is some(cost)
       and cost.since == ended.since
       and cost.was_requested == ended.was_requested
@@ -48,7 +49,6 @@ pub fn record(edit state: State, id: Str, before: Case, after: Case, now: Moment
     if (old state).handovers.row(key) is some(earlier) { state.handovers.row(key) == earlier }
   }
 
-  if after.handover is not none { return }
   var cost = cost_so_far(state, before, now) else return
   if after.owner is some(receiver) and receiver != cost.from {
     notes = state.asked.get(id)
