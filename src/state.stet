@@ -1,4 +1,6 @@
 // The stored data, and the rules that every change to it has to pass.
+part state_rules
+
 import server/saved_state { Tx }
 import server/store
 import ./access { Role }
@@ -89,157 +91,83 @@ pub State is saved_state.Stored {
   keeps_members = true
   keeps_jobs = true
 
+  // Every rule is checked on every write. One with `keeps_rule` is also proved for every route and
+  // job, and one with `guard_rule` isn't. Their conditions are in state_rules.stet, in this order.
   fn rules(before: State, after: State, edit tx: Tx) {
     // A new table won't compile until it's listed here.
-    State { cases, shifts, entries, bookmarks, asked: _, handovers, inviters } = after
+    State { cases: _, shifts: _, entries: _, bookmarks: _, asked: _, handovers: _, inviters: _ } =
+      after
 
-    owners_stay =
-      cases.all_changes(before.cases, (_, was, now) => is_fair_to_owner(was, now, tx.user_id))
-    kept_owners =
-      tx.keeps_rule("a claimed case keeps its owner until its receiver accepts", owners_stay)
-    proved require kept_owners
-
-    taken_on_duty = cases.all_changes(before.cases, (_, was, now) => {
-      now?.owner == was?.owner or rota.is_on_duty(before, tx.user_id, tx.now)
-    })
-
-    kept_duty = tx.keeps_rule("only someone on duty takes a case", taken_on_duty)
-    proved require kept_duty
-
-    stays_attended = cases.all_changes(before.cases, (_, was, now) => {
-      offered = was else return true
-      now?.owner == offered.owner or not rota.leaves_too_soon(before, tx.user_id, offered, tx.now)
-    })
-
-    kept_attended = tx.keeps_rule("nobody takes a case that they'd leave too soon", stays_attended)
-    proved require kept_attended
-
-    only_named = cases.all_changes(
-      before.cases,
-      (_, was, now) => is_misdirected(was) or not is_misdirected(now),
+    // Cases
+    var kept = tx.keeps_rule(
+      "a claimed case keeps its owner until its receiver accepts",
+      owners_stay(before, after, tx),
     )
-    kept_named = tx.keeps_rule("a request that names someone is offered to nobody else", only_named)
-    proved require kept_named
+    proved require kept
 
-    only_asks = cases.all_changes(before.cases, (_, was, now) => is_true_to_request(was, now))
-    kept_asking = tx.keeps_rule("a request never changes a case's owner", only_asks)
-    proved require kept_asking
+    kept = tx.keeps_rule("only someone on duty takes a case", takers_are_on_duty(before, after, tx))
+    proved require kept
 
-    past_stays = shifts.all_changes(before.shifts, ((_, starts), was, now) => {
-      starts >= tx.now or begins_alike(was, now, tx.now - starts)
-    })
+    kept = tx.keeps_rule(
+      "nobody takes a case that they'd leave too soon",
+      takers_stay_on(before, after, tx),
+    )
+    proved require kept
 
-    kept_past = tx.keeps_rule("the rota never changes for a moment that has passed", past_stays)
-    proved require kept_past
+    kept = tx.keeps_rule(
+      "a request that names someone is offered to nobody else",
+      offers_follow_requests(before, after),
+    )
+    proved require kept
 
-    stays_apart = shifts.all_changes(before.shifts, (key, was, now) => {
-      shift = now else return true
-      if was is some(earlier) and shift.length <= earlier.length { return true }
-      not rota.is_booked(after, key.0, rota.Shift.from_row(key, shift).span, key)
-    })
+    kept = tx.keeps_rule("a request never changes a case's owner", requests_only_ask(before, after))
+    proved require kept
 
-    kept_apart = tx.keeps_rule("one engineer's shifts never overlap", stays_apart)
-    proved require kept_apart
+    tx.guard_rule("a handover that ends has its cost recorded", ends_are_recorded(before, after))
 
-    // An earlier release gave shifts to invitees, and what they've worked of those stays.
-    staffs_joined = shifts.all_changes(before.shifts, ((engineer, starts), _, now) => {
-      shift = now else return true
-      starts + shift.length <= tx.now or access.has_joined(tx, engineer)
-    })
+    // Shifts
+    kept = tx.keeps_rule(
+      "the rota never changes for a moment that has passed",
+      past_stays(before, after, tx),
+    )
+    proved require kept
 
-    tx.guard_rule("nobody is given a shift before they've joined", staffs_joined)
+    kept = tx.keeps_rule("one engineer's shifts never overlap", shifts_stay_apart(before, after))
+    proved require kept
 
-    only_appends = entries.all_changes(before.entries, ((id, number), was, now) => {
-      was is none
-        and now?.author == tx.user_id
-        and (number == 1 or (number > 1 and entries.has((id, number - 1))))
-    })
+    tx.guard_rule(
+      "nobody is given a shift before they've joined",
+      workers_have_joined(before, after, tx),
+    )
 
-    kept_entries =
-      tx.keeps_rule("a history only grows at its end, in the author's name", only_appends)
-    proved require kept_entries
+    // Entries
+    kept = tx.keeps_rule(
+      "a history only grows at its end, in the author's name",
+      histories_only_grow(before, after, tx),
+    )
+    proved require kept
 
-    times_add_up = entries.all_changes(before.entries, ((id, number), _, now) => {
-      entry = now else return true
-      earlier = if number > 1 { entries.get((id, number - 1))?.running_time else 0s } else { 0s }
-      entry.running_time == earlier + history.reading_time(entry.text)
-    })
+    kept = tx.keeps_rule("a running time adds up the history so far", times_add_up(before, after))
+    proved require kept
 
-    kept_times = tx.keeps_rule("a running time adds up the history so far", times_add_up)
-    proved require kept_times
+    // Bookmarks
+    kept = tx.keeps_rule(
+      "only its reader moves a bookmark, forward",
+      bookmarks_advance(before, after, tx),
+    )
+    proved require kept
 
-    only_advances = bookmarks.all_changes(before.bookmarks, ((id, reader), was, now) => {
-      reader == tx.user_id
-        and now is some(number)
-        and number >= (was else 0)
-        and entries.has((id, number))
-    })
+    // Handovers that have ended
+    kept = tx.keeps_rule("a handover's recorded cost never changes", costs_stay(before, after))
+    proved require kept
 
-    kept_bookmarks = tx.keeps_rule("only its reader moves a bookmark, forward", only_advances)
-    proved require kept_bookmarks
+    // Inviters
+    kept =
+      tx.keeps_rule("an invitation is in its sender's name", senders_are_named(before, after, tx))
+    proved require kept
 
-    costs_stay = handovers.all_old_rows(before.handovers, _ => false)
-    kept_costs = tx.keeps_rule("a handover's recorded cost never changes", costs_stay)
-    proved require kept_costs
-
-    ends_are_recorded = cases.all_changes(before.cases, (id, was, now) => {
-      was?.handover is none
-        or was?.owner is none  // An unclaimed case's offers aren't reported.
-        or now?.handover?.since == was?.handover?.since
-        or handovers.count_under(id) > before.handovers.count_under(id)
-    })
-
-    tx.guard_rule("a handover that ends has its cost recorded", ends_are_recorded)
-
-    invites_as_self = inviters.all_changes(before.inviters, (_, _, now) => now == tx.user_id)
-    kept_inviters = tx.keeps_rule("an invitation is in its sender's name", invites_as_self)
-    proved require kept_inviters
-
-    // Whoever sent an invitation could use its code, and so take any role that came with it.
-    promotes_joined = tx.members.new_roles()
-      .all(it => it.role <= Int(Role.engineer) or access.has_joined(tx, it.id))
-    tx.guard_rule("nobody is promoted before they've joined", promotes_joined)
-
-    // Only an admin can dismiss or lower an admin, so this means that there's always one left.
-    admin_stays = tx.role < Int(Role.admin) or access.has_role(tx, tx.user_id, :admin)
-    tx.guard_rule("an admin who makes a change is still an admin after it", admin_stays)
+    // Members, whom the library stores
+    tx.guard_rule("nobody is promoted before they've joined", promoted_have_joined(tx))
+    tx.guard_rule("an admin who makes a change is still an admin after it", admin_stays(tx))
   }
-}
-
-// A case is never deleted, and its owner only changes when `user` claims it or accepts it.
-fn is_fair_to_owner(before: Case?, after: Case?, user: Str) -> Bool {
-  now = after else return false
-  was = before else return now.owner is none
-  now.owner == was.owner
-    or (now.owner == user and (was.owner is none or was.handover?.receiver == user))
-}
-
-// Whether a standing request names one person, and the case is on offer to another.
-fn is_misdirected(case: Case?) -> Bool {
-  case?.request is some(request)
-    and request.outcome is none
-    and request.to is some(named)
-    and case?.handover?.receiver is some(receiver)
-    and receiver != named
-}
-
-// A change that gives a case a new owner makes no request. It ends any that stands, which for a
-// claimed case means that it's been accepted.
-fn is_true_to_request(before: Case?, after: Case?) -> Bool {
-  (was, now) = (before else return true, after else return true)
-  if now.owner == was.owner { return true }
-  if was.request is some(request) and request.outcome is none {
-    now.request == PassRequest { ..request, outcome: :accepted }
-      or (was.owner is none and now.request == PassRequest { ..request, outcome: :canceled })
-  } else {
-    now.request == was.request
-  }
-}
-
-// Whether a shift is there before and after a change, and is the same for its first `elapsed`.
-pub fn begins_alike(before: ShiftRow?, after: ShiftRow?, elapsed: Duration) -> Bool {
-  before is some(was)
-    and after is some(now)
-    and now.region == was.region
-    and min(now.length, elapsed) == min(was.length, elapsed)
 }
