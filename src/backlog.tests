@@ -10,6 +10,7 @@ import ./case { Case }
 import ./dispatch { sweep_period }
 import ./flags
 import ./rota { Shift }
+import ./samples { at, new_case, new_shift }
 import ./span { Span }
 import ./state { State, database }
 
@@ -40,23 +41,9 @@ fn hire(name: Str) -> Text {
   })
 }
 
-// The day is far ahead of the store's clock, so none of the rota is in the past.
-fn at(offset: Duration) -> Moment { Moment.epoch() + 24h * 40_000 + offset }
-
-// Each engineer has one shift, whose id is theirs.
-fn shift(engineer: Str, starts: Duration, ends: Duration) -> Shift {
-  span = Span { starts: at(starts), ends: at(ends) }
-  Shift { id: engineer, engineer, region: "emea", span }
-}
-
 // Opens urgent cases, and has their owner claim them during a shift on the store's own day.
 fn own_cases(owner: Str, ids: [Text], opened_at: Moment) {
-  change(
-    state => for id in ids {
-      state.cases.put(id, Case { title: "Slow", customer: "Acme", severity: :urgent, opened_at })
-    }
-  )
-
+  change(state => for id in ids { state.cases.put(id, new_case(:urgent, opened_at: opened_at)) })
   database.change(rules.no_caller(), (state, tx) => {
     span = Span { starts: tx.now, ends: tx.now + 1h }
     _ = rota.add(
@@ -92,7 +79,9 @@ fn decline_all(times: Int, now: Moment) {
 fn build_backlog(owner: Str, declines: Int) -> List<Text> {
   (crew, now) = (List.filled_by(crew_size, i => hire("engineer{i}")), at(12h))
   own_cases(owner, backlog, now - 1h)
-  change(state => for engineer in crew { _ = rota.add(edit state, shift(engineer, 12h, 20h), now) })
+  change(
+    state => for engineer in crew { _ = rota.add(edit state, new_shift(engineer, 12h, 20h), now) }
+  )
   for ids in backlog.chunks(100) { change(state => dispatch.review(edit state, ids, now)) }
   decline_all(declines, now)
   crew
@@ -124,17 +113,14 @@ fn count_flagged(time: Duration) -> Int {
 test "the clock still moves cases after a large backlog has gone unaccepted" {
   set_time_limit(5m)
   (admin, ann, bo) = with saved_state.Store = open_store() {
-    (hire("admin"), hire("ann"), hire("bo"))
-  }
-
-  with saved_state.Store = open_store() {
+    (admin, ann, bo) = (hire("admin"), hire("ann"), hire("bo"))
     crew = build_backlog(admin, crew_size * 9 / 10)
     own_cases(ann, ["ann's"], at(12h))
     change(state => {
-      _ = rota.add(edit state, shift(ann, 12h, 12h + 33m), at(12h))
-      _ = rota.add(edit state, shift(bo, 12h + 31m, 21h), at(12h))
+      _ = rota.add(edit state, new_shift(ann, 12h, 12h + 33m), at(12h))
+      _ = rota.add(edit state, new_shift(bo, 12h + 31m, 21h), at(12h))
       for engineer in crew {
-        _ = rota.revise(edit state, shift(engineer, 12h, 12h + 31m), "", at(12h))
+        _ = rota.revise(edit state, new_shift(engineer, 12h, 12h + 31m), "", at(12h))
       }
     })
 
@@ -142,8 +128,10 @@ test "the clock still moves cases after a large backlog has gone unaccepted" {
     expect count_offered(ann) >= 100 and count_offered(ann) + count_flagged(12h + 2m) == 1_999
     sweep_between(12h + 2m, 12h + 4m)
     expect count_offered(ann) == 0 and count_offered(bo) + count_flagged(12h + 4m) == 2_000
+    (admin, ann, bo)
   }
 
+  // The rest are offered after a restart.
   with saved_state.Store = open_store() {
     sweep_between(12h + 4m, 12h + 15m)
     expect count_offered(bo) == 2_000
@@ -159,7 +147,7 @@ fn set_rota(crew: [Text], absent: Int, starts: Duration, now: Duration) {
   change(
     state => for i, engineer in crew {
       rota.cancel_all(edit state, engineer, at(now))
-      next = Shift { ..shift(engineer, starts, starts + 24h), id: "{engineer} from {now}" }
+      next = Shift { ..new_shift(engineer, starts, starts + 24h), id: "{engineer} from {now}" }
       if i >= absent { _ = rota.add(edit state, next, at(now)) }
     }
   )

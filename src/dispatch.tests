@@ -1,4 +1,5 @@
 // Compares the order of offers with a plain model, for generated histories and workloads.
+import ./samples { at, new_case, new_shift }
 
 type Engineer = bo | cy | di
 type Length = Int where 1 <= it <= 2_000
@@ -9,21 +10,18 @@ type Step =
   | owns(Engineer, Severity)
   | resolved(Engineer)
 
-fn at(offset: Duration) -> Moment { Moment.epoch() + offset }
-
 fn add_shift(edit state: State, engineer: Str, starts: Duration, ends: Duration) {
-  span = Span { starts: at(starts), ends: at(ends) }
-  _ = rota.add(edit state, rota.Shift { id: engineer, engineer, region: "emea", span }, at(0h))
-}
-
-fn new_case(owner: Str, severity: Severity) -> Case {
-  Case { title: "Slow", customer: "Acme", severity, opened_at: at(0h), owner }
+  _ = rota.add(edit state, new_shift(engineer, starts, ends), at(0h))
 }
 
 // `unread` has the number and length of each entry that they've neither written nor acknowledged.
 data Model { load: Int = 0, unread: List<(Int, Int)> = [] }
 
-fn Model.rank(self) -> (Int, Int) { (@load, @unread.sum(((_, length)) => 500 + length)) }
+// Catching up takes 30 seconds for each entry, plus a minute for each 1,000 characters.
+fn Model.rank(self) -> (Int, Duration) {
+  characters = @unread.sum(((_, length)) => length)
+  (@load, 30s * @unread.size + 1m * characters / 1_000)
+}
 
 test "everyone coming on is asked, the freest and then the best informed first" (
   steps: List<Step>,
@@ -33,7 +31,7 @@ test "everyone coming on is asked, the freest and then the best informed first" 
   var state = State {}, models = List.filled(3, Model {}), count = 0
   add_shift(edit state, "ann", 9h, 17h)
   for engineer in Engineer.all { add_shift(edit state, engineer.name, 16h, 25h) }
-  state.cases.put("c", new_case("ann", severity))
+  state.cases.put("c", new_case(severity, "ann"))
 
   for i, step in steps {
     match step {
@@ -50,11 +48,11 @@ test "everyone coming on is asked, the freest and then the best informed first" 
         models[Int(reader)].unread.retain(((number, _)) => number > through)
       }
       :owns(owner, other) => {
-        state.cases.put("{i}", new_case(owner.name, other))
+        state.cases.put("{i}", new_case(other, owner.name))
         if other is :urgent or severity is :normal { models[Int(owner)].load += 1 }
       }
       :resolved(owner) =>
-        state.cases.put("{i}", Case { ..new_case(owner.name, :urgent), resolved_at: now })
+        state.cases.put("{i}", Case { ..new_case(:urgent, owner.name), resolved_at: now })
     }
   }
 
@@ -77,8 +75,8 @@ test "everyone coming on is asked, the freest and then the best informed first" 
 test "a backlog is offered over several sweeps, urgent cases first" {
   var state = State {}
   add_shift(edit state, "bo", 17h, 25h)
-  for i in 0..100 { state.cases.put("urgent {i}", new_case("ann", :urgent)) }
-  state.cases.put("normal", new_case("ann", :normal))
+  for i in 0..100 { state.cases.put("urgent {i}", new_case(:urgent, "ann")) }
+  state.cases.put("normal", new_case(:normal, "ann"))
 
   sweep(edit state, at(17h))
   expect load(state, "bo", :urgent) == 100
@@ -91,14 +89,14 @@ test "offers look 96 hours ahead" {
   (starts, is_found) = each((95h, true), (96h, false))
   var state = State {}
   add_shift(edit state, "bo", starts, starts + 8h)
-  state.cases.put("c", new_case("ann", :urgent))
+  state.cases.put("c", new_case(:urgent, "ann"))
   sweep(edit state, at(0h))
   expect (stored_case(state, "c").receiver() == "bo") == is_found
 }
 
 test "a handover that begins as one period meets the next counts in the later one" {
   var state = State {}
-  state.cases.put("c", new_case("ann", :urgent))
+  state.cases.put("c", new_case(:urgent, "ann"))
   add_shift(edit state, "ann", 33h, 41h)
   for now in [at(24h), at(33h)] {  // It's under way, and then called off.
     sweep(edit state, now)
@@ -118,7 +116,7 @@ test "a handover that an earlier release began is a return if its receiver wrote
   handover = Handover { ..Handover(at(16h + 30m)), receiver: "bo", turns: 1 }
   state.asked.put("c", Asked { in_turn: ["bo"], read_when_asked: Map.of_pairs([("bo", 0)]) })
 
-  var case = Case { ..new_case("ann", :urgent), handover }
+  var case = Case { ..new_case(:urgent, "ann"), handover }
   state.cases.put("c", case)
   add_shift(edit state, "bo", 17h, 25h)
   for now in [at(17h + 15m), at(17h + 16m)] { sweep(edit state, now) }  // They're asked again.

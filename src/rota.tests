@@ -1,15 +1,17 @@
-const start = Moment.epoch()
+import ./samples { at, new_shift }
 
-fn hour_long(engineer: Str, hour: Int) -> Shift {
-  span = Span { starts: start + 1h * hour, ends: start + 1h * (hour + 1) }
-  Shift { id: "{engineer} {hour}", engineer, region: "emea", span }
-}
+const start = at(0h)
+
+fn hour_long(engineer: Str, hour: Int) -> Shift { new_shift(engineer, 1h * hour, 1h * (hour + 1)) }
 
 test "a shift is over at the moment that it ends" {
   var state = State {}
   expect add(edit state, hour_long("ann", 0), start + 1h) fails error.Error { status: 400, .. }
   expect add(edit state, hour_long("ann", 0), start + 59m).span.length() == 1m
-  expect cancel(edit state, "ann 0", start + 1h) fails error.Error { status: 409, .. }
+  expect cancel(edit state, hour_long("ann", 0).id, start + 1h) fails error.Error {
+    status: 409,
+    ..,
+  }
 }
 
 test "each engineer may have 1,000 shifts that haven't started" {

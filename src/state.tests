@@ -4,10 +4,11 @@ import system { FakeDisk }
 import server/members
 import ./case { Outcome }
 import ./handover { Handover }
+import ./samples { at, new_case }
 
 with Fs, Disk, FileInfo, FileControl = FakeDisk.new()
 
-const start = Moment.epoch()
+const start = at(0h)
 
 // Stores a finding that takes a minute to read, and adds `counted` to the running time for it.
 fn put_finding(edit state: State, number: Int, author: Str, counted: Duration = 1m) {
@@ -31,9 +32,8 @@ fn is_allowed(
   request: PassRequest? = none,
 ) -> Bool {
   var before = State {}
-  case = Case { title: "Slow", customer: "Acme", severity: :urgent, opened_at: start, owner: "ann" }
   handover = Handover { ..Handover(start), receiver: "bo" }
-  before.cases.put("c", Case { ..case, handover, request })
+  before.cases.put("c", Case { ..new_case(:urgent, "ann"), handover, request })
   for number in 1..=2 { put_finding(edit before, number, "ann") }
   before.bookmarks.put(("c", "ann"), 2)
   before.handovers.put(("c", 1), HandoverCost { since: start, from: "cy", to: "ann" })
