@@ -206,15 +206,15 @@ fn make_offer(edit state: State, id: Str, available: ComingOn, now: Moment) {
   // The stored offer goes to whoever is named, or else to the best of those who are available and
   // haven't been asked.
   claim (old state).cases.row(id) is some(was)
-    and was.handover is some(search)
+    and was.handover is some(under_way)
     and state.cases.row(id)?.handover?.receiver is some(receiver)
     and available.has(receiver)
-    and not was_asked(old state, id, search, receiver)
+    and not was_asked(old state, id, under_way, receiver)
     and if was.request is some(request) and request.outcome is none and request.to is some(named) {
       receiver == named
     } else {
       every other: Text {
-        if available.has(other) and not was_asked(old state, id, search, other) {
+        if available.has(other) and not was_asked(old state, id, under_way, other) {
           is_as_good(old state, id, was.severity, receiver, other)
         }
       }

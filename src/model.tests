@@ -6,6 +6,7 @@ import ./dispatch
 import ./history
 import ./lost_time
 import ./rota { Shift }
+import ./samples { new_case }
 import ./span { Span }
 import ./state { HandoverCost, State }
 
@@ -13,7 +14,7 @@ const tick = 5m
 const quarter_hour = 15m / tick
 const half_hour = 30m / tick
 
-fn at(time: Int) -> Moment { Moment.epoch() + tick * time }
+fn at_tick(time: Int) -> Moment { samples.at(tick * time) }
 
 type Engineer = ann | bo | cy | di
 
@@ -64,7 +65,7 @@ fn Duty.coming_on(self, from: Int, until: Int) -> Map<Engineer, Int> {
 
 data Offer { to: Engineer, timed_from: Int? = none }
 
-data Search {
+data ModelHandover {
   cost: HandoverCost?,  // An unclaimed case has none.
   offer: Offer? = none,
   asked: Set<Engineer> = Set(),
@@ -72,13 +73,13 @@ data Search {
   known_when_asked: Map<Engineer, Set<Int>> = Map(),
 }
 
-fn Search.note(edit self, change: fn(edit HandoverCost)) {
+fn ModelHandover.note(edit self, change: fn(edit HandoverCost)) {
   if edit @cost is some(cost) { change(edit cost) }
 }
 
 data Finding { author: Engineer, length: Int }
 
-data Wish { to: Engineer?, outcome: Outcome? = none }
+data ModelRequest { to: Engineer?, outcome: Outcome? = none }
 
 data ModelCase {
   owner: Engineer?,
@@ -86,8 +87,8 @@ data ModelCase {
   is_open: Bool = true,
   findings: List<Finding> = [],
   read_counts: [Int; 4] = [0; 4],
-  search: Search? = none,
-  wish: Wish? = none,
+  handover: ModelHandover? = none,
+  request: ModelRequest? = none,
   costs: List<HandoverCost> = [],
 }
 
@@ -115,29 +116,30 @@ fn ModelCase.catch_up(self, engineer: Engineer, known: Set<Int>) -> Duration {
   reading_time(lengths)
 }
 
-fn ModelCase.receiver(self) -> Engineer? { @search?.offer?.to }
+fn ModelCase.receiver(self) -> Engineer? { @handover?.offer?.to }
 
-fn ModelCase.end_search(edit self) {
-  if @search.take()?.cost is some(cost) { @costs.push(cost) }
+fn ModelCase.end_handover(edit self) {
+  if @handover.take()?.cost is some(cost) { @costs.push(cost) }
 }
 
-fn ModelCase.search_from(self, now: Int) -> Search {
-  @search
-    else Search { cost: @owner.map(owner => HandoverCost { since: at(now), from: owner.name }) }
+fn ModelCase.handover_from(self, now: Int) -> ModelHandover {
+  @handover else ModelHandover {
+    cost: @owner.map(owner => HandoverCost { since: at_tick(now), from: owner.name }),
+  }
 }
 
-fn ModelCase.wish_stands(self) -> Bool { @wish is some(wish) and wish.outcome is none }
+fn ModelCase.is_requested(self) -> Bool { @request is some(request) and request.outcome is none }
 
-fn ModelCase.wished_for(self) -> Engineer? {
-  if @wish_stands() { @wish?.to } else { none }
+fn ModelCase.named(self) -> Engineer? {
+  if @is_requested() { @request?.to } else { none }
 }
 
-fn ModelCase.end_wish(edit self, outcome: Outcome) {
-  if @wish_stands() { @wish = Wish { to: @wish?.to, outcome } }
+fn ModelCase.end_request(edit self, outcome: Outcome) {
+  if @is_requested() { @request = ModelRequest { to: @request?.to, outcome } }
 }
 
 fn ModelCase.is_too_early(self, receiver: Engineer, duty: Duty, now: Int) -> Bool {
-  if @wish_stands() and duty.time_left(receiver, now) > half_hour { return false }
+  if @is_requested() and duty.time_left(receiver, now) > half_hour { return false }
   @owner is some(owner) and duty.leaves_first(receiver, owner, now)
 }
 
@@ -146,7 +148,7 @@ data Model { now: Int = 0, duty: Duty = Duty {}, cases: List<ModelCase> = [] }
 fn Model.advance(edit self) {
   for edit case in @cases {
     if @duty.has(case.owner else continue, @now) { continue }
-    if edit case.search is some(search) { search.note(cost => cost.unattended += tick) }
+    if edit case.handover is some(handover) { handover.note(cost => cost.unattended += tick) }
   }
 
   @now += 1
@@ -193,7 +195,7 @@ fn Offer.run_timer(edit self, case: ModelCase, duty: Duty, now: Int) {
   @timed_from = if is_running { from } else { none }
 }
 
-fn Search.withdraw(
+fn ModelHandover.withdraw(
   edit self,
   case: ModelCase,
   candidates: Map<Engineer, Int>,
@@ -217,18 +219,18 @@ fn Model.review(edit self, numbers: [Int], actual: [Engineer?]) {
   for number in numbers {
     (candidates, has_to_move) = (@candidates(@cases[number]), @has_to_move(@cases[number]))
     edit case = @cases[number]
-    var search = case.search_from(@now)
-    search.withdraw(case, candidates, @duty, @now)
-    if case.wished_for() is not none and case.receiver() is not none and search.offer is none {
-      case.end_wish(:failed)
+    var handover = case.handover_from(@now)
+    handover.withdraw(case, candidates, @duty, @now)
+    if case.named() is not none and case.receiver() is not none and handover.offer is none {
+      case.end_request(:failed)
     }
 
-    if not has_to_move and not case.wish_stands() {
-      case.end_search()
+    if not has_to_move and not case.is_requested() {
+      case.end_handover()
       continue
     }
 
-    case.search = search
+    case.handover = handover
     known = candidates.map((engineer, _) => {
       reading_time(case.known_to(engineer).map(i => case.findings[i].length))
     })
@@ -243,22 +245,22 @@ fn Model.review(edit self, numbers: [Int], actual: [Engineer?]) {
 
 fn Model.check_offer(edit self, number: Int, actual: Engineer?) {
   var case = copy @cases[number]
-  var search = case.search.take() else panic("the case is moving")
+  var handover = case.handover.take() else panic("the case is moving")
   var ranks = @ranks(number)
-  ranks.retain((engineer, _) => not search.asked.has(engineer))
-  if case.wished_for() is some(named) { ranks.retain((engineer, _) => engineer == named) }
+  ranks.retain((engineer, _) => not handover.asked.has(engineer))
+  if case.named() is some(named) { ranks.retain((engineer, _) => engineer == named) }
 
   expect (actual is none) == ranks.is_empty()
   if actual is some(receiver) {
     expect ranks.get(receiver) == ranks.values().min()
     var offer = Offer { to: receiver }
     offer.run_timer(case, @duty, @now)
-    search.offer = offer
-    search.asked.add(receiver)
-    _ = search.known_when_asked.get_or_insert(receiver, case.known_to(receiver))
+    handover.offer = offer
+    handover.asked.add(receiver)
+    _ = handover.known_when_asked.get_or_insert(receiver, case.known_to(receiver))
   }
 
-  @cases[number] = ModelCase { ..case, search }
+  @cases[number] = ModelCase { ..case, handover }
 }
 
 type Ticks = Int where 0 <= it <= 15
@@ -288,7 +290,7 @@ data ShiftEdit { engineer: Engineer?, region: Region?, starts: Delay?, ends: Del
 data ModelShift { engineer: Engineer, region: Region, starts: Int, ends: Int }
 
 fn ModelShift.with_id(self, number: Int) -> Shift {
-  span = Span { starts: at(@starts), ends: at(@ends) }
+  span = Span { starts: at_tick(@starts), ends: at_tick(@ends) }
   Shift { id: "{number}", engineer: @engineer.name, region: @region.name, span }
 }
 
@@ -296,16 +298,16 @@ fn ModelShift.with_id(self, number: Int) -> Shift {
 data World { state: State = State {}, model: Model = Model {}, shifts: List<ModelShift> = [] }
 
 fn World.add_shift(edit self, engineer: Engineer, starts: Int, ends: Int) {
-  span = Span { starts: at(starts), ends: at(ends) }
+  span = Span { starts: at_tick(starts), ends: at_tick(ends) }
   from = max(starts, @model.now)
   shift = Shift { id: "{@shifts.size}", engineer: engineer.name, region: "emea", span }
   edit duty = @model.duty
   if ends <= from or (duty.next_on(engineer, from) is some(time) and time < ends) {
-    expect rota.add(edit @state, shift, at(@model.now)) fails
+    expect rota.add(edit @state, shift, at_tick(@model.now)) fails
     return
   }
 
-  expect rota.add(edit @state, shift, at(@model.now)).span.starts == at(from)
+  expect rota.add(edit @state, shift, at_tick(@model.now)).span.starts == at_tick(from)
   for time in from..ends { duty.ticks.add((engineer, time)) }
   duty.last_end = max(duty.last_end, ends)
   @shifts.push(ModelShift { engineer, region: :emea, starts: from, ends })
@@ -327,7 +329,7 @@ fn World.edit_shift(edit self, number: Int, change: ShiftEdit) {
   from = max(shift.starts, now)
   if min(was.ends, shift.ends) <= now
       or (duty.next_on(shift.engineer, from) is some(time) and time < shift.ends) {
-    expect rota.revise(edit @state, sent, spare_id, at(now)) fails
+    expect rota.revise(edit @state, sent, spare_id, at_tick(now)) fails
     return
   }
 
@@ -338,10 +340,10 @@ fn World.edit_shift(edit self, number: Int, change: ShiftEdit) {
     and (shift.engineer, shift.region) == (was.engineer, was.region)
     and shift.ends - was.starts <= 24h / tick
   shift.starts = if keeps_start { was.starts } else { from }
-  expect rota.revise(edit @state, sent, spare_id, at(now)) == shift.with_id(number)
+  expect rota.revise(edit @state, sent, spare_id, at_tick(now)) == shift.with_id(number)
   for engineer in Engineer.all {
     for time in -4..=duty.last_end {
-      expect rota.is_on_duty(@state, engineer.name, at(time)) == duty.has(engineer, time)
+      expect rota.is_on_duty(@state, engineer.name, at_tick(time)) == duty.has(engineer, time)
     }
   }
 
@@ -349,7 +351,7 @@ fn World.edit_shift(edit self, number: Int, change: ShiftEdit) {
 }
 
 fn World.log(edit self, number: Int, author: Engineer, length: Length) {
-  _ = history.log(edit @state, "{number}", author.name, "x".repeat(length), at(@model.now))
+  _ = history.log(edit @state, "{number}", author.name, "x".repeat(length), at_tick(@model.now))
   edit case = @model.cases[number]
   if case.read_by(author) == case.findings.size { case.read_counts[Int(author)] += 1 }
   case.findings.push(Finding { author, length })
@@ -371,14 +373,14 @@ fn World.stored(self, number: Int) -> Case {
 
 // Saves an edit and reviews that case, as a route does.
 fn World.save(edit self, number: Int, take edited: Case) {
-  (id, now) = ("{number}", at(@model.now))
+  (id, now) = ("{number}", at_tick(@model.now))
   dispatch.save(edit @state, id, edited, now)
   dispatch.review(edit @state, [id], now)
   @compare([number])
 }
 
 fn World.change(edit self, number: Int, change: Edit) {
-  now = at(@model.now)
+  now = at_tick(@model.now)
   var stored = @stored(number)
   edit case = @model.cases[number]
   match change {
@@ -387,13 +389,13 @@ fn World.change(edit self, number: Int, change: Edit) {
     :resolve => {
       stored.resolve(now)
       case.is_open = false
-      case.end_wish(:canceled)
+      case.end_request(:canceled)
     }
     :decline => {
       stored.decline(case.receiver()?.name else return, now)
-      if case.wished_for() is not none { case.end_wish(:failed) }
-      edit search = case.search else panic("it has a receiver")
-      (search.offer, search.next_round) = (none, @model.now + quarter_hour)
+      if case.named() is not none { case.end_request(:failed) }
+      edit handover = case.handover else panic("it has a receiver")
+      (handover.offer, handover.next_round) = (none, @model.now + quarter_hour)
     }
     :accept => {
       receiver = case.receiver() else return
@@ -401,18 +403,18 @@ fn World.change(edit self, number: Int, change: Edit) {
       expect rota.leaves_too_soon(@state, receiver.name, stored, now) == is_too_early
       if is_too_early { return }
       case.owner = receiver
-      case.end_wish(:accepted)
+      case.end_request(:accepted)
       stored.accept(receiver.name)
-      known = case.search?.known_when_asked.get(receiver) else panic("they were asked")
+      known = case.handover?.known_when_asked.get(receiver) else panic("they were asked")
       catch_up = case.catch_up(receiver, known)
-      edit search = case.search else panic("it has a receiver")
-      search.note(cost => {
+      edit handover = case.handover else panic("it has a receiver")
+      handover.note(cost => {
         cost.to = receiver.name
         cost.is_return = not known.is_empty()
         cost.catch_up = catch_up
       })
 
-      case.end_search()
+      case.end_handover()
     }
   }
 
@@ -422,7 +424,7 @@ fn World.change(edit self, number: Int, change: Edit) {
 // Checks the case's list of candidates, and returns the first.
 fn World.first_candidate(self, number: Int) -> Engineer? {
   ranks = @model.ranks(number)
-  listed = dispatch.ranked_candidates(@state, "{number}", @stored(number), at(@model.now))
+  listed = dispatch.ranked_candidates(@state, "{number}", @stored(number), at_tick(@model.now))
   people = listed.map(it => Engineer.from_name(it.engineer) else panic("there are four engineers"))
   expect people.size == ranks.size and Set.of(people) == Set.of(ranks.keys())
   expect people.map(person => ranks[person]).is_sorted()
@@ -432,7 +434,7 @@ fn World.first_candidate(self, number: Int) -> Engineer? {
 
 fn World.request(edit self, number: Int, to: Engineer?) {
   if not @model.cases[number].is_open { return }
-  (first, now) = (@first_candidate(number), at(@model.now))
+  (first, now) = (@first_candidate(number), at_tick(@model.now))
   var stored = @stored(number)
   if to is some(named) {
     is_candidate = @model.candidates(@model.cases[number]).has(named)
@@ -442,9 +444,9 @@ fn World.request(edit self, number: Int, to: Engineer?) {
 
   stored.make_request(PassRequest { by: "mo", is_by_manager: true, to: to?.name }, now)
   edit case = @model.cases[number]
-  var search = Search { ..case.search_from(@model.now), offer: none, asked: Set() }
-  search.note(cost => cost.was_requested = true)
-  (case.search, case.wish) = (search, Wish { to })
+  var handover = ModelHandover { ..case.handover_from(@model.now), offer: none, asked: Set() }
+  handover.note(cost => cost.was_requested = true)
+  (case.handover, case.request) = (handover, ModelRequest { to })
   @save(number, stored)
   expect @model.cases[number].receiver() == (to else first)
 }
@@ -452,14 +454,14 @@ fn World.request(edit self, number: Int, to: Engineer?) {
 fn World.cancel(edit self, number: Int) {
   var stored = @stored(number)
   edit case = @model.cases[number]
-  if not case.wish_stands() {
-    expect stored.cancel_request(at(@model.now)) fails
+  if not case.is_requested() {
+    expect stored.cancel_request(at_tick(@model.now)) fails
     return
   }
 
-  stored.cancel_request(at(@model.now))
-  case.end_wish(:canceled)
-  case.search = Search { ..case.search_from(@model.now), offer: none, asked: Set() }
+  stored.cancel_request(at_tick(@model.now))
+  case.end_request(:canceled)
+  case.handover = ModelHandover { ..case.handover_from(@model.now), offer: none, asked: Set() }
   @save(number, stored)
 }
 
@@ -472,13 +474,13 @@ fn World.claim_case(edit self, number: Int, engineer: Engineer) {
 
   stored.claim_for(engineer.name)
   case.owner = engineer
-  case.end_wish(:canceled)
-  case.end_search()
+  case.end_request(:canceled)
+  case.end_handover()
   @save(number, stored)
 }
 
 fn World.sweep(edit self) {
-  dispatch.sweep(edit @state, at(@model.now))
+  dispatch.sweep(edit @state, at_tick(@model.now))
   @compare([0, 1, 2, 3, 4, 5])
 }
 
@@ -488,18 +490,23 @@ fn World.compare(edit self, reviewed: [Int]) {
   @model.review(reviewed, actual)
   expect actual == @model.cases.map(case => case.receiver())
 
-  so_far = Span { starts: at(0), ends: at(@model.now + 1) }
+  so_far = Span { starts: at_tick(0), ends: at_tick(@model.now + 1) }
   var reported = List<(Text, HandoverCost)>()
-  lost_time.each_during(@state, so_far, at(@model.now), (id, cost) => reported.push((id, cost)))
+  lost_time.each_during(
+    @state,
+    so_far,
+    at_tick(@model.now),
+    (id, cost) => reported.push((id, cost)),
+  )
   for number, case in @model.cases {
     stored = @stored(number)
     expect stored.owner == case.owner?.name
     expect stored.request.map(it => (it.to, it.outcome))
-      == case.wish.map(it => (it.to.map(to => copy to.name), it.outcome))
-    expect (stored.handover is none) == (case.search is none)
+      == case.request.map(it => (it.to.map(to => copy to.name), it.outcome))
+    expect (stored.handover is none) == (case.handover is none)
 
     var expected = copy case.costs
-    if case.search?.cost is some(cost) { expected.push(cost) }
+    if case.handover?.cost is some(cost) { expected.push(cost) }
     expect reported.filter_map(((id, cost)) => if id == "{number}" { cost } else { none })
       == expected
   }
@@ -515,7 +522,7 @@ fn World.step(edit self, step: Step) {
     :gets_shift(engineer, delay, length) =>
       @add_shift(engineer, now + delay, now + delay + length + 1)
     :loses_shifts(engineer) => {
-      rota.cancel_all(edit @state, engineer.name, at(now))
+      rota.cancel_all(edit @state, engineer.name, at_tick(now))
       @model.duty.ticks.retain(((other, time)) => other != engineer or time < now)
       for edit shift in @shifts {
         if shift.engineer == engineer { shift.ends = min(shift.ends, now) }
@@ -549,15 +556,7 @@ fn run(shifts: [FirstShifts], cases: [FirstCase], steps: [Step]) {
   world.model.now = 0
   for number, first in cases {
     FirstCase { owner, severity, .. } = first
-    case = Case {
-      title: "Slow",
-      customer: "Acme",
-      severity,
-      opened_at: at(number - 4),
-      owner: owner.name,
-    }
-
-    world.state.cases.put("{number}", case)
+    world.state.cases.put("{number}", new_case(severity, owner.name, at_tick(number - 4)))
     world.model.cases.push(ModelCase { owner, severity })
     for length in first.lengths { world.log(number, owner, length) }
     for reader in Engineer.all {
@@ -567,8 +566,7 @@ fn run(shifts: [FirstShifts], cases: [FirstCase], steps: [Step]) {
 
   for severity in Severity.all {
     number = world.model.cases.size
-    case = Case { title: "New", customer: "Acme", severity, opened_at: at(number - 4) }
-    world.state.cases.put("{number}", case)
+    world.state.cases.put("{number}", new_case(severity, none, at_tick(number - 4)))
     world.model.cases.push(ModelCase { owner: none, severity })
   }
 
