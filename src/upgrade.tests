@@ -33,6 +33,7 @@ data OldCase is Json {
   customer: Text,
   severity: Severity,
   opened_at: Moment,
+  due: Moment? = none,
   owner: Text? = none,
   handover: OldHandover? = none,
 }
@@ -54,14 +55,14 @@ OldState is saved_state.Stored {
 
 const old_database = saved_state.Database<OldState>.new()
 
-data Invitation is Json { role: Role }
+data Invitation is Json { role: Role, notes_sender: Bool = true }
 
 // Invites Di, and at once gives her a role and two shifts on Tuesday.
 fn old_invite(admin: Staff<Text>, request: Request, sent: Invitation) -> Response {
   code = auth.new_token()
   response = old_database.write(request, admin, (state, tx) => {
     di = password_reset.invite_by_hand(edit tx, "di", code, members.as_staff(admin), old_database)
-    state.inviters.put(di.id, tx.user_id)
+    if sent.notes_sender { state.inviters.put(di.id, tx.user_id) }
     members.set_role(edit tx, di.id, Int(sent.role), members.as_staff(admin), old_database)
     state.shifts.put((di.id, at(33h)), ShiftRow { id: "early", region: "emea", length: 3h })
     state.shifts.put((di.id, at(37h)), ShiftRow { id: "late", region: "emea", length: 4h })
@@ -153,6 +154,17 @@ test "an invitee who was given a higher role can't join until they're an enginee
   })
 }
 
+test "an invitation that doesn't say who sent it has to be sent again" with scenarios {
+  with_old_release(() => {
+    admin = log_in("admin")
+    code = admin.post("/people", `{"role":"engineer","notes_sender":false}`).text_at("code")
+    upgrade()
+
+    expect is_refused(join("di", code), 403, "bad_code")
+    expect join("di", admin.post("/people", `{"name":"di"}`).text_at("code")).status() == 204
+  })
+}
+
 test "an invitee's shifts count until they're given away or canceled" with scenarios {
   (edited_at, canceled_at) = each((10h, 10h), (34h, 38h))  // before the shifts, or during them
   with_old_release(() => {
@@ -187,6 +199,24 @@ fn old_case(owner: Person, handover: OldHandover?) -> OldCase {
     owner: owner.id,
     handover,
   }
+}
+
+test "a PATCH brings a `due` outside the years 0000 to 9999 to the nearest end" with scenarios {
+  (saved, edited) = each(
+    ("0000-01-01T00:00:00+01:00", "0000-01-01T00:00:00.000Z"),
+    ("9999-12-31T23:59:59-05:00", "9999-12-31T23:59:59.999999Z"),
+  )
+
+  due = json.decode<Moment>(json.quote(saved))
+  with_old_release(() => {
+    admin = log_in("admin")
+    case = OldCase { ..old_case(sign_up("ann"), none), due }
+    expect admin.put("/cases/c", json.encode(case)).status() == 204
+    upgrade()
+
+    expect admin.get("/cases/c").json_at("due") == json.encode(due)
+    expect admin.patch("/cases/c", `{"title":"Stuck"}`).text_at("due") == edited
+  })
 }
 
 test "a handover that's under way keeps its round, and what each receiver knew" with scenarios {
