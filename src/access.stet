@@ -8,7 +8,8 @@ import ./state { State }
 pub type Role = engineer | manager | admin
 
 // Whoever sent a code may have kept it, so it only works while they could still invite someone, and
-// only for an engineer's account. An earlier release let an invitee have a higher role.
+// only for an engineer's account. An invitee in old data may have no sender, or a higher role. See
+// old_data.stet, parts 4 and 5.
 pub fn check_invited(state: State, tx: Tx, invitee: Str) {
   is_from_manager = state.inviters.get(invitee) is some(id) and has_role(tx, id, :manager)
   if not is_from_manager or has_role(tx, invitee, :manager) {

@@ -108,7 +108,8 @@ test "a handover that begins as one period meets the next counts in the later on
   }
 }
 
-test "a handover that an earlier release began is a return if its receiver wrote before that" {
+// See old_data.stet, part 2.
+test "with no note of what its receiver knew, a handover is a return if they wrote before it began" {
   (wrote_at, is_return) = each((at(16h), true), (at(16h + 45m), false))
   var state = State {}
   _ = history.log(edit state, "c", "ann", "x".repeat(500), at(10h))

@@ -1,5 +1,6 @@
 // The search for a case's next owner. It asks one engineer at a time, in rounds.
 import server/store
+import ./old_data
 import ./policy { ComingOn }
 import ./span { Span }
 
@@ -11,7 +12,7 @@ pub data Handover {
   answer_by: Moment,            // With no receiver, it's the earliest time for a new round.
   turns: Size = 0,              // how many have been asked in this round
   was_requested: Bool = false,  // It has had a request, which may have ended.
-  unmoved: Asked? = none,       // An earlier release kept this here. See upgrade.stet.
+  unmoved: Asked? = none,       // Only old data has this. See old_data.stet, part 1.
 }
 
 // The people whom a handover has asked. That may be everyone, and a sweep may rewrite every case,
@@ -24,7 +25,8 @@ pub data Asked {
   // still counts as catching up.
   read_when_asked: Map<Text, Int> = Map(),
 
-  // Whether they had written or acknowledged any entry by then. An earlier release didn't note it.
+  // Whether they had written or acknowledged any entry by then. Old data may lack this, so read
+  // it with `old_data.knew_when_asked`.
   knew_when_asked: Map<Text, Bool> = Map(),
 }
 
@@ -98,39 +100,8 @@ pub fn Handover.decline(edit self, now: Moment) {
   @answer_by = now + time_to_answer
 }
 
-data HandoverV1 {
-  since: Moment,
-  receiver: Text? = none,
-  answer_by: Moment,
-  asked: Set<Text> = Set(),
-  read_when_asked: Map<Text, Int> = Map(),
-  knew_when_asked: Map<Text, Bool> = Map(),
-  was_requested: Bool = false,
-}
-
-pub HandoverV1 is store.Row
-
 pub Handover is store.Row {
   version = 2
 
-  fn upgrade(take old: HandoverV1) -> Handover {
-    var in_turn = old.asked.keys()
-    if old.receiver is some(receiver) {
-      in_turn.retain(engineer => engineer != receiver)
-      in_turn.push(receiver)
-    }
-
-    Handover {
-      since: old.since,
-      receiver: old.receiver,
-      answer_by: old.answer_by,
-      turns: in_turn.size,
-      was_requested: old.was_requested,
-      unmoved: Asked {
-        in_turn,
-        read_when_asked: old.read_when_asked,
-        knew_when_asked: old.knew_when_asked,
-      },
-    }
-  }
+  fn upgrade(take old: old_data.HandoverV1) -> Handover { old_data.upgrade_handover(old) }
 }

@@ -2,6 +2,7 @@
 // duty.
 import ./case { Case }
 import ./history
+import ./old_data
 import ./rota
 import ./span { Span }
 import ./state { HandoverCost, State }
@@ -51,15 +52,12 @@ pub fn record(edit state: State, id: Str, before: Case, after: Case, now: Moment
 
   var cost = cost_so_far(state, before, now) else return
   if after.owner is some(receiver) and receiver != cost.from {
-    notes = state.asked.get(id)
+    asked = state.asked.get(id) else panic("each offer notes whom it asked")
     read_count =
-      notes?.read_when_asked.get(receiver) else panic("only someone who was asked can accept")
+      asked.read_when_asked.get(receiver) else panic("only someone who was asked can accept")
     cost.to = receiver
     cost.catch_up = history.catch_up(state, id, receiver, read_count)
-
-    // If an earlier release asked them, the time isn't known, so go by when the handover began.
-    cost.is_return = notes?.knew_when_asked.get(receiver)
-      else (read_count > 0 or history.has_written_by(state, id, receiver, cost.since))
+    cost.is_return = old_data.knew_when_asked(state, id, asked, receiver, cost.since)
   }
 
   state.handovers.insert((id, state.handovers.count_under(id) + 1), cost)

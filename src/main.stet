@@ -20,7 +20,7 @@ import ./routes/people
 import ./routes/reports
 import ./routes/shifts
 import ./state { database }
-import ./upgrade
+import ./old_data
 
 fn add_routes(edit router: http.Router<Text>) {
   people.add_routes(edit router)
@@ -60,7 +60,7 @@ pub fn main() {
   http_config.validate(host)
   options = saved_state.Options { members: members.Options { max_members: 2_000 } }
   with saved_state.Store = database.open(options) {
-    upgrade.move_asked()
+    old_data.move_asked()
     members.add_admin_from_env("ADMIN_NAME", "ADMIN_PASSWORD", database, role: Int(Role.admin))
     cores.each(config.core_count(port), _ => {
       http.serve(

@@ -1,5 +1,12 @@
-// Stretches of time, and the gaps between them.
+// Times, stretches of time, and the gaps between them.
 import json { Json }
+import time
+
+pub const earliest = time.Date { year: 0, month: 1, day: 1 }.start_of_day()
+pub const latest = time.Date { year: 9999, month: 12, day: 31 }.start_of_day() + 24h - 1us
+
+// Times are shown in UTC, and RFC 3339 has four digits for the year.
+pub type Time = Moment where earliest <= it <= latest, "must be in the years 0000 to 9999, in UTC"
 
 // A span includes its start but not its end, so back-to-back shifts meet exactly.
 pub data Span { starts: Moment, ends: Moment } where starts < ends

@@ -96,7 +96,7 @@ fn shifts_stay_apart(before: State, after: State) -> Bool {
   })
 }
 
-// An earlier release gave shifts to invitees, and what they've worked of those stays.
+// What an invitee has already worked may stay. See old_data.stet, part 6.
 fn workers_have_joined(before: State, after: State, tx: Tx) -> Bool {
   after.shifts.all_changes(before.shifts, ((engineer, starts), _, new) => {
     shift = new else return true

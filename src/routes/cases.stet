@@ -8,9 +8,11 @@ import ../access
 import ../case { Case, Label, Outcome, Severity }
 import ../dispatch
 import ../flags { Flag }
+import ../old_data
 import ../rota
+import ../span { Time }
 import ../state { State, database }
-import ./inputs { Filter, PageSize, Time }
+import ./inputs { Filter, PageSize }
 
 const max_open_cases = 2_000
 
@@ -192,7 +194,7 @@ fn revise(
       title: case.title,
       customer: case.customer,
       severity: case.severity,
-      due: case.due.map(inputs.nearest_time),  // An earlier release may have saved any Moment.
+      due: case.due.map(old_data.due_to_edit),
     }
 
     Details { title, customer, severity, due } = patch.applied_to(current)

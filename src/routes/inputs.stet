@@ -1,22 +1,9 @@
 // Inputs that several routes read.
 import error
 import format
-import time
 import url
 import server/http
-import ../span { Span }
-
-const earliest = time.Date { year: 0, month: 1, day: 1 }.start_of_day()
-const latest = time.Date { year: 9999, month: 12, day: 31 }.start_of_day() + 24h - 1us
-
-// Times are shown in UTC, and RFC 3339 has four digits for the year.
-pub type Time = Moment where earliest <= it <= latest, "must be in the years 0000 to 9999, in UTC"
-
-pub fn nearest_time(moment: Moment) -> Time { min(max(moment, earliest), latest) }
-
-pub fn check_time(field: Str, moment: Moment) -> Time {
-  error.check_field(field, Time.of(moment), "must be in the years 0000 to 9999, in UTC")
-}
+import ../span { Span, Time }
 
 const longest_window = 24h * 366
 

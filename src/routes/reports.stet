@@ -5,9 +5,9 @@ import server/http { Request, Staff }
 import server/verbs { Verbs }
 import ../lost_time
 import ../rota { Shift }
-import ../span { Span, covers }
+import ../span { Span, Time, covers }
 import ../state { HandoverCost, ShiftKey, State, database, longest_shift }
-import ./inputs { Filter, Time }
+import ./inputs { Filter }
 
 pub fn add_routes(edit router: http.Router<Text>) {
   router.read("GET /reports/coverage", coverage)

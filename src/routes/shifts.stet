@@ -6,10 +6,11 @@ import server/saved_state { Tx }
 import server/verbs { Verbs }
 import ../access
 import ../case { Label }
+import ../old_data
 import ../rota { Shift }
-import ../span { Span }
+import ../span { Span, Time }
 import ../state { database, longest_shift }
-import ./inputs { Filter, PageSize, Time }
+import ./inputs { Filter, PageSize }
 
 pub fn add_routes(edit router: http.Router<Text>) {
   router.read("GET /shifts", list)
@@ -80,9 +81,8 @@ data Changes { engineer: Text?, region: Label?, starts: Time?, ends: Time? }
 Changes is Json { null_is_none = false }
 
 fn Changes.applied_to(self, shift: Shift) -> Shift {
-  // An earlier release may have saved any Moment.
-  starts = inputs.check_time("starts", @starts else shift.span.starts)
-  ends = inputs.check_time("ends", @ends else shift.span.ends)
+  starts = @starts else old_data.shift_time_to_edit("starts", shift.span.starts)
+  ends = @ends else old_data.shift_time_to_edit("ends", shift.span.ends)
   Shift {
     id: shift.id,
     engineer: @engineer else shift.engineer,

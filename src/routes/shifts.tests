@@ -132,7 +132,8 @@ test "in the last minute of a whole day's shift, it's still listed, and ends if 
   })
 }
 
-test "a time that an earlier release saved, and a new shift couldn't have, has to be edited" {
+// See old_data.stet, part 3.
+test "a saved time that a new shift couldn't have has to be edited" {
   latest = time.Date { year: 9999, month: 12, day: 31 }.start_of_day() + 23h + 30m
   span = Span { starts: latest - 1h, ends: latest + 1h }
   saved = Shift { id: "s", engineer: "ann", region: "emea", span }

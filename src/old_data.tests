@@ -1,5 +1,5 @@
-// Starts the server on data that an earlier release could write, and this one can't. A stand-in for
-// that release has its stored types, and none of today's rules.
+// Starts the server on the kinds of data that old_data.stet lists. A stand-in for the releases that
+// wrote them has the stored types from before 12895d9, and none of today's rules.
 import json { Json }
 import server/auth
 import server/http { Anyone, NoLimit, Request, Response, Staff }
