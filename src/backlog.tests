@@ -11,6 +11,7 @@ import ./dispatch { sweep_period }
 import ./flags
 import ./rota { Shift }
 import ./samples { at, new_case, new_shift }
+import ./schedule
 import ./span { Span }
 import ./state { State, database }
 
@@ -46,7 +47,7 @@ fn own_cases(owner: Str, ids: [Text], opened_at: Moment) {
   change(state => for id in ids { state.cases.put(id, new_case(:urgent, opened_at: opened_at)) })
   database.change(rules.no_caller(), (state, tx) => {
     span = Span { starts: tx.now, ends: tx.now + 1h }
-    _ = rota.add(
+    _ = schedule.add(
       edit state,
       Shift { id: tx.new_id(), engineer: owner, region: "emea", span },
       tx.now,
@@ -80,7 +81,9 @@ fn build_backlog(owner: Str, declines: Int) -> List<Text> {
   (crew, now) = (List.filled_by(crew_size, i => hire("engineer{i}")), at(12h))
   own_cases(owner, backlog, now - 1h)
   change(
-    state => for engineer in crew { _ = rota.add(edit state, new_shift(engineer, 12h, 20h), now) }
+    state => for engineer in crew {
+      _ = schedule.add(edit state, new_shift(engineer, 12h, 20h), now)
+    }
   )
   for ids in backlog.chunks(100) { change(state => dispatch.review(edit state, ids, now)) }
   decline_all(declines, now)
@@ -117,10 +120,10 @@ test "the clock still moves cases after a large backlog has gone unaccepted" {
     crew = build_backlog(admin, crew_size * 9 / 10)
     own_cases(ann, ["ann's"], at(12h))
     change(state => {
-      _ = rota.add(edit state, new_shift(ann, 12h, 12h + 33m), at(12h))
-      _ = rota.add(edit state, new_shift(bo, 12h + 31m, 21h), at(12h))
+      _ = schedule.add(edit state, new_shift(ann, 12h, 12h + 33m), at(12h))
+      _ = schedule.add(edit state, new_shift(bo, 12h + 31m, 21h), at(12h))
       for engineer in crew {
-        _ = rota.revise(edit state, new_shift(engineer, 12h, 12h + 31m), "", at(12h))
+        _ = schedule.revise(edit state, new_shift(engineer, 12h, 12h + 31m), "", at(12h))
       }
     })
 
@@ -146,9 +149,9 @@ type Event = offers_lapse | offers_are_declined | crew_comes_later | some_leave 
 fn set_rota(crew: [Text], absent: Int, starts: Duration, now: Duration) {
   change(
     state => for i, engineer in crew {
-      rota.cancel_all(edit state, engineer, at(now))
+      schedule.cancel_all(edit state, engineer, at(now))
       next = Shift { ..new_shift(engineer, starts, starts + 24h), id: "{engineer} from {now}" }
-      if i >= absent { _ = rota.add(edit state, next, at(now)) }
+      if i >= absent { _ = schedule.add(edit state, next, at(now)) }
     }
   )
 }

@@ -1,13 +1,9 @@
 // A customer's problem, and who is answerable for it.
 import error
-import unicode
 import ./handover { Handover }
+import ./label { Label }
 
 pub type Severity = urgent | normal
-
-pub type Label = Text
-  where it.size <= 200 and not unicode.trim(it).is_empty(),
-    "must have 1 to 200 bytes, and not be blank"
 
 pub type Outcome = accepted | failed | canceled
 

@@ -1,5 +1,6 @@
 // Compares the order of offers with a plain model, for generated histories and workloads.
 import ./samples { at, new_case, new_shift }
+import ./schedule
 
 type Engineer = bo | cy | di
 type Length = Int where 1 <= it <= 2_000
@@ -11,7 +12,7 @@ type Step =
   | resolved(Engineer)
 
 fn add_shift(edit state: State, engineer: Str, starts: Duration, ends: Duration) {
-  _ = rota.add(edit state, new_shift(engineer, starts, ends), at(0h))
+  _ = schedule.add(edit state, new_shift(engineer, starts, ends), at(0h))
 }
 
 // `unread` has the number and length of each entry that they've neither written nor acknowledged.

@@ -12,6 +12,7 @@ import server/members
 import server/saved_state
 import ./access { Role }
 import ./dispatch
+import ./old_data
 import ./routes/cases
 import ./routes/entries
 import ./routes/handovers
@@ -20,7 +21,6 @@ import ./routes/people
 import ./routes/reports
 import ./routes/shifts
 import ./state { database }
-import ./old_data
 
 fn add_routes(edit router: http.Router<Text>) {
   people.add_routes(edit router)

@@ -7,8 +7,10 @@ import ./history
 import ./lost_time
 import ./rota { Shift }
 import ./samples { new_case }
+import ./schedule
 import ./span { Span }
 import ./state { HandoverCost, State }
+import ./takeover
 
 const tick = 5m
 const quarter_hour = 15m / tick
@@ -303,11 +305,11 @@ fn World.add_shift(edit self, engineer: Engineer, starts: Int, ends: Int) {
   shift = Shift { id: "{@shifts.size}", engineer: engineer.name, region: "emea", span }
   edit duty = @model.duty
   if ends <= from or (duty.next_on(engineer, from) is some(time) and time < ends) {
-    expect rota.add(edit @state, shift, at_tick(@model.now)) fails
+    expect schedule.add(edit @state, shift, at_tick(@model.now)) fails
     return
   }
 
-  expect rota.add(edit @state, shift, at_tick(@model.now)).span.starts == at_tick(from)
+  expect schedule.add(edit @state, shift, at_tick(@model.now)).span.starts == at_tick(from)
   for time in from..ends { duty.ticks.add((engineer, time)) }
   duty.last_end = max(duty.last_end, ends)
   @shifts.push(ModelShift { engineer, region: :emea, starts: from, ends })
@@ -329,7 +331,7 @@ fn World.edit_shift(edit self, number: Int, change: ShiftEdit) {
   from = max(shift.starts, now)
   if min(was.ends, shift.ends) <= now
       or (duty.next_on(shift.engineer, from) is some(time) and time < shift.ends) {
-    expect rota.revise(edit @state, sent, spare_id, at_tick(now)) fails
+    expect schedule.revise(edit @state, sent, spare_id, at_tick(now)) fails
     return
   }
 
@@ -340,7 +342,7 @@ fn World.edit_shift(edit self, number: Int, change: ShiftEdit) {
     and (shift.engineer, shift.region) == (was.engineer, was.region)
     and shift.ends - was.starts <= 24h / tick
   shift.starts = if keeps_start { was.starts } else { from }
-  expect rota.revise(edit @state, sent, spare_id, at_tick(now)) == shift.with_id(number)
+  expect schedule.revise(edit @state, sent, spare_id, at_tick(now)) == shift.with_id(number)
   for engineer in Engineer.all {
     for time in -4..=duty.last_end {
       expect rota.is_on_duty(@state, engineer.name, at_tick(time)) == duty.has(engineer, time)
@@ -400,7 +402,7 @@ fn World.change(edit self, number: Int, change: Edit) {
     :accept => {
       receiver = case.receiver() else return
       is_too_early = case.is_too_early(receiver, @model.duty, @model.now)
-      expect rota.leaves_too_soon(@state, receiver.name, stored, now) == is_too_early
+      expect takeover.leaves_too_soon(@state, receiver.name, stored, now) == is_too_early
       if is_too_early { return }
       case.owner = receiver
       case.end_request(:accepted)
@@ -522,7 +524,7 @@ fn World.step(edit self, step: Step) {
     :gets_shift(engineer, delay, length) =>
       @add_shift(engineer, now + delay, now + delay + length + 1)
     :loses_shifts(engineer) => {
-      rota.cancel_all(edit @state, engineer.name, at_tick(now))
+      schedule.cancel_all(edit @state, engineer.name, at_tick(now))
       @model.duty.ticks.retain(((other, time)) => other != engineer or time < now)
       for edit shift in @shifts {
         if shift.engineer == engineer { shift.ends = min(shift.ends, now) }

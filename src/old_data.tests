@@ -10,12 +10,13 @@ import server/scenarios { anonymous, kill, send_sigterm, start }
 import server/store
 import server/verbs { Verbs }
 import ./access { Role }
-import ./case { Label, Severity }
+import ./case { Severity }
 import ./main
 import ./routes/scene {
   Person, add_shift, at, give_role, hire, is_refused, join, log_finding, log_in, read_through,
   set_clock, sweep_at, try_log_in,
 }
+import ./label { Label }
 import ./state { ShiftKey, ShiftRow }
 
 data OldHandover {

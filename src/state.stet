@@ -4,10 +4,13 @@ part state_rules
 import server/saved_state { Tx }
 import server/store
 import ./access { Role }
-import ./case { Case, Label, PassRequest }
+import ./case { Case, PassRequest }
 import ./handover { Asked }
 import ./history
+import ./label { Label }
 import ./rota
+import ./schedule
+import ./takeover
 
 // The shifts at a given time are found by looking back this far among their starts.
 pub const longest_shift = 24h

@@ -26,7 +26,7 @@ inline fn takers_are_on_duty(before: State, after: State, tx: Tx) -> Bool {
 fn takers_stay_on(before: State, after: State, tx: Tx) -> Bool {
   after.cases.all_changes(before.cases, (_, was, new) => {
     offered = was else return true
-    new?.owner == offered.owner or not rota.leaves_too_soon(before, tx.user_id, offered, tx.now)
+    new?.owner == offered.owner or not takeover.leaves_too_soon(before, tx.user_id, offered, tx.now)
   })
 }
 
@@ -92,7 +92,7 @@ fn shifts_stay_apart(before: State, after: State) -> Bool {
   after.shifts.all_changes(before.shifts, (key, was, new) => {
     shift = new else return true
     if was is some(earlier) and shift.length <= earlier.length { return true }
-    not rota.is_booked(after, key.0, rota.Shift.from_row(key, shift).span, key)
+    not schedule.is_booked(after, key.0, rota.Shift.from_row(key, shift).span, key)
   })
 }
 

@@ -5,13 +5,15 @@ import server/http { Created, Reply, Request, Response, SignedIn }
 import server/saved_state { Tx }
 import server/verbs { Verbs }
 import ../access
-import ../case { Case, Label, Outcome, Severity }
+import ../case { Case, Outcome, Severity }
 import ../dispatch
 import ../flags { Flag }
+import ../label { Label }
 import ../old_data
 import ../rota
 import ../span { Time }
 import ../state { State, database }
+import ../takeover
 import ./inputs { Filter, PageSize }
 
 const max_open_cases = 2_000
@@ -204,7 +206,7 @@ fn revise(
 
 fn claim_case(caller: SignedIn<Text>, request: Request, id: Str) -> Response {
   change(caller, request, id, (state, tx, case) => {
-    rota.check_on_duty(state, tx.user_id, tx.now)
+    takeover.check_on_duty(state, tx.user_id, tx.now)
     case.claim_for(tx.user_id)
   })
 }

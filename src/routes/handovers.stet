@@ -5,8 +5,8 @@ import time { Seconds }
 import server/http { Request, Response, SignedIn }
 import server/verbs { Verbs }
 import ../history { acknowledged }
-import ../rota
 import ../state { State, database }
+import ../takeover
 import ./cases
 import ./entries { EntryView }
 
@@ -82,10 +82,10 @@ fn show(_: SignedIn<Text>, request: Request, id: Str) -> Response {
 
 fn accept(caller: SignedIn<Text>, request: Request, id: Str) -> Response {
   cases.change(caller, request, id, (state, tx, case) => {
-    rota.check_on_duty(state, tx.user_id, tx.now)
+    takeover.check_on_duty(state, tx.user_id, tx.now)
     offered = copy case
     case.accept(tx.user_id)  // Its refusal comes before the next one.
-    rota.check_stays_long_enough(state, tx.user_id, offered, tx.now)
+    takeover.check_stays_long_enough(state, tx.user_id, offered, tx.now)
   })
 }
 

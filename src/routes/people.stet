@@ -8,7 +8,7 @@ import server/password_reset
 import server/saved_state { Draft, Tx }
 import server/verbs { Verbs }
 import ../access { Role }
-import ../rota
+import ../schedule
 import ../state { database }
 
 pub fn add_routes(edit router: http.Router<Text>) {
@@ -101,7 +101,7 @@ fn dismiss(manager: Staff<Text>, request: Request, id: Str) -> Response {
   database.write(request, manager, (state, tx) => {
     permission = permission_over(manager, tx, id)
     members.disable(edit tx, id, permission, database)
-    rota.cancel_all(edit state, id, tx.now)
+    schedule.cancel_all(edit state, id, tx.now)
     http.empty(204)
   })
 }

@@ -5,9 +5,10 @@ import server/http { Created, Reply, Request, Response, SignedIn, Staff }
 import server/saved_state { Tx }
 import server/verbs { Verbs }
 import ../access
-import ../case { Label }
+import ../label { Label }
 import ../old_data
 import ../rota { Shift }
+import ../schedule
 import ../span { Span, Time }
 import ../state { database, longest_shift }
 import ./inputs { Filter, PageSize }
@@ -73,7 +74,7 @@ fn add(manager: Staff<Text>, request: Request, new: NewShift) -> Response {
   database.write(request, manager, (state, tx) => {
     check_engineer(tx, engineer)
     shift = Shift { id: tx.new_id(), engineer, region, span }
-    Created(view(rota.add(edit state, shift, tx.now))).respond()
+    Created(view(schedule.add(edit state, shift, tx.now))).respond()
   })
 }
 
@@ -98,16 +99,16 @@ fn revise(
   changes: http.Later<Changes>,
 ) -> Response {
   database.write(request, manager, (state, tx) => {
-    was = rota.unfinished_shift(state, id, tx.now)
+    was = schedule.unfinished_shift(state, id, tx.now)
     shift = changes.read().applied_to(was)
     check_engineer(tx, shift.engineer)
-    http.json_of(200, view(rota.revise(edit state, shift, tx.new_id(), tx.now)))
+    http.json_of(200, view(schedule.revise(edit state, shift, tx.new_id(), tx.now)))
   })
 }
 
 fn cancel(manager: Staff<Text>, request: Request, id: Str) -> Response {
   database.write(request, manager, (state, tx) => {
-    rota.cancel(edit state, id, tx.now)
+    schedule.cancel(edit state, id, tx.now)
     http.empty(204)
   })
 }
