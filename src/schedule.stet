@@ -58,6 +58,17 @@ pub fn unfinished_shift(state: State, id: Str, now: Moment) -> Shift {
   shift
 }
 
+// Takes a shift off the rota from now on. Any part that was worked stays, under `worked_id`, since
+// reports look back at it.
+fn cut_off(edit state: State, shift: Shift, worked_id: Str, now: Moment) {
+  if shift.span.starts < now {
+    worked = ShiftRow { id: worked_id, region: shift.region, length: now - shift.span.starts }
+    state.shifts.put(shift.key(), worked)
+  } else {
+    state.shifts.remove(shift.key())
+  }
+}
+
 // Whether the shift is under way, and this edit can leave it with the start that it has.
 fn keeps_start(was: Shift, sent: Shift, now: Moment) -> Bool {
   max(was.span.starts, sent.span.starts) < now
@@ -92,7 +103,8 @@ pub fn revise(edit state: State, sent: Shift, spare_id: Str, now: Moment) -> Shi
 
   was = unfinished_shift(state, sent.id, now)
   var shift = rest_of(sent, now)
-  if keeps_start(was, sent, now) {
+  carries_on = keeps_start(was, sent, now)
+  if carries_on {
     shift.span = Span { starts: was.span.starts, ends: sent.span.ends }
   }
 
@@ -100,13 +112,13 @@ pub fn revise(edit state: State, sent: Shift, spare_id: Str, now: Moment) -> Shi
   becomes_upcoming = was.span.starts <= now < shift.span.starts
   if shift.engineer != was.engineer or becomes_upcoming { check_room(state, shift.engineer, now) }
 
-  state.shifts.remove(was.key())
-  if was.span.starts < now <= shift.span.starts {
-    worked = ShiftRow { id: spare_id, region: was.region, length: now - was.span.starts }
-    state.shifts.insert(was.key(), worked)
+  if carries_on {
+    state.shifts.put(shift.key(), shift.row())
+  } else {
+    cut_off(edit state, was, spare_id, now)
+    state.shifts.insert(shift.key(), shift.row())
   }
 
-  state.shifts.insert(shift.key(), shift.row())
   shift
 }
 
@@ -125,16 +137,11 @@ spec fn only_shortens(before: State, after: State) -> Bool {
   }
 }
 
-// Cancels what's left of a shift. The part that was worked stays, since reports look back at it.
+// Cancels what's left of a shift. The part that was worked keeps its id.
 pub fn cancel(edit state: State, id: Str, now: Moment) {
   claim keeps_past(old state, state, now) and only_shortens(old state, state)
 
-  shift = unfinished_shift(state, id, now)
-  if shift.span.starts < now {
-    state.shifts.put(shift.key(), ShiftRow { ..shift.row(), length: now - shift.span.starts })
-  } else {
-    state.shifts.remove(shift.key())
-  }
+  cut_off(edit state, unfinished_shift(state, id, now), id, now)
 }
 
 pub fn cancel_all(edit state: State, engineer: Str, now: Moment) {
