@@ -59,7 +59,7 @@ pub fn Case.claim_for(edit self, engineer: Str) {
   @end_request(:canceled)
 }
 
-fn Case.check_offered_to(self, engineer: Str) {
+pub fn Case.check_offered_to(self, engineer: Str) {
   if @receiver() != engineer {
     fail error.conflict("That case isn't being offered to you.", code: "not_offered")
   }

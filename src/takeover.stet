@@ -54,7 +54,10 @@ pub fn leaves_too_soon(state: State, receiver: Str, case: Case, now: Moment) -> 
   leaves_first(state, receiver, owner, now)
 }
 
-pub fn check_stays_long_enough(state: State, receiver: Str, case: Case, now: Moment) {
+// The refusals come in this order.
+pub fn check_may_accept(state: State, receiver: Str, case: Case, now: Moment) {
+  check_on_duty(state, receiver, now)
+  case.check_offered_to(receiver)
   if leaves_too_soon(state, receiver, case, now) {
     fail error.conflict(
       "You go off duty before its owner does, so you can't accept it yet.",

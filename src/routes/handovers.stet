@@ -82,10 +82,8 @@ fn show(_: SignedIn<Text>, request: Request, id: Str) -> Response {
 
 fn accept(caller: SignedIn<Text>, request: Request, id: Str) -> Response {
   cases.change(caller, request, id, (state, tx, case) => {
-    takeover.check_on_duty(state, tx.user_id, tx.now)
-    offered = copy case
-    case.accept(tx.user_id)  // Its refusal comes before the next one.
-    takeover.check_stays_long_enough(state, tx.user_id, offered, tx.now)
+    takeover.check_may_accept(state, tx.user_id, case, tx.now)
+    case.accept(tx.user_id)
   })
 }
 

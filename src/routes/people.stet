@@ -73,21 +73,22 @@ fn join(_: Anyone<NoLimit>, request: Request, joining: Joining) -> Response {
   )
 }
 
-// Staff may dismiss or lower those below them, and an admin may do so to any other admin.
-fn permission_over(manager: Staff<Text>, tx: Tx, id: Str) -> members.Permission {
-  if access.is_fellow_admin(tx, id) { members.allowed_by_app() } else { members.as_staff(manager) }
+// Staff may change or dismiss those below them. So that a lost admin can be shut out, an admin may
+// also lower or dismiss another admin. Giving them `admin` again is neither, so it's refused like
+// any other change to an equal. `new_role` is none for a dismissal.
+fn permission_over(manager: Staff<Text>, tx: Tx, id: Str, new_role: Role?) -> members.Permission {
+  if new_role != :admin and access.is_fellow_admin(tx, id) {
+    members.allowed_by_app()
+  } else {
+    members.as_staff(manager)
+  }
 }
 
 data NewRole is Json { role: Role }
 
 fn set_role(manager: Staff<Text>, request: Request, id: Str, new: NewRole) -> Response {
   database.write(request, manager, (_, tx) => {
-    permission = if new.role is :admin {
-      members.as_staff(manager)
-    } else {
-      permission_over(manager, tx, id)
-    }
-
+    permission = permission_over(manager, tx, id, new.role)
     members.set_role(edit tx, id, Int(new.role), permission, database)
 
     // This refusal comes after any other, and undoes the change.
@@ -99,7 +100,7 @@ fn set_role(manager: Staff<Text>, request: Request, id: Str, new: NewRole) -> Re
 // The account is disabled and not removed, so that their findings still have a name.
 fn dismiss(manager: Staff<Text>, request: Request, id: Str) -> Response {
   database.write(request, manager, (state, tx) => {
-    permission = permission_over(manager, tx, id)
+    permission = permission_over(manager, tx, id, new_role: none)
     members.disable(edit tx, id, permission, database)
     schedule.cancel_all(edit state, id, tx.now)
     http.empty(204)
