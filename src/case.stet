@@ -29,8 +29,6 @@ pub data Case {
 
 pub fn Case.is_open(self) -> Bool { @resolved_at is none }
 
-pub fn Case.is_urgent(self) -> Bool { @is_open() and @severity is :urgent }
-
 pub fn Case.receiver(self) -> Text? { @handover?.receiver }
 
 pub fn Case.is_requested(self) -> Bool { @request is some(request) and request.outcome is none }
